@@ -1,0 +1,54 @@
+test "a mapping starts with the settings above the first map, and may change them" {
+  rules = parse("""
+    # The whole site
+    extensions .html .php
+    deny #*#   # Emacs
+
+    map / www central
+    map /fine%20art/ "/srv/fine art" art
+      index home.html
+      listing off
+      deny *.bak
+    """)
+  [central, art] = rules.mappings else panic("expected two mappings")
+  expect central.prefix == [] and art.prefix == ["fine art"] and art.folder == "/srv/fine art"
+  expect art.rule.text() == `line 6: map /fine%20art/ "/srv/fine art" art`
+  expect central.settings.index_names == ["index.html"]
+    and art.settings.index_names == ["home.html"]
+  expect central.settings.listing_rule.text() == "built in: listing on"
+  expect central.settings.shows_listings and not art.settings.shows_listings
+  expect art.settings.extensions == [".html", ".php"]
+  expect art.settings.denial("#a#")?.text() == "line 3: deny #*#"
+  expect art.settings.denial("a.bak")?.line == 9
+  expect central.settings.denial("a.bak") is none
+}
+
+fn mistake_in(text: Str) -> Text {
+  _ = parse(text) catch e { return "{e.line}: {e.message}" }
+  "no mistake"
+}
+
+test "each mistake is reported with its line" {
+  expect mistake_in("") == "1: the file has no map line"
+  expect mistake_in("map /a x") == "1: expected map PREFIX FOLDER DEPARTMENT"
+  expect mistake_in("map {each("a", "/..", "/a?b")} x d")
+    == "1: a prefix is a path such as /physics"
+  expect mistake_in(`map / "" d`) == "1: the folder's name is empty"
+  expect mistake_in("map / x ../d") == "1: a department's name has only letters, digits, - and _"
+  expect mistake_in("map /a x d\nmap /%61/ y e") == "2: line 1 already maps this prefix"
+  expect mistake_in("map / x d\nlisting off")
+    == "2: indent this line under its map, or move it above the first"
+  expect mistake_in("index a/b") == "1: index takes single names, with no slash"
+  expect mistake_in("extensions html") == "1: an extension begins with a dot"
+  expect mistake_in("listing maybe") == "1: expected listing on or listing off"
+  expect mistake_in("deny") == "1: expected a pattern such as *.bak"
+  expect mistake_in("alias x") == "1: there is no rule called alias"
+  expect mistake_in(`map / "x d`) == "1: a quote isn't closed"
+  expect mistake_in("map / x\u{0} d") == "1: the line has a control character"
+}
+
+test "damaged rules never cause a panic" (position: u8, inserted: Text) {
+  valid = "index a b\nmap /a \"x y\" d # note\n  deny *~\n"
+  at = Int(position) % valid.size
+  _ = mistake_in(valid[..at] + inserted + valid[at..])
+}
