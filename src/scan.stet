@@ -1,0 +1,146 @@
+// Reads the web folders into a Snapshot. Each real folder is listed once, however many links lead
+// to it, and nothing here recurses, so neither a loop nor a long chain of links can stop the scan.
+import file_details
+import io
+import system
+import ./snapshot { Id, Kind, Lead, Node, Snapshot, max_links, name_bytes }
+
+const max_name_bytes = 255  // Linux's NAME_MAX
+
+type Scanner {
+  disk: Snapshot,
+  // The targets of the links whose Lead isn't known yet.
+  unresolved: Map<Id, Text> = Map(),
+}
+
+// `leads` says where each of the absolute paths in `folders` leads.
+pub data Scanned { disk: Snapshot, leads: List<Lead> }
+
+pub fn scan(folders: [Text]) -> Scanned {
+  var scanner = Scanner {
+    disk: Snapshot { nodes: [Node { parent: none, name: "", kind: :folder }] },
+  }
+
+  leads = folders.map(folder => scanner.locate(folder))
+  scanner.list_below(leads)
+  Scanned { disk: take scanner.disk, leads }
+}
+
+// A link may lead anywhere and the server follows it, so the scan has to as well.
+fn on_disk(path: Str) -> Path { system.any_path(path) }
+
+fn Scanner.top(self) -> Id { Id.at(@disk.nodes, 0) }
+
+fn Scanner.list_below(edit self, leads: [Lead]) {
+  var waiting = List<Id>(), seen = Set<Id>(), unlisted = List<(Id, Text)>()
+  for lead in leads {
+    if lead is :reaches(node, _) { waiting.push(node) }
+  }
+
+  while waiting.pop() is some(folder) {
+    if @disk.nodes[folder].kind is not :folder or seen.has(folder) { continue }
+    seen.add(folder)
+    names = io.list_names(on_disk(@disk.path(folder))) catch e {
+      unlisted.push((folder, "{e.reason}"))
+      continue
+    }
+
+    var entries = Map<Text, Id>()
+    for name in names {
+      entry = @look_up(folder, name) else continue  // It was removed since the listing.
+      entries[name] = entry
+      @resolve_link(entry)
+      if @disk.follow(entry) is some((node, _)) { waiting.push(node) }
+    }
+
+    // Links may have looked some names up already. This puts them all in the listing's order.
+    @disk.nodes[folder].entries = entries
+  }
+
+  // This comes last, because a link can lead through a folder that can't be listed.
+  for (folder, reason) in unlisted { @disk.nodes[folder].kind = :unknown(reason) }
+}
+
+// Returns the node for a name in a folder, and adds it if it's new. Returns none if it's missing.
+fn Scanner.look_up(edit self, folder: Id, name: Str) -> Id? {
+  if @disk.nodes[folder].entries.get(name) is some(known) { return known }
+  if name_bytes(name) > max_name_bytes { return none }
+  path = "{@disk.path(folder).trim_suffix("/")}/{name}"
+  (kind, target) = try (examine(path) catch e { (Kind.unknown("{e.reason}"), none) })
+  @disk.nodes.push(Node { parent: folder, name, kind })
+  id = Id.at(@disk.nodes, @disk.nodes.size - 1)
+  @disk.nodes[folder].entries[name] = id
+  if target is some(text) { @unresolved[id] = text }
+  id
+}
+
+// Returns what's at the path, and its target if it's a link.
+fn examine(path: Str) -> (Kind, Text?)? {
+  // Their links depend on which process asks, so the server wouldn't see what the scan does.
+  if path is "/proc" | "/sys" { return (:unknown("it's the kernel's own folder"), none) }
+  metadata = try file_details.metadata(on_disk(path), follow: false)
+  match metadata.kind {
+    :file => (:file, none)
+    :folder => (:folder, none)
+    :link => (:link(:nowhere), system.decode_file_name(file_details.link_target(on_disk(path))))
+    else => (:special, none)
+  }
+}
+
+fn Scanner.locate(edit self, path: Str) -> Lead {
+  loop {
+    match @trace(@top(), path, links_before: 0) {
+      :done(lead) => return lead
+      :needs(link) => @resolve_link(link)
+    }
+  }
+}
+
+// Works out a link's Lead, after those of the links on its way. Does nothing for any other node.
+fn Scanner.resolve_link(edit self, link: Id) {
+  if not @unresolved.has(link) { return }
+  var chain: List<Id> = [link], begun = Set.of([link])
+  while chain.last() is some(current) {
+    folder = @disk.nodes[current].parent else panic("/ isn't a link")
+    lead: Lead = match @trace(folder, copy @unresolved[current], links_before: 1) {
+      :done(found) => found
+      :needs(other) if begun.has(other) => :ring(other)
+      :needs(other) => {
+        begun.add(other)
+        chain.push(other)
+        continue
+      }
+    }
+
+    @disk.nodes[current].kind = :link(lead)
+    _ = @unresolved.swap_remove(current)
+    _ = chain.pop()
+  }
+}
+
+type Traced = done(Lead) | needs(Id)
+
+// Follows a path as Linux does, or stops at the first link that isn't resolved yet.
+fn Scanner.trace(edit self, from: Id, path: Str, links_before: Int) -> Traced {
+  var at = if path.starts_with("/") { @top() } else { from }, links = links_before
+  for name in path.split('/') {
+    if @disk.nodes[at].kind is :unknown(_) { break }
+    if @disk.nodes[at].kind is not :folder { return :done(:nowhere) }
+    if name is "" | "." { continue }
+    if name == ".." {
+      at = @disk.nodes[at].parent else at
+      continue
+    }
+
+    at = @look_up(at, name) else return :done(:nowhere)
+    if @unresolved.has(at) { return :needs(at) }
+    if @disk.nodes[at].kind is :link(lead) {
+      :reaches(node, followed) = lead else return :done(lead)
+      at = node
+      links += followed
+      if links > max_links { return :done(:too_many_links) }
+    }
+  }
+
+  :done(:reaches(at, links))
+}

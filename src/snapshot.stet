@@ -1,0 +1,67 @@
+// What the scan saw on disk, and how Linux would look a name up there.
+import system
+
+// Linux refuses a path that takes more links than this (ELOOP), or is longer (ENAMETOOLONG).
+pub const max_links = 40
+const max_path_bytes = 4095
+
+pub type Id = index of Snapshot.nodes
+
+// Where a link, or the path of a mapped folder, leads.
+pub type Lead =
+  | reaches(node: Id, links: Int)  // never a link; `links` is how many were followed to get there
+  | nowhere
+  | too_many_links
+  | ring(Id)  // into links that only lead to each other, with one Id for the whole ring
+
+pub type Kind =
+  | file
+  | folder
+  | link(Lead)
+  | special        // a pipe, a socket or a device, which isn't served
+  | unknown(Text)  // why the scan couldn't look at it, or inside it
+
+// One name in the real tree, where a link is a node of its own. Only / has no parent.
+pub data Node { parent: Id?, name: Text, kind: Kind, entries: Map<Text, Id> = Map() }
+
+pub data Snapshot { nodes: List<Node> }
+
+// How far the lookup of a path has got, and how much of Linux's limits it has used.
+pub data Position { node: Id, links: Int, path_bytes: Int }
+
+// Looks up one more name, following it if it's a link. What's below an unknown node is unknown too.
+pub fn Snapshot.step(self, from: Position, name: Str) -> Position? {
+  if @nodes[from.node].kind is :unknown(_) { return from }
+  entry = try @nodes[from.node].entries.get(name)
+  (node, followed) = try @follow(entry)
+  links = from.links + followed
+  path_bytes = from.path_bytes + 1 + name_bytes(name)
+  if links > max_links or path_bytes > max_path_bytes { return none }
+  Position { node, links, path_bytes }
+}
+
+// Returns what an entry stands for, and the number of links that it takes to get there.
+pub fn Snapshot.follow(self, entry: Id) -> (Id, Int)? {
+  match @nodes[entry].kind {
+    :link(:reaches(node, links)) => (node, links)
+    :link(_) => none
+    else => (entry, 0)
+  }
+}
+
+// Returns the node's absolute path, which has no links before its last name.
+pub fn Snapshot.path(self, id: Id) -> Text {
+  var names = List<Str>(), at = id
+  while @nodes[at].parent is some(parent) {
+    names.push(@nodes[at].name)
+    at = parent
+  }
+
+  names.reverse()
+  "/" + names.join("/")
+}
+
+// A name that isn't UTF-8 is shorter on disk than it is as text.
+pub fn name_bytes(name: Str) -> Int {
+  if name.is_ascii() { name.size } else { system.raw_name_bytes(name).size }
+}
