@@ -1,6 +1,9 @@
 import file_details
 import io
 import system
+import ./rules
+import ./scan
+import ./site { Site }
 
 // Fills the fake disk below /w. An entry is a file, a `folder/` or a `link -> target`.
 pub fn plant(entries: [Str]) {
@@ -15,4 +18,10 @@ pub fn plant(entries: [Str]) {
       io.save(system.any_path(path), name, durable: false)
     }
   }
+}
+
+// The rules' folders are relative to /w.
+pub fn site_of(rule_lines: [Str], entries: [Str]) -> Site {
+  plant(entries)
+  scan.load_site(rules.parse(rule_lines.join("\n")), "/w")
 }

@@ -1,8 +1,11 @@
 // The command line. README.md describes the commands and their exit codes.
 import cli
 import io
-import ./address { Names }
+import ./address
 import ./rules
+import ./scan
+import ./site { Site }
+import ./wording
 
 // Lists the addresses that a web server's rules expose.
 data Options { command: Command }
@@ -12,30 +15,54 @@ type Command =
 
 Options is cli.Cli { command as "COMMAND" }
 
+table Outcome     | exit_code: u8 {
+  fine            | 0
+  needs_attention | 1
+  refused         | 2
+  incomplete      | 3
+}
+
 // The command can't be carried out as it was given.
 type Refusal { message: Text }
 
-fn read_rules(file: cli.File) -> rules.Rules {
-  text = io.read_text(file.path()) catch e { fail Refusal { message: e.unquoted() } }
-  rules.parse(text) catch e {
+fn load(file: cli.File) -> Site {
+  (text, base) = {
+    (io.read_text(file.path()), io.real_path("{file.setting().parent_folder()}"))
+  } catch e {
+    fail Refusal { message: e.unquoted() }
+  }
+
+  parsed = rules.parse(text) catch e {
     fail Refusal { message: "{file.text()}:{e.line}: {e.message}" }
+  }
+
+  scan.load_site(parsed, base)
+}
+
+fn resolve(file: cli.File, text: Str) -> Outcome {
+  wanted = address.parse(text) else fail Refusal { message: "{text} isn't a path such as /a/b" }
+  site = load(file)
+  answer = site.resolve(wanted)
+  Console.print(wording.explanation(site, wanted, answer))
+  match answer {
+    :page(_) | :listing(_) | :redirect => :fine
+    :denied(_) | :not_found => :needs_attention
+    :unknown(_) => :incomplete
   }
 }
 
-fn resolve(file: cli.File, text: Str) -> u8 {
-  wanted = address.parse(text) else fail Refusal { message: "{text} isn't a path such as /a/b" }
-  by_prefix = Map.of(read_rules(file).mappings, mapping => (mapping.prefix, mapping))
-  size = address.longest_prefix(by_prefix, wanted.names) else return 1
-  Console.print(by_prefix[wanted.names[..size]].rule.text())
-  0
+fn run(command: Command) -> Outcome {
+  match command {
+    :resolve(file, text) => resolve(file, text)
+  }
 }
 
 fn main() -> u8 {
   options = cli.read<Options>("survey") catch e { return cli.report(e) }
-  match options.command {
-    :resolve(file, text) => resolve(file, text)
-  } catch e {
+  outcome = run(options.command) catch e {
     io.print_error("survey: {e.message}")
-    2
+    Outcome.refused
   }
+
+  outcome.exit_code
 }

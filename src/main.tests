@@ -12,3 +12,15 @@ test "bad rules and bad addresses are refused" with scenarios {
     expect run_command("resolve bad a") == refused("a isn't a path such as /a/b")
   })
 }
+
+test "resolve shows the answer and the rules behind it" with scenarios {
+  files: [(Str, [u8])] = [("etc/rules", "extensions .html\nmap /a ../x d"), ("x/p.html", "")]
+  scenarios.run(main, autostart: false, files: files, () => {
+    expect run_command("resolve etc/rules /a/p") == CommandResult {
+      stdout: "/a/p serves /here/x/p.html\n  line 2: map /a ../x d\n  line 1: extensions .html\n",
+    }
+
+    expect run_command("resolve etc/rules /b")
+      == CommandResult { exit_code: 1, stdout: "/b is not found\n  no prefix matches\n" }
+  })
+}

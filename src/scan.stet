@@ -3,6 +3,8 @@
 import file_details
 import io
 import system
+import ./rules { Rules }
+import ./site { Mount, Site }
 import ./snapshot { Id, Kind, Lead, Node, Snapshot, max_links, name_bytes }
 
 const max_name_bytes = 255  // Linux's NAME_MAX
@@ -13,10 +15,28 @@ type Scanner {
   unresolved: Map<Id, Text> = Map(),
 }
 
-// `leads` says where each of the absolute paths in `folders` leads.
-pub data Scanned { disk: Snapshot, leads: List<Lead> }
+// `base` is the absolute path of the folder that the rules' relative paths start from.
+pub fn load_site(rules: Rules, base: Str) -> Site {
+  paths = rules.mappings.map(mapping => absolute_path(base, mapping.folder))
+  scanned = scan(paths)
+  Scanned { disk, leads } = take scanned
+  var site = Site { disk, mounts: Map() }
+  for i, mapping in rules.mappings {
+    site.mounts[mapping.prefix] = Mount { mapping, path: paths[i], lead: leads[i] }
+  }
 
-pub fn scan(folders: [Text]) -> Scanned {
+  site
+}
+
+fn absolute_path(base: Str, folder: Str) -> Text {
+  whole: Text = if folder.starts_with("/") { folder } else { "{base.trim_suffix("/")}/{folder}" }
+  whole.trim_suffix("/")
+}
+
+// `leads` says where each of the absolute paths in `folders` leads.
+data Scanned { disk: Snapshot, leads: List<Lead> }
+
+fn scan(folders: [Text]) -> Scanned {
   var scanner = Scanner {
     disk: Snapshot { nodes: [Node { parent: none, name: "", kind: :folder }] },
   }

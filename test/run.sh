@@ -18,6 +18,7 @@ expect_text() {
   grep -qF -- "$2" "$1" || { echo "expected '$2' in $1, but got: $(cat "$1")"; exit 1; }
 }
 
+mkdir art
 printf 'map /art art art\n' > rules
 expect_exit 0 "$PROGRAM" resolve rules /art/
 expect_text out 'line 1: map /art art art'

@@ -1,0 +1,110 @@
+// The forward direction: what the server answers for an address. This is the one definition of the
+// server's behavior, and the survey asks it about every address before listing one.
+import ./address { Address, Names, longest_prefix }
+import ./rules { Mapping, Rule, Settings }
+import ./snapshot { Id, Lead, Position, Snapshot, name_bytes }
+
+// A mapping, and where its folder is. `path` is that folder as the server would spell it.
+pub data Mount { mapping: Mapping, path: Text, lead: Lead }
+
+// The mounts are keyed by prefix, in the order of the rules file.
+pub data Site { disk: Snapshot, mounts: Map<Names, Mount> }
+
+pub type Way = name | index | extension
+
+// `name` is the entry that the server opens, which may be a link to `node`.
+pub data Page { node: Id, name: Text, way: Way }
+
+pub type Answer =
+  | page(Page)
+  | listing(Id)
+  | redirect  // to the same address with a slash
+  | denied(Rule)
+  | not_found
+  | unknown(Id)  // the answer depends on something that the scan couldn't see
+
+pub fn Site.mount_for(self, names: [Text]) -> read Mount? {
+  size = try longest_prefix(@mounts, names)
+  @mounts[names[..size]]
+}
+
+pub fn Site.resolve(self, wanted: Address) -> Answer {
+  // The mapping with the longest matching prefix answers alone, even when it has nothing there.
+  claim every size in 0..=wanted.names.size {
+    if is_longest_match(@mounts, wanted.names, size) {
+      result == @answer(@mounts[wanted.names[..size]], wanted.names[size..], wanted.ends_in_slash)
+    }
+  }
+
+  claim if result is not :not_found {
+    any size in 0..=wanted.names.size { @mounts.has(wanted.names[..size]) }
+  }
+
+  size = longest_prefix(@mounts, wanted.names) else return :not_found
+  @answer(@mounts[wanted.names[..size]], wanted.names[size..], wanted.ends_in_slash)
+}
+
+spec fn is_longest_match(mounts: Map<Names, Mount>, names: [Text], size: Int) -> Bool {
+  0 <= size <= names.size
+    and mounts.has(names[..size])
+    and every longer in size + 1..=names.size { not mounts.has(names[..longer]) }
+}
+
+// Returns none if the mapping's folder isn't there, or isn't a folder.
+pub fn Site.root(self, mount: Mount) -> Position? {
+  :reaches(node, links) = mount.lead else return none
+  if @disk.nodes[node].kind is :file | :special { return none }
+  Position { node, links, path_bytes: name_bytes(mount.path) }
+}
+
+// What one mapping answers for the names that follow its prefix.
+pub fn Site.answer(self, mount: Mount, rest: [Text], ends_in_slash: Bool) -> Answer {
+  settings = mount.mapping.settings
+  for name in rest {
+    if settings.denial(name) is some(rule) { return :denied(rule) }
+  }
+
+  var folder = @root(mount) else return :not_found
+  if rest.is_empty() and not ends_in_slash { return :redirect }
+  depth = if ends_in_slash { rest.size } else { rest.size - 1 }
+  for name in rest[..depth] { folder = @disk.step(folder, name) else return :not_found }
+
+  match @disk.nodes[folder.node].kind {
+    :folder => @answer_in(settings, folder, rest.get(depth))
+    :unknown(_) => :unknown(folder.node)
+    :file | :link(_) | :special => :not_found
+  }
+}
+
+// The answer for the last name of an address, or for none if the address ends with the folder.
+pub fn Site.answer_in(self, settings: Settings, folder: Position, last: read Text?) -> Answer {
+  if last is some(name) {
+    if @try_page(settings, folder, name, :name) is some(found) { return found }
+    if @disk.step(folder, name) is some(at) and @disk.nodes[at.node].kind is :folder {
+      return :redirect
+    }
+
+    for extension in settings.extensions {
+      if @try_page(settings, folder, name + extension, :extension) is some(found) { return found }
+    }
+
+    return :not_found
+  }
+
+  for name in settings.index_names {
+    if @try_page(settings, folder, name, :index) is some(found) { return found }
+  }
+
+  if settings.shows_listings { :listing(folder.node) } else { :denied(settings.listing_rule) }
+}
+
+// Returns none if the name isn't that of a file which may be served, so that the server tries on.
+fn Site.try_page(self, settings: Settings, folder: Position, name: Str, way: Way) -> Answer? {
+  if settings.denial(name) is not none { return none }
+  at = try @disk.step(folder, name)
+  match @disk.nodes[at.node].kind {
+    :file => :page(Page { node: at.node, name, way })
+    :unknown(_) => :unknown(at.node)
+    :folder | :link(_) | :special => none
+  }
+}

@@ -1,0 +1,65 @@
+import system { FakeDisk }
+import ./address
+import ./helpers { site_of }
+import ./wording
+
+with Fs, Disk, FileInfo, FileControl = FakeDisk.new()
+
+fn Site.get(self, text: Str) -> Text {
+  wording.describe(self, @resolve(address.parse(text) else panic("a bad address in a test")))
+}
+
+test "the longest prefix answers alone, and matches only whole names" {
+  site = site_of(
+    ["map /art art a", "map / www c", "map /art/history history h"],
+    ["www/art/old", "www/arts/x", "art/x", "art/history/x", "art/history2", "history/x"],
+  )
+  expect site.get("/art/x") == "serves /w/art/x"
+  expect site.get("/arts/x") == "serves /w/www/arts/x"
+  expect site.get("/art/history/x") == "serves /w/history/x"
+  expect site.get("/art/history2") == "serves /w/art/history2"
+  expect site.get("/art/old") == "is not found"
+  expect site.get("/art") == "redirects to the same address with a slash"
+}
+
+test "a folder shows its first index page, or else a listing if those are on" {
+  site = site_of(
+    ["index one two", "map /on x d", "map /off x d", " listing off"],
+    ["x/one", "x/two", "x/a/one/", "x/a/two", "x/b/one -> gone"],
+  )
+  expect site.get("/on/") == "serves /w/x/one"
+  expect site.get("/on/a/") == "serves /w/x/a/two"
+  expect site.get("/on/b/") == "lists /w/x/b"
+  expect site.get("/off/b/") == "is refused"
+  expect site.get("/on/one/") == "is not found"
+}
+
+test "an exact name comes before an extension, and extensions are tried in order" {
+  site = site_of(
+    ["extensions .html .php", "map / x d"],
+    ["x/a", "x/a.html", "x/b.html", "x/b.php", "x/c.php", "x/d/", "x/d.html"],
+  )
+  expect site.get("/a") == "serves /w/x/a"
+  expect site.get("/b") == "serves /w/x/b.html"
+  expect site.get("/c") == "serves /w/x/c.php"
+  expect site.get("/d") == "redirects to the same address with a slash"
+  expect site.get("/b/") == "is not found"
+}
+
+test "a denied name is never served, even as an index page or through an extension" {
+  site =
+    site_of(["deny *.html .git", "extensions .html", "map / x d"], ["x/index.html", "x/.git/HEAD"])
+  expect site.get(each("/index.html", "/.git/HEAD")) == "is refused"
+  expect site.get("/index") == "is not found"
+  expect site.get("/") == "lists /w/x"
+}
+
+test "an address stops working where Linux stops following links" {
+  site = site_of(["map / x d"], ["x/f", "x/s -> ."])
+  expect site.get("/s".repeat(40) + "/f") == "serves /w/x/f"
+  expect site.get("/s".repeat(41) + "/f") == "is not found"
+}
+
+test "a mapping with no folder serves nothing" {
+  expect site_of(["map / {each("gone", "file")} d"], ["file"]).get("/") == "is not found"
+}

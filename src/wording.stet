@@ -1,0 +1,59 @@
+// How files, answers and rules are written for people.
+import system
+import ./address { Address }
+import ./rules { Mapping, Rule }
+import ./site { Answer, Site }
+import ./snapshot { Id }
+
+// Editors choose file names, so a name mustn't be able to forge a line or steer a terminal.
+pub fn printable(text: Str) -> Text {
+  var shown = ""
+  for c in text.chars {
+    if c == '\\' or c.is_unsafe_to_print() {
+      for byte in system.raw_name_bytes("{c}") { shown.add("\\x{Int(byte).hex(2)}") }
+    } else {
+      shown.push_char(c)
+    }
+  }
+
+  shown
+}
+
+pub fn path(site: Site, node: Id) -> Text { printable(site.disk.path(node)) }
+
+pub fn describe(site: Site, answer: Answer) -> Text {
+  match answer {
+    :page(page) => "serves {path(site, page.node)}"
+    :listing(folder) => "lists {path(site, folder)}"
+    :redirect => "redirects to the same address with a slash"
+    :denied(_) => "is refused"
+    :not_found => "is not found"
+    :unknown(node) => "depends on {path(site, node)}, which couldn't be surveyed"
+  }
+}
+
+// The rules that made a mapping give this answer.
+pub fn reasons(mapping: Mapping, answer: Answer) -> List<Rule> {
+  settings = mapping.settings
+  others: List<Rule> = match answer {
+    :page(page) => match page.way {
+      :name => []
+      :index => [settings.index_rule]
+      :extension => [settings.extensions_rule]
+    }
+    :listing(_) => [settings.index_rule, settings.listing_rule]
+    :denied(rule) => [rule]
+    :redirect | :not_found | :unknown(_) => []
+  }
+
+  [mapping.rule] + others
+}
+
+pub fn explanation(site: Site, wanted: Address, answer: Answer) -> Text {
+  var text = "{wanted.text()} {describe(site, answer)}"
+  mount = site.mount_for(wanted.names) else return "{text}\n  no prefix matches"
+  for rule in reasons(mount.mapping, answer) { text.add("\n  {rule.text()}") }
+  text
+}
+
+expect printable("a\tb\n\\é\u{1b}" + system.decode_file_name([0xff])) == `a\x09b\x0a\x5cé\x1b\xff`
