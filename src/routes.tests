@@ -1,0 +1,47 @@
+import system { FakeDisk }
+import ./helpers { site_of }
+
+with Fs, Disk, FileInfo, FileControl = FakeDisk.new()
+
+fn routes_in(rule_lines: [Str], entries: [Str]) -> Text {
+  site = site_of(rule_lines, entries)
+  find(site, loops.find(site.disk))
+    .map(route => {
+      mark = match route.standing {
+        :ordinary => ""
+        :spare => " (spare)"
+        :hidden => " (hidden)"
+      }
+
+      "/{route.names.join("/")}{mark}"
+    })
+    .join(", ")
+}
+
+test "a link to a folder is another route, unless it leads back" {
+  expect routes_in(["deny no", "map / x d"], ["x/a/up -> ..", "x/b -> a", "x/no/"]) == "/, /a, /b"
+}
+
+test "a second link of a loop is followed only to a folder with no other route" {
+  ring: List<Str> = ["a/b -> ../b", "b/c -> ../c", "c/a -> ../a"]
+  expect routes_in(["map / a d"], ring) == "/, /b, /b/c (spare)"
+  expect routes_in(["map / . d"], []) == "/, /a, /b, /c, /a/b, /b/c, /c/a"
+}
+
+test "a longer prefix hides a folder, unless it maps that same folder" {
+  expect routes_in(["map / x d", "map /a y e", "map /b x/b e"], ["x/a/s/", "x/b/s/", "y/"])
+    == "/, /a (hidden), /a/s (hidden), /a, /b, /b/s"
+}
+
+test "a loop that gets around another mapping is followed" {
+  expect routes_in(["map / x d", "map /a y e"], ["x/a/", "x/s -> .", "y/"])
+    == "/, /a (hidden), /s (spare), /s/a (spare), /a"
+}
+
+test "twelve folders that all link to each other have few routes" {
+  for from in 0..12 {
+    for to in 0..12 { helpers.plant(["{from}/{to} -> ../{to}"]) }
+  }
+
+  expect routes_in(["map / . d"], []).count(",") + 1 == 1 + 12 + 12 * 11
+}
