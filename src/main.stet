@@ -5,12 +5,14 @@ import ./address
 import ./rules
 import ./scan
 import ./site { Site }
+import ./survey { Survey }
 import ./wording
 
 // Lists the addresses that a web server's rules expose.
 data Options { command: Command }
 
 type Command =
+  | list(rules: cli.File)                    // print every address that's served, and its file
   | resolve(rules: cli.File, address: Text)  // show what one address leads to
 
 Options is cli.Cli { command as "COMMAND" }
@@ -39,6 +41,17 @@ fn load(file: cli.File) -> Site {
   scan.load_site(parsed, base)
 }
 
+fn list(file: cli.File) -> Outcome {
+  survey = Survey(load(file))
+  var rows = survey.served.map(offer => wording.row(survey.site, offer))
+  rows.sort()
+  io.with_stdout(add => {
+    for row in rows { add(row) }
+  })
+
+  :fine
+}
+
 fn resolve(file: cli.File, text: Str) -> Outcome {
   wanted = address.parse(text) else fail Refusal { message: "{text} isn't a path such as /a/b" }
   site = load(file)
@@ -53,15 +66,23 @@ fn resolve(file: cli.File, text: Str) -> Outcome {
 
 fn run(command: Command) -> Outcome {
   match command {
+    :list(file) => list(file)
     :resolve(file, text) => resolve(file, text)
   }
+}
+
+fn complain(message: Str, outcome: Outcome) -> Outcome {
+  io.print_error("survey: {message}")
+  outcome
 }
 
 fn main() -> u8 {
   options = cli.read<Options>("survey") catch e { return cli.report(e) }
   outcome = run(options.command) catch e {
-    io.print_error("survey: {e.message}")
-    Outcome.refused
+    match e {
+      Refusal(refusal) => complain(refusal.message, :refused)
+      io.Error(failure) => complain(failure.unquoted(), :incomplete)
+    }
   }
 
   outcome.exit_code

@@ -24,3 +24,20 @@ test "resolve shows the answer and the rules behind it" with scenarios {
       == CommandResult { exit_code: 1, stdout: "/b is not found\n  no prefix matches\n" }
   })
 }
+
+test "list prints one sorted line for each address" with scenarios {
+  files: [(Str, [u8])] = [
+    ("rules", "extensions .html\nmap /a x art"),
+    ("x/index.html", ""),
+    ("x/old/a\tb", ""),
+  ]
+  scenarios.run(main, autostart: false, files: files, () => {
+    expect run_command("list rules") == CommandResult {
+      stdout: "/a/\tindex\tart\t/here/x/index.html\n"
+        + "/a/index\textension\tart\t/here/x/index.html\n"
+        + "/a/index.html\tname\tart\t/here/x/index.html\n"
+        + "/a/old/\tlisting\tart\t/here/x/old\n"
+        + "/a/old/a%09b\tname\tart\t/here/x/old/a\\x09b\n",
+    }
+  })
+}

@@ -79,6 +79,7 @@ pub fn Site.answer(self, mount: Mount, rest: [Text], ends_in_slash: Bool) -> Ans
 // The answer for the last name of an address, or for none if the address ends with the folder.
 pub fn Site.answer_in(self, settings: Settings, folder: Position, last: read Text?) -> Answer {
   if last is some(name) {
+    if settings.denial(name) is some(rule) { return :denied(rule) }
     if @try_page(settings, folder, name, :name) is some(found) { return found }
     if @disk.step(folder, name) is some(at) and @disk.nodes[at.node].kind is :folder {
       return :redirect

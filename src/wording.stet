@@ -4,6 +4,7 @@ import ./address { Address }
 import ./rules { Mapping, Rule }
 import ./site { Answer, Site }
 import ./snapshot { Id }
+import ./survey { Offer }
 
 // Editors choose file names, so a name mustn't be able to forge a line or steer a terminal.
 pub fn printable(text: Str) -> Text {
@@ -54,6 +55,13 @@ pub fn explanation(site: Site, wanted: Address, answer: Answer) -> Text {
   mount = site.mount_for(wanted.names) else return "{text}\n  no prefix matches"
   for rule in reasons(mount.mapping, answer) { text.add("\n  {rule.text()}") }
   text
+}
+
+// One line of the full list: the address, how it's served, the department and the file or folder.
+pub fn row(site: Site, offer: Offer) -> Text {
+  way = if offer.answer is :page(page) { page.way.name } else { "listing" }
+  department = offer.mapping(site).department
+  "{offer.address.text()}\t{way}\t{department}\t{path(site, offer.node())}\n"
 }
 
 expect printable("a\tb\n\\é\u{1b}" + system.decode_file_name([0xff])) == `a\x09b\x0a\x5cé\x1b\xff`

@@ -1,0 +1,112 @@
+// The backward direction: from each file to the addresses that reach it.
+import ./address { Address }
+import ./loops { Loops }
+import ./routes { Route }
+import ./rules { Mapping, Settings }
+import ./site { Answer, Site }
+import ./snapshot { Id }
+
+// An address, and the page or listing that the mapping of its first `prefix_size` names has for it.
+pub data Offer { address: Address, prefix_size: Size, answer: Answer }
+
+pub fn Offer.mapping(self, site: Site) -> read Mapping {
+  site.mounts[@address.names[..@prefix_size]].mapping
+}
+
+// The file or folder that the offer shows.
+pub fn Offer.node(self) -> Id {
+  shown_by(@answer) else panic("an offer is a page or a listing")
+}
+
+fn shown_by(answer: Answer) -> Id? {
+  match answer {
+    :page(page) => page.node
+    :listing(folder) => folder
+    :redirect | :denied(_) | :not_found | :unknown(_) => none
+  }
+}
+
+pub type Survey {
+  pub readonly site: Site,
+  pub readonly loops: Loops,
+  pub readonly routes: List<Route>,
+  pub readonly served: List<Offer>,
+  pub readonly hidden: List<Offer>,
+}
+  // Every listed address resolves forward to exactly what's shown.
+  claim every offer in @served { @site.resolve(offer.address) == offer.answer }
+  // A page is hidden only at an address that doesn't lead to it.
+  claim every offer in @hidden {
+    shown_by(@site.resolve(offer.address)) != shown_by(offer.answer)
+  }
+
+pub fn Survey.new(take site: Site) -> Survey {
+  found_loops = loops.find(site.disk)
+  all_routes = routes.find(site, found_loops)
+  var served = List<Offer>(), hidden = List<Offer>(), listed = Set<Id>()
+
+  // Spare routes come last, since they only supply what every other route has missed.
+  for wants_spares in [false, true] {
+    for route in all_routes {
+      if (route.standing is :spare) != wants_spares { continue }
+      for (entry, offer) in offers(site, route) {
+        if wants_spares and listed.has(entry) { continue }
+        actual = site.resolve(offer.address)
+        if address.longest_prefix(site.mounts, offer.address.names) == route.prefix_size {
+          if actual != offer.answer { panic("an address doesn't lead back to its own file") }
+          listed.add(entry)
+          served.push(offer)
+        } else if not wants_spares
+            and offer.answer is :page(_)
+            and shown_by(actual) != shown_by(offer.answer) {
+          hidden.push(offer)
+        }
+      }
+    }
+  }
+
+  Survey { site, loops: found_loops, routes: all_routes, served, hidden }
+}
+
+// What the route's mapping would serve from its folder if there were no other mapping. Each offer
+// comes with its entry in that folder, or with the folder itself for a listing.
+fn offers(site: Site, route: Route) -> List<(Id, Offer)> {
+  settings = route.mount(site).mapping.settings
+  entries = site.disk.nodes[route.position.node].entries
+  var found = List<(Id, Offer)>()
+
+  front = offer_at(site, settings, route, none)
+  if front.answer is :listing(folder) { found.push((folder, front)) }
+  if front.answer is :page(page) { found.push((entries[page.name], front)) }
+
+  for name, entry in entries {
+    for last in last_names(settings, name) {
+      offer = offer_at(site, settings, route, last)
+      if offer.answer is :page(page) and page.name == name { found.push((entry, offer)) }
+    }
+  }
+
+  found
+}
+
+fn offer_at(site: Site, settings: Settings, route: Route, last: Text?) -> Offer {
+  var names = route.names
+  if last is some(name) { names.push(name) }
+  Offer {
+    address: Address { names, ends_in_slash: last is none },
+    prefix_size: route.prefix_size,
+    answer: site.answer_in(settings, route.position, last),
+  }
+}
+
+// The last names of the addresses that might reach a file of this name.
+fn last_names(settings: Settings, file_name: Str) -> List<Text> {
+  var names: List<Text> = [file_name]
+  for extension in settings.extensions {
+    if file_name.strip_suffix(extension) is some(stem) and stem is not "" | "." | ".." {
+      names.push_unique(stem)
+    }
+  }
+
+  names
+}
