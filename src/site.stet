@@ -78,6 +78,14 @@ pub fn Site.answer(self, mount: Mount, rest: [Text], ends_in_slash: Bool) -> Ans
 
 // The answer for the last name of an address, or for none if the address ends with the folder.
 pub fn Site.answer_in(self, settings: Settings, folder: Position, last: read Text?) -> Answer {
+  // A name leads only to the file of that name, or of that name and one of the extensions.
+  claim if last is some(name) and result is :page(page) {
+    page.name == name or any extension in settings.extensions { page.name == name + extension }
+  }
+
+  // A denied name is never opened, even as an index page or through an extension.
+  claim if result is :page(page) { settings.denial(page.name) is none }
+
   if last is some(name) {
     if settings.denial(name) is some(rule) { return :denied(rule) }
     if @try_page(settings, folder, name, :name) is some(found) { return found }

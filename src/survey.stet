@@ -3,8 +3,8 @@ import ./address { Address }
 import ./loops { Loops }
 import ./routes { Route }
 import ./rules { Mapping, Settings }
-import ./site { Answer, Site }
-import ./snapshot { Id }
+import ./site { Answer, Page, Site }
+import ./snapshot { Id, Position }
 
 // An address, and the page or listing that the mapping of its first `prefix_size` names has for it.
 pub data Offer { address: Address, prefix_size: Size, answer: Answer }
@@ -101,6 +101,13 @@ fn offer_at(site: Site, settings: Settings, route: Route, last: Text?) -> Offer 
 
 // The last names of the addresses that might reach a file of this name.
 fn last_names(settings: Settings, file_name: Str) -> List<Text> {
+  claim result.has(file_name)
+  claim every extension in settings.extensions {
+    if file_name.strip_suffix(extension) is some(stem) and stem is not "" | "." | ".." {
+      result.has(stem)
+    }
+  }
+
   var names: List<Text> = [file_name]
   for extension in settings.extensions {
     if file_name.strip_suffix(extension) is some(stem) and stem is not "" | "." | ".." {
@@ -109,4 +116,19 @@ fn last_names(settings: Settings, file_name: Str) -> List<Text> {
   }
 
   names
+}
+
+// Working backward misses nothing: any name that the server answers with a page is among those that
+// the survey tries for that page's file.
+pub proof fn no_name_is_missed(
+  site: Site,
+  settings: Settings,
+  folder: Position,
+  last: Text,
+  page: Page,
+) {
+  require last is not "" | "." | ".."
+  require site.answer_in(settings, folder, last) == :page(page)
+
+  claim last_names(settings, page.name).has(last)
 }
