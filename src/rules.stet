@@ -12,6 +12,15 @@ pub fn Rule.text(self) -> Text {
 // A wildcard for one name in a path.
 pub data Pattern { wildcard: Text, rule: Rule }
 
+// What Emacs, Vim, nano, office suites, patch, people and version control leave behind.
+const usual_backups: List<Text> = [
+  "*~", "#*#", ".*.sw?", "*.swp", "*.save", "*.save.?", "~$*", ".~lock.*", "*.orig", "*.rej",
+  "*.bak", "*.backup", "*.old", "*.tmp", ".git", ".svn", ".hg",
+]
+
+const built_in_backups: List<Pattern> =
+  usual_backups.map(wildcard => Pattern { wildcard, rule: Rule { words: "backups {wildcard}" } })
+
 pub data Settings {
   index_names: List<Text> = ["index.html"],
   index_rule: Rule = Rule { words: "index index.html" },
@@ -20,6 +29,7 @@ pub data Settings {
   shows_listings: Bool = true,
   listing_rule: Rule = Rule { words: "listing on" },
   denied: List<Pattern> = [],
+  backups: List<Pattern> = built_in_backups,  // in lower case, since they ignore case
 }
 
 // Returns the rule that makes the server refuse this name, if there is one.
@@ -116,6 +126,7 @@ fn Settings.apply(edit self, words: [Text], line: Int, rule: Rule) {
       @listing_rule = rule
     }
     "deny" => @denied.append(parse_patterns(values, line, rule))
+    "backups" => @backups.append(parse_patterns(values.map(v => v.lower_ascii()), line, rule))
     else => fail Mistake { line, message: "there is no rule called {quoted(words[0])}" }
   }
 }

@@ -1,5 +1,5 @@
 // The backward direction: from each file to the addresses that reach it.
-import ./address { Address }
+import ./address { Address, Names }
 import ./loops { Loops }
 import ./routes { Route }
 import ./rules { Mapping, Settings }
@@ -11,6 +11,14 @@ pub data Offer { address: Address, prefix_size: Size, answer: Answer }
 
 pub fn Offer.mapping(self, site: Site) -> read Mapping {
   site.mounts[@address.names[..@prefix_size]].mapping
+}
+
+// The path that the server opens, below the mapping's folder.
+pub fn Offer.names_on_disk(self) -> Names {
+  var names = copy @address.names[@prefix_size..]
+  if not @address.ends_in_slash { _ = names.pop() }
+  if @answer is :page(page) { names.push(page.name) }
+  names
 }
 
 // The file or folder that the offer shows.

@@ -1,0 +1,162 @@
+// What a department should know about its part of the survey.
+import glob
+import ./address { Names }
+import ./rules { Mapping, Pattern, Rule }
+import ./site { Site }
+import ./snapshot { Id }
+import ./survey { Offer, Survey }
+import ./wording
+
+// A report has its sections in this order.
+pub table Topic | heading: Str {
+  backup        | "Backups and leftovers open to the public"
+  hidden        | "Pages hidden by another mapping"
+  hiding        | "Mappings that hide another department's pages"
+  listing       | "Folders that show a raw listing"
+}
+
+// `subject` is usually a path. `rules` begins with the department's own mapping.
+pub data Finding {
+  department: Text,
+  topic: Topic,
+  subject: Text,
+  details: List<Text>,
+  rules: List<Rule>,
+}
+
+pub fn find(survey: Survey) -> List<Finding> {
+  backups(survey) + hidden_pages(survey) + hiding_mappings(survey) + listings(survey)
+}
+
+fn Finding.new(
+  mapping: Mapping,
+  topic: Topic,
+  subject: Str,
+  details: [Text],
+  others: [Rule] = [],
+) -> Finding {
+  Finding {
+    department: mapping.department,
+    topic,
+    subject,
+    details: copy details,
+    rules: [mapping.rule] + others,
+  }
+}
+
+// The offers of one mapping that expose the same thing.
+type Exposure { first: Offer, count: Int = 0 }
+
+fn Exposure.text(self) -> Text {
+  more = (@count - 1).with_noun("other address", "other addresses")
+  if @count == 1 { "at {@first.address.text()}" } else { "at {@first.address.text()} and {more}" }
+}
+
+fn backups(survey: Survey) -> List<Finding> {
+  site = survey.site
+  var found = Map<(Names, Id), (Exposure, Rule)>()
+  for offer in survey.served {
+    (node, rule) = backup_behind(site, offer) else continue
+    key = (offer.mapping(site).prefix, node)
+    found.get_or_insert_by(key, () => (Exposure { first: offer }, rule)).0.count += 1
+  }
+
+  found.map(((prefix, node), (exposure, rule)) => {
+    Finding(
+      site.mounts[prefix].mapping,
+      :backup,
+      wording.path(site, node),
+      [exposure.text()],
+      [rule],
+    )
+  })
+}
+
+// Returns the outermost backup on the way to what's offered, so that all of a folder such as .git
+// is one finding. A link counts by its own name and by its target's.
+fn backup_behind(site: Site, offer: Offer) -> (Id, Rule)? {
+  mount = site.mounts[offer.address.names[..offer.prefix_size]]
+  patterns = mount.mapping.settings.backups
+  var at = (site.root(mount) else panic("a mapping that serves has a folder")).node
+  for name in offer.names_on_disk() {
+    entry = site.disk.nodes[at].entries[name]
+    at = (site.disk.follow(entry) else panic("a served link leads somewhere")).0
+    if backup_rule(patterns, name) is some(rule) { return (entry, rule) }
+    if at != entry and backup_rule(patterns, site.disk.nodes[at].name) is some(rule) {
+      return (at, rule)
+    }
+  }
+
+  none
+}
+
+fn backup_rule(patterns: [Pattern], name: Str) -> Rule? {
+  lower = name.lower_ascii()
+  patterns.first_where(pattern => glob.matches_wildcard(pattern.wildcard, lower))?.rule
+}
+
+fn listings(survey: Survey) -> List<Finding> {
+  site = survey.site
+  var found = Map<(Names, Id), Exposure>()
+  for offer in survey.served {
+    :listing(folder) = offer.answer else continue
+    found.get_or_insert((offer.mapping(site).prefix, folder), Exposure { first: offer }).count += 1
+  }
+
+  found.map(((prefix, folder), exposure) => {
+    mapping = site.mounts[prefix].mapping
+    why = wording.reasons(mapping, exposure.first.answer)[1..]
+    Finding(mapping, :listing, wording.path(site, folder), [exposure.text()], why)
+  })
+}
+
+fn hider(site: Site, offer: Offer) -> read Mapping {
+  (site.mount_for(offer.address.names) else panic("a longer prefix hides it")).mapping
+}
+
+fn hidden_pages(survey: Survey) -> List<Finding> {
+  site = survey.site
+  var found = Map<(Names, Names, Id), List<Text>>(), elsewhere = Map<Id, Text?>()
+  for offer in survey.hidden {
+    key = (offer.mapping(site).prefix, hider(site, offer).prefix, offer.node())
+    instead = wording.describe(site, site.resolve(offer.address))
+    found.get_or_insert(key, []).push("{offer.address.text()} {instead}")
+    elsewhere[offer.node()] = none
+  }
+
+  for offer in survey.served {
+    if edit elsewhere.get(offer.node()) is some(known) and known is none {
+      known = offer.address.text()
+    }
+  }
+
+  found.map(((prefix, hiding_prefix, node), taken) => {
+    remedy: Text = if elsewhere[node] is some(other) {
+      "still served at {other}"
+    } else {
+      "no address leads to it"
+    }
+
+    Finding(site.mounts[prefix].mapping, :hidden, wording.path(site, node), taken + [remedy], [
+      site.mounts[hiding_prefix].mapping.rule,
+    ])
+  })
+}
+
+// The department that does the hiding may be the only one that can undo it.
+fn hiding_mappings(survey: Survey) -> List<Finding> {
+  site = survey.site
+  var pages = Map<(Names, Names), Set<Id>>()
+  for offer in survey.hidden {
+    (loser, winner) = (offer.mapping(site), hider(site, offer))
+    if loser.department == winner.department { continue }
+    pages.get_or_insert((winner.prefix, loser.prefix), Set()).add(offer.node())
+  }
+
+  pages.map(((winning, losing), nodes) => {
+    loser = site.mounts[losing].mapping
+    subject = address.Address { names: winning, ends_in_slash: true }.text()
+    detail = "hides {nodes.size.with_noun("page", "pages")} of {loser.department}"
+    Finding(site.mounts[winning].mapping, :hiding, subject, [detail], [loser.rule])
+  })
+}

@@ -1,0 +1,68 @@
+import system { FakeDisk }
+import ./helpers { site_of }
+
+with Fs, Disk, FileInfo, FileControl = FakeDisk.new()
+
+fn found(rule_lines: [Str], entries: [Str]) -> List<Text> {
+  find(Survey(site_of(rule_lines, entries))).map(finding => {
+    lines = finding.details + finding.rules.map(rule => rule.text())
+    "{finding.department} {finding.topic.name} {finding.subject} | {lines.join(" | ")}"
+  })
+}
+
+test "each editor's backup is found" {
+  name =
+    each("a.html~", "#a#", ".a.html.swp", ".a.swo", "a.php.save", "~$a.docx", "A.BAK", "a.orig")
+  [finding] = found(["listing off", "map / x d"], ["x/{name}", "x/bakery", "x/a.swf"])
+    else panic("expected one finding")
+  expect finding.starts_with("d backup /w/x/{name} | ")
+}
+
+test "a backup that's denied or hidden isn't open to the public" {
+  expect found(["listing off", "deny *~", "map / x d", "map /a y d"], ["x/f~", "x/a/g.bak", "y/"])
+    .all(finding => finding.starts_with("d hidden /w/x/a/g.bak"))
+}
+
+test "a backup is found behind a link or an extension, and a whole folder is one finding" {
+  expect found(
+    ["listing off", "extensions .copy", "backups *.COPY", "deny *~", "map / x d"],
+    ["x/.git/HEAD", "x/.git/refs/a.bak", "x/f~", "x/l -> f~", "x/p.copy"],
+  )
+    == [
+      "d backup /w/x/f~ | at /l | line 5: map / x d | built in: backups *~",
+      "d backup /w/x/p.copy | at /p.copy and 1 other address | line 5: map / x d | line 3: backups *.COPY",
+      "d backup /w/x/.git | at /.git/HEAD and 1 other address | line 5: map / x d | built in: backups .git",
+    ]
+}
+
+test "each department that exposes a backup is told" {
+  expect found(["listing off", "map /a x d", "map /b x e"], ["x/f~"]) == [
+    "d backup /w/x/f~ | at /a/f~ | line 2: map /a x d | built in: backups *~",
+    "e backup /w/x/f~ | at /b/f~ | line 3: map /b x e | built in: backups *~",
+  ]
+}
+
+test "a hidden page is reported to its department, and the other one is told too" {
+  expect found(["listing off", "map / x d", "map /a y e"], ["x/a/f", "y/f"]) == [
+    "d hidden /w/x/a/f | /a/f serves /w/y/f | no address leads to it | line 2: map / x d | line 3: map /a y e",
+    "e hiding /a/ | hides 1 page of d | line 3: map /a y e | line 2: map / x d",
+  ]
+}
+
+test "a page that loses only its short address is still served at the other" {
+  expect found(["listing off", "extensions .html", "map / x d", "map /a y d"], ["x/a.html", "y/"])
+    == [
+      "d hidden /w/x/a.html | /a redirects to the same address with a slash | still served at /a.html | line 3: map / x d | line 4: map /a y d",
+    ]
+}
+
+test "a subfolder that's mapped at its own address hides nothing" {
+  expect found(["listing off", "map / x d", "map /a x/a e"], ["x/a/f"]) == []
+}
+
+test "a folder with no index page is reported where listings are on" {
+  expect found(["map /a x d", "map /b x e", " listing off"], ["x/index.html", "x/s/", "x/t -> s"])
+    == [
+      "d listing /w/x/s | at /a/s/ and 1 other address | line 1: map /a x d | built in: index index.html | built in: listing on",
+    ]
+}
