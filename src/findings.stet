@@ -1,6 +1,7 @@
 // What a department should know about its part of the survey.
 import glob
 import ./address { Names }
+import ./routes { Route }
 import ./rules { Mapping, Pattern, Rule }
 import ./site { Site }
 import ./snapshot { Id }
@@ -8,11 +9,15 @@ import ./survey { Offer, Survey }
 import ./wording
 
 // A report has its sections in this order.
-pub table Topic | heading: Str {
-  backup        | "Backups and leftovers open to the public"
-  hidden        | "Pages hidden by another mapping"
-  hiding        | "Mappings that hide another department's pages"
-  listing       | "Folders that show a raw listing"
+pub table Topic  | heading: Str {
+  unsurveyed     | "Couldn't be surveyed, so this report is incomplete"
+  backup         | "Backups and leftovers open to the public"
+  hidden         | "Pages hidden by another mapping"
+  hiding         | "Mappings that hide another department's pages"
+  listing        | "Folders that show a raw listing"
+  link_loop      | "Link loops"
+  broken_link    | "Broken links"
+  missing_folder | "Mappings with no folder"
 }
 
 // `subject` is usually a path. `rules` begins with the department's own mapping.
@@ -25,7 +30,13 @@ pub data Finding {
 }
 
 pub fn find(survey: Survey) -> List<Finding> {
-  backups(survey) + hidden_pages(survey) + hiding_mappings(survey) + listings(survey)
+  unsurveyed(survey)
+    + backups(survey)
+    + hidden_pages(survey)
+    + hiding_mappings(survey)
+    + listings(survey)
+    + bad_links(survey)
+    + missing_folders(survey.site)
 }
 
 fn Finding.new(
@@ -158,5 +169,87 @@ fn hiding_mappings(survey: Survey) -> List<Finding> {
     subject = address.Address { names: winning, ends_in_slash: true }.text()
     detail = "hides {nodes.size.with_noun("page", "pages")} of {loser.department}"
     Finding(site.mounts[winning].mapping, :hiding, subject, [detail], [loser.rule])
+  })
+}
+
+// Every mapping that leads to something unknown is told, since each one's list is incomplete.
+pub fn unsurveyed(survey: Survey) -> List<Finding> {
+  site = survey.site
+  var reached = Set<(Names, Id)>()
+  for prefix, mount in site.mounts {
+    if site.root(mount) is some(root) { reached.add((prefix, root.node)) }
+  }
+
+  for route in survey.routes {
+    mapping = route.mount(site).mapping
+    for name, _ in site.disk.nodes[route.position.node].entries {
+      at = site.disk.step(route.position, name) else continue
+      if site.disk.nodes[at.node].kind is :unknown(_) and mapping.settings.denial(name) is none {
+        reached.add((mapping.prefix, at.node))
+      }
+    }
+  }
+
+  reached.filter_map(((prefix, node)) => {
+    :unknown(reason) = site.disk.nodes[node].kind else return none
+    Finding(site.mounts[prefix].mapping, :unsurveyed, wording.path(site, node), [reason])
+  })
+}
+
+// Each loop and each broken link is reported once, to the mapping that's nearest to it.
+fn bad_links(survey: Survey) -> List<Finding> {
+  site = survey.site
+  var loops = Map<Size, Route>(), broken = Map<Id, Route>()
+  for route in survey.routes {
+    for name, entry in site.disk.nodes[route.position.node].entries {
+      if site.disk.nodes[entry].kind is not :link(_) { continue }
+      if route.mount(site).mapping.settings.denial(name) is not none { continue }
+      if survey.loops.loop_of.get(entry) is some(number) {
+        keep_nearer(site, edit loops.get_or_insert(number, route), route)
+      } else if site.disk.nodes[entry].kind is :link(:nowhere | :too_many_links) {
+        keep_nearer(site, edit broken.get_or_insert(entry, route), route)
+      }
+    }
+  }
+
+  loops.map((number, route) => loop_finding(site, route, survey.loops.links[number]))
+    + broken.map((link, route) => {
+      detail = link_text(site, link)
+      Finding(route.mount(site).mapping, :broken_link, wording.path(site, link), [detail])
+    })
+}
+
+fn keep_nearer(site: Site, edit nearest: Route, other: Route) {
+  if distance(site, other) < distance(site, nearest) { nearest = other }
+}
+
+// The links and then the folders between a mapping's own folder and the route's.
+fn distance(site: Site, route: Route) -> (Int, Int) {
+  own_links = (site.root(route.mount(site)) else panic("a route starts at a folder")).links
+  (route.position.links - own_links, route.names.size - route.prefix_size)
+}
+
+fn loop_finding(site: Site, route: Route, links: [Id]) -> Finding {
+  sorted = links.sorted_by(link => wording.path(site, link))
+  others = sorted[1..].map(link => "with {wording.path(site, link)}, which {link_text(site, link)}")
+  details = [link_text(site, sorted[0])] + others
+  Finding(route.mount(site).mapping, :link_loop, wording.path(site, sorted[0]), details)
+}
+
+fn link_text(site: Site, link: Id) -> Text {
+  :link(lead) = site.disk.nodes[link].kind else panic("only links are described")
+  wording.lead(site, lead)
+}
+
+fn missing_folders(site: Site) -> List<Finding> {
+  site.mounts.filter_map((_, mount) => {
+    if site.root(mount) is not none { return none }
+    problem: Text = if mount.lead is :reaches(_, _) {
+      "isn't a folder"
+    } else {
+      wording.lead(site, mount.lead)
+    }
+
+    Finding(mount.mapping, :missing_folder, wording.printable(mount.path), [problem])
   })
 }

@@ -1,3 +1,4 @@
+import file_details
 import system { FakeDisk }
 import ./helpers { site_of }
 
@@ -64,5 +65,47 @@ test "a folder with no index page is reported where listings are on" {
   expect found(["map /a x d", "map /b x e", " listing off"], ["x/index.html", "x/s/", "x/t -> s"])
     == [
       "d listing /w/x/s | at /a/s/ and 1 other address | line 1: map /a x d | built in: index index.html | built in: listing on",
+    ]
+}
+
+test "a loop is reported once, to the nearest mapping, however many lead to it" {
+  expect found(
+    ["listing off", "map / x d", "map /p x/p e", "map /q q f"],
+    ["x/p/a/b -> ../b", "x/p/b/a -> ../a", "x/alias -> p", "q/into -> ../x/p/a"],
+  )
+    == [
+      "e link_loop /w/x/p/a/b | leads to /w/x/p/b | with /w/x/p/b/a, which leads to /w/x/p/a | line 3: map /p x/p e",
+    ]
+}
+
+test "a ring of links is one loop, and a link to nothing is broken" {
+  endless = "leads only to links, without end"
+  expect found(["listing off", "map / x d", "map /2 x d"], ["x/a -> b", "x/b -> a", "x/c -> gone"])
+    == [
+      "d link_loop /w/x/a | {endless} | with /w/x/b, which {endless} | line 2: map / x d",
+      "d broken_link /w/x/c | leads to nothing | line 2: map / x d",
+    ]
+}
+
+test "a mapping needs a folder" {
+  expect found(["map /a gone d", "map /b f d"], ["f"]) == [
+    "d missing_folder /w/gone | leads to nothing | line 1: map /a gone d",
+    "d missing_folder /w/f | isn't a folder | line 2: map /b f d",
+  ]
+}
+
+test "a folder that can't be read is reported to each mapping that would serve it" {
+  helpers.plant(["x/shut/f"])
+  file_details.chmod("/w/x/shut", 0)
+  expect found(
+    [
+      "index", "map /a x d", " listing off", "map /b x/shut e", "map /c x f", " listing off",
+      " deny shut",
+    ],
+    [],
+  )
+    == [
+      "e unsurveyed /w/x/shut | access is denied | line 4: map /b x/shut e",
+      "d unsurveyed /w/x/shut | access is denied | line 2: map /a x d",
     ]
 }

@@ -2,6 +2,7 @@
 import cli
 import io
 import ./address
+import ./findings
 import ./rules
 import ./scan
 import ./site { Site }
@@ -49,7 +50,12 @@ fn list(file: cli.File) -> Outcome {
     for row in rows { add(row) }
   })
 
-  :fine
+  unseen = findings.unsurveyed(survey)
+  for finding in unseen {
+    io.print_error("survey: couldn't survey {finding.subject}: {finding.details.join(", ")}")
+  }
+
+  if unseen.is_empty() { :fine } else { :incomplete }
 }
 
 fn resolve(file: cli.File, text: Str) -> Outcome {

@@ -41,3 +41,17 @@ test "list prints one sorted line for each address" with scenarios {
     }
   })
 }
+
+test "a list that couldn't see everything says so" with scenarios {
+  files: [(Str, [u8])] = [("rules", "listing off\nmap / x d"), ("x/f", ""), ("x/shut/g", "")]
+  scenarios.run(main, autostart: false, files: files, () => {
+    scenarios.main_host().edit_disk(disk => { disk.denied = ["x/shut"] })
+    expect run_command("list rules") == CommandResult {
+      exit_code: 3,
+      stdout: "/f\tname\td\t/here/x/f\n",
+      stderr: "survey: couldn't survey /here/x/shut: access is denied\n",
+    }
+
+    expect run_command("resolve rules /shut/g").exit_code == 3
+  })
+}

@@ -39,6 +39,7 @@ pub fn find(site: Site, loops: Loops) -> List<Route> {
 
 fn routes_of(site: Site, mount: Mount, loops: Loops, above_a_prefix: Set<Names>) -> List<Route> {
   position = site.root(mount) else return []
+  if site.disk.nodes[position.node].kind is not :folder { return [] }
   names = mount.mapping.prefix
   first = Route { names, prefix_size: names.size, position, standing: :ordinary }
   var routes = List<Route>(), waiting = Deque<Trail>(), spares = Deque<Trail>()

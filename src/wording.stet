@@ -3,7 +3,7 @@ import system
 import ./address { Address }
 import ./rules { Mapping, Rule }
 import ./site { Answer, Site }
-import ./snapshot { Id }
+import ./snapshot { Id, Lead }
 import ./survey { Offer }
 
 // Editors choose file names, so a name mustn't be able to forge a line or steer a terminal.
@@ -30,6 +30,15 @@ pub fn describe(site: Site, answer: Answer) -> Text {
     :denied(_) => "is refused"
     :not_found => "is not found"
     :unknown(node) => "depends on {path(site, node)}, which couldn't be surveyed"
+  }
+}
+
+pub fn lead(site: Site, found: Lead) -> Text {
+  match found {
+    :reaches(node, _) => "leads to {path(site, node)}"
+    :nowhere => "leads to nothing"
+    :too_many_links => "takes more links than Linux follows"
+    :ring(_) => "leads only to links, without end"
   }
 }
 
