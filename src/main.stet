@@ -3,6 +3,7 @@ import cli
 import io
 import ./address
 import ./findings
+import ./report { Report }
 import ./rules
 import ./scan
 import ./site { Site }
@@ -14,8 +15,14 @@ data Options { command: Command }
 
 type Command =
   | list(rules: cli.File)                    // print every address that's served, and its file
+  | report(rules: cli.File, Saving)          // write each department's findings
   | resolve(rules: cli.File, address: Text)  // show what one address leads to
 
+data Saving {
+  out: cli.File?,  // save each report as FOLDER/DEPARTMENT.txt, and print only totals
+}
+
+Saving is cli.Cli { out as "--out FOLDER" }
 Options is cli.Cli { command as "COMMAND" }
 
 table Outcome     | exit_code: u8 {
@@ -43,6 +50,8 @@ fn load(file: cli.File) -> Site {
 }
 
 fn list(file: cli.File) -> Outcome {
+  claim never uses files except [files.read]
+
   survey = Survey(load(file))
   var rows = survey.served.map(offer => wording.row(survey.site, offer))
   rows.sort()
@@ -58,7 +67,39 @@ fn list(file: cli.File) -> Outcome {
   if unseen.is_empty() { :fine } else { :incomplete }
 }
 
+fn write_reports(file: cli.File, out: cli.File?) -> Outcome {
+  claim never uses files except [files.read, save_reports]
+  claim if out is none { save_reports never called }
+
+  survey = Survey(load(file))
+  found = findings.find(survey)
+  reports = report.by_department(survey, found)
+  if out is some(folder) {
+    save_reports(survey, reports, folder)
+    for each in reports { Console.print(each.summary()) }
+  } else {
+    io.with_stdout(add => add(reports.map(each => each.text()).join("\n")))
+  }
+
+  if found.any(finding => finding.topic is :unsurveyed) { return :incomplete }
+  if found.is_empty() { :fine } else { :needs_attention }
+}
+
+fn save_reports(survey: Survey, reports: [Report], out: cli.File) {
+  // A report in a web folder would give the public a list of every exposed backup.
+  folder = out.path()
+  existing: Path = if io.exists(folder) { folder } else { "{out.setting().parent_folder()}" }
+  if survey.is_in_web_folder(io.real_path(existing)) {
+    fail Refusal { message: "{out.text()} is in a web folder, so reports can't go there" }
+  }
+
+  io.make_folders(folder)
+  for each in reports { io.save("{folder}/{each.department}.txt", each.text()) }
+}
+
 fn resolve(file: cli.File, text: Str) -> Outcome {
+  claim never uses files except [files.read]
+
   wanted = address.parse(text) else fail Refusal { message: "{text} isn't a path such as /a/b" }
   site = load(file)
   answer = site.resolve(wanted)
@@ -73,6 +114,7 @@ fn resolve(file: cli.File, text: Str) -> Outcome {
 fn run(command: Command) -> Outcome {
   match command {
     :list(file) => list(file)
+    :report(file, saving) => write_reports(file, saving.out)
     :resolve(file, text) => resolve(file, text)
   }
 }

@@ -55,3 +55,84 @@ test "a list that couldn't see everything says so" with scenarios {
     expect run_command("resolve rules /shut/g").exit_code == 3
   })
 }
+
+const campus: [(Str, [u8])] = [
+  ("rules", "listing off\nmap / www central\nmap /art art art\nmap /law law law"),
+  ("www/art/old.html", ""),
+  ("art/index.html", ""),
+  ("art/index.html~", ""),
+  ("law/index.html", ""),
+]
+
+const art_report = """
+  == art: 3 addresses served, 2 findings
+  line 3: map /art art art
+
+  Backups and leftovers open to the public (1)
+    /here/art/index.html~
+      at /art/index.html~
+      rule, line 3: map /art art art
+      rule, built in: backups *~
+
+  Mappings that hide another department's pages (1)
+    /art/
+      hides 1 page of central
+      rule, line 3: map /art art art
+      rule, line 2: map / www central
+
+  """
+
+const central_report = """
+  == central: 0 addresses served, 1 finding
+  line 2: map / www central
+
+  Pages hidden by another mapping (1)
+    /here/www/art/old.html
+      /art/old.html is not found
+      no address leads to it
+      rule, line 2: map / www central
+      rule, line 3: map /art art art
+
+  """
+
+const law_report = "== law: 2 addresses served, 0 findings\nline 4: map /law law law\n"
+
+test "each department gets its own report" with scenarios {
+  scenarios.run(main, autostart: false, files: campus, () => {
+    expect run_command("report rules")
+      == CommandResult { exit_code: 1, stdout: "{central_report}\n{art_report}\n{law_report}" }
+    expect run_command("report rules --out {each("www2", "www2/")}") == CommandResult {
+      exit_code: 1,
+      stdout: "central: 0 addresses served, 1 finding\nart: 3 addresses served, 2 findings\n"
+        + "law: 2 addresses served, 0 findings\n",
+    }
+
+    expect scenarios.read_file("www2/central.txt") == central_report
+    expect scenarios.read_file("www2/art.txt") == art_report
+    expect scenarios.read_file("www2/law.txt") == law_report
+  })
+}
+
+test "reports are never saved in a web folder" with scenarios {
+  scenarios.run(main, autostart: false, files: campus, () => {
+    out = each("law", "law/new", "www/art/../new/")
+    expect run_command("report rules --out {out}")
+      == refused("{out} is in a web folder, so reports can't go there")
+  })
+}
+
+test "a report that can't be saved is a failure, and the old one stays" with scenarios {
+  scenarios.run(main, autostart: false, files: campus, () => {
+    scenarios.write_file("out/central.txt", "old")
+    scenarios.main_host().edit_disk(disk => { disk.free_bytes = 0 })
+    expect run_command("report rules --out out").exit_code == 3
+    expect scenarios.read_file("out/central.txt") == "old"
+  })
+}
+
+test "a site with no findings exits with 0" with scenarios {
+  scenarios.run(main, autostart: false, files: campus, () => {
+    scenarios.write_file("tidy", "map / law law")
+    expect run_command("report tidy").exit_code == 0
+  })
+}
