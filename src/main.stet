@@ -106,7 +106,7 @@ fn resolve(file: cli.File, text: Str) -> Outcome {
   Console.print(wording.explanation(site, wanted, answer))
   match answer {
     :page(_) | :listing(_) | :redirect => :fine
-    :denied(_) | :not_found => :needs_attention
+    :denied(_) | :barred(_) | :not_found => :needs_attention
     :unknown(_) => :incomplete
   }
 }

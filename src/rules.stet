@@ -1,5 +1,6 @@
 // The rules file, which says how the server maps addresses to folders. README.md has its format.
 import glob
+import ./access { Account }
 import ./address { Names }
 
 // A line of the rules file, kept so that a report can quote it. A built-in rule has no number.
@@ -39,12 +40,14 @@ pub fn Settings.denial(self, name: Str) -> read Rule? {
 
 pub data Mapping { prefix: Names, folder: Text, department: Text, rule: Rule, settings: Settings }
 
-pub data Rules { mappings: List<Mapping> }
+// With no account, the server is taken to be allowed to read everything.
+pub data Rules { mappings: List<Mapping>, account: Account? }
 
 pub data Mistake { line: Int, message: Text }
 
 pub fn parse(text: Str) -> Rules {
   var mappings = List<Mapping>(), defaults = Settings {}, mapped_at = Map<Names, Int>()
+  var account: Account? = none
   for index, content in text.trim_prefix("\u{feff}").lines() {
     line = index + 1
     words = split_words(content, line)
@@ -58,6 +61,13 @@ pub fn parse(text: Str) -> Rules {
 
       mapped_at[mapping.prefix] = line
       mappings.push(mapping)
+    } else if words[0] == "user" {
+      if account is not none or not mappings.is_empty() {
+        fail Mistake { line, message: "user is given once, above the first map" }
+      }
+
+      account = parse_account(words[1..])
+        else fail Mistake { line, message: "expected user UID GID..., in numbers" }
     } else if mappings.is_empty() {
       defaults.apply(words, line, rule)
     } else if content[0].is_space() {
@@ -71,7 +81,7 @@ pub fn parse(text: Str) -> Rules {
     fail Mistake { line: 1, message: "the file has no map line" }
   }
 
-  Rules { mappings }
+  Rules { mappings, account }
 }
 
 fn parse_mapping(values: [Text], line: Int, rule: Rule, settings: Settings) -> Mapping {
@@ -85,6 +95,13 @@ fn parse_mapping(values: [Text], line: Int, rule: Rule, settings: Settings) -> M
   }
 
   Mapping { prefix, folder, department, rule, settings }
+}
+
+fn parse_account(values: [Text]) -> Account? {
+  var ids = List<Int>()
+  for value in values { ids.push(Int(try u32.of(try value.parse_digits(10)))) }
+  if ids.size < 2 { return none }
+  Account { user: ids[0], groups: copy ids[1..] }
 }
 
 fn parse_prefix(text: Str) -> Names? {

@@ -42,6 +42,9 @@ test "each mistake is reported with its line" {
   expect mistake_in("extensions html") == "1: an extension begins with a dot"
   expect mistake_in("listing maybe") == "1: expected listing on or listing off"
   expect mistake_in("deny") == "1: expected a pattern such as *.bak"
+  expect mistake_in("user {each("33", "www www", "-1 1", "4294967296 1")}")
+    == "1: expected user UID GID..., in numbers"
+  expect mistake_in("map / x d\n user 1 1") == "2: user is given once, above the first map"
   expect mistake_in("alias x") == "1: there is no rule called alias"
   expect mistake_in(`map / "x d`) == "1: a quote isn't closed"
   expect mistake_in("map / x\u{0} d") == "1: the line has a control character"

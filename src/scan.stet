@@ -3,14 +3,17 @@
 import file_details
 import io
 import system
+import unix { FileInfo, Metadata }
+import ./access { Account, Grant, Permissions }
 import ./rules { Rules }
 import ./site { Mount, Site }
-import ./snapshot { Id, Kind, Lead, Node, Snapshot, max_links, name_bytes }
+import ./snapshot { Id, Kind, Lead, Node, Rights, Snapshot, max_links, name_bytes }
 
 const max_name_bytes = 255  // Linux's NAME_MAX
 
 type Scanner {
   disk: Snapshot,
+  account: Account?,
   // The targets of the links whose Lead isn't known yet.
   unresolved: Map<Id, Text> = Map(),
 }
@@ -18,7 +21,7 @@ type Scanner {
 // `base` is the absolute path of the folder that the rules' relative paths start from.
 pub fn load_site(rules: Rules, base: Str) -> Site {
   paths = rules.mappings.map(mapping => absolute_path(base, mapping.folder))
-  scanned = scan(paths)
+  scanned = scan(paths, rules.account)
   Scanned { disk, leads } = take scanned
   var site = Site { disk, mounts: Map() }
   for i, mapping in rules.mappings {
@@ -36,11 +39,9 @@ fn absolute_path(base: Str, folder: Str) -> Text {
 // `leads` says where each of the absolute paths in `folders` leads.
 data Scanned { disk: Snapshot, leads: List<Lead> }
 
-fn scan(folders: [Text]) -> Scanned {
-  var scanner = Scanner {
-    disk: Snapshot { nodes: [Node { parent: none, name: "", kind: :folder }] },
-  }
-
+fn scan(folders: [Text], account: Account? = none) -> Scanned {
+  var scanner = Scanner { disk: Snapshot { nodes: [] }, account }
+  _ = scanner.add(none, "", examine("/", account) else panic("/ always exists"))
   leads = folders.map(folder => scanner.locate(folder))
   scanner.list_below(leads)
   Scanned { disk: take scanner.disk, leads }
@@ -60,6 +61,7 @@ fn Scanner.list_below(edit self, leads: [Lead]) {
   while waiting.pop() is some(folder) {
     if @disk.nodes[folder].kind is not :folder or seen.has(folder) { continue }
     seen.add(folder)
+    if not @disk.nodes[folder].rights.may_enter { continue }
     names = io.list_names(on_disk(@disk.path(folder))) catch e {
       unlisted.push((folder, "{e.reason}"))
       continue
@@ -86,24 +88,66 @@ fn Scanner.look_up(edit self, folder: Id, name: Str) -> Id? {
   if @disk.nodes[folder].entries.get(name) is some(known) { return known }
   if name_bytes(name) > max_name_bytes { return none }
   path = "{@disk.path(folder).trim_suffix("/")}/{name}"
-  (kind, target) = try (examine(path) catch e { (Kind.unknown("{e.reason}"), none) })
-  @disk.nodes.push(Node { parent: folder, name, kind })
+  @add(folder, name, try examine(path, @account))
+}
+
+fn Scanner.add(edit self, parent: Id?, name: Str, found: Examined) -> Id {
+  @disk.nodes.push(Node { parent, name, kind: found.kind, rights: found.rights })
   id = Id.at(@disk.nodes, @disk.nodes.size - 1)
-  @disk.nodes[folder].entries[name] = id
-  if target is some(text) { @unresolved[id] = text }
+  if parent is some(folder) { @disk.nodes[folder].entries[name] = id }
+  if found.target is some(text) { @unresolved[id] = text }
   id
 }
 
-// Returns what's at the path, and its target if it's a link.
-fn examine(path: Str) -> (Kind, Text?)? {
+// Only a link has a target.
+type Examined { kind: Kind, rights: Rights = Rights {}, target: Text? = none }
+
+// Returns none if nothing is at the path.
+fn examine(path: Str, account: Account?) -> Examined? {
   // Their links depend on which process asks, so the server wouldn't see what the scan does.
-  if path is "/proc" | "/sys" { return (:unknown("it's the kernel's own folder"), none) }
-  metadata = try file_details.metadata(on_disk(path), follow: false)
-  match metadata.kind {
-    :file => (:file, none)
-    :folder => (:folder, none)
-    :link => (:link(:nowhere), system.decode_file_name(file_details.link_target(on_disk(path))))
-    else => (:special, none)
+  if path is "/proc" | "/sys" {
+    return Examined { kind: :unknown("it's the kernel's own folder") }
+  }
+
+  {
+    file = on_disk(path)
+    metadata = try file_details.metadata(file, follow: false)
+    match metadata.kind {
+      :file => Examined { kind: :file, rights: rights(file, metadata, account) }
+      :folder => Examined { kind: :folder, rights: rights(file, metadata, account) }
+      :link => Examined {
+        kind: :link(:nowhere),
+        target: system.decode_file_name(file_details.link_target(file)),
+      }
+      else => Examined { kind: :special }
+    }
+  } catch e {
+    Examined { kind: :unknown("{e.reason}") }
+  }
+}
+
+fn rights(path: Path, metadata: Metadata, account: Account?) -> Rights {
+  server = account else return Rights {}
+  var permissions = Permissions { owner: metadata.user, group: metadata.group, mode: metadata.mode }
+  if permissions.consults_grants(server) { permissions.grants = read_grants(path, metadata) }
+  Rights {
+    may_read: permissions.allows(server, :read),
+    may_enter: metadata.kind is not :folder or permissions.allows(server, :search),
+  }
+}
+
+fn read_grants(path: Path, metadata: Metadata) -> List<Grant> {
+  name = "system.posix_acl_access"
+  outcome = if metadata.kind is :folder {
+    FileInfo.get_attribute(io.Folder.open_to_read(path).handle, name)
+  } else {
+    FileInfo.get_attribute(file_details.open_regular_file(path).handle, name)
+  }
+
+  match outcome {
+    :ok(bytes) => access.parse_grants(bytes, metadata.group) else fail io.error(path, :invalid)
+    :failed(:missing | :unsupported) => []
+    :failed(reason) => fail io.error(path, reason)
   }
 }
 
@@ -146,7 +190,9 @@ fn Scanner.trace(edit self, from: Id, path: Str, links_before: Int) -> Traced {
   for name in path.split('/') {
     if @disk.nodes[at].kind is :unknown(_) { break }
     if @disk.nodes[at].kind is not :folder { return :done(:nowhere) }
-    if name is "" | "." { continue }
+    if name == "" { continue }
+    if not @disk.nodes[at].rights.may_enter { return :done(:barred(at)) }
+    if name == "." { continue }
     if name == ".." {
       at = @disk.nodes[at].parent else at
       continue

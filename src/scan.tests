@@ -9,6 +9,7 @@ fn where_to(path: Str) -> Text {
     :reaches(node, links) => "{scanned.disk.path(node)} by {links}"
     :nowhere => "nowhere"
     :too_many_links => "too many links"
+    :barred(_) => "barred"
     :ring(_) => "ring"
   }
 }

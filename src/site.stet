@@ -20,6 +20,7 @@ pub type Answer =
   | listing(Id)
   | redirect  // to the same address with a slash
   | denied(Rule)
+  | barred(Id)  // by the permissions of this file or folder
   | not_found
   | unknown(Id)  // the answer depends on something that the scan couldn't see
 
@@ -67,7 +68,10 @@ pub fn Site.answer(self, mount: Mount, rest: [Text], ends_in_slash: Bool) -> Ans
   var folder = @root(mount) else return :not_found
   if rest.is_empty() and not ends_in_slash { return :redirect }
   depth = if ends_in_slash { rest.size } else { rest.size - 1 }
-  for name in rest[..depth] { folder = @disk.step(folder, name) else return :not_found }
+  for name in rest[..depth] {
+    if not @disk.nodes[folder.node].rights.may_enter { return :barred(folder.node) }
+    folder = @disk.step(folder, name) else return :not_found
+  }
 
   match @disk.nodes[folder.node].kind {
     :folder => @answer_in(settings, folder, rest.get(depth))
@@ -86,6 +90,8 @@ pub fn Site.answer_in(self, settings: Settings, folder: Position, last: read Tex
   // A denied name is never opened, even as an index page or through an extension.
   claim if result is :page(page) { settings.denial(page.name) is none }
 
+  rights = @disk.nodes[folder.node].rights
+  if not rights.may_enter { return :barred(folder.node) }
   if last is some(name) {
     if settings.denial(name) is some(rule) { return :denied(rule) }
     if @try_page(settings, folder, name, :name) is some(found) { return found }
@@ -104,7 +110,8 @@ pub fn Site.answer_in(self, settings: Settings, folder: Position, last: read Tex
     if @try_page(settings, folder, name, :index) is some(found) { return found }
   }
 
-  if settings.shows_listings { :listing(folder.node) } else { :denied(settings.listing_rule) }
+  if not settings.shows_listings { return :denied(settings.listing_rule) }
+  if rights.may_read { :listing(folder.node) } else { :barred(folder.node) }
 }
 
 // Returns none if the name isn't that of a file which may be served, so that the server tries on.
@@ -112,6 +119,7 @@ fn Site.try_page(self, settings: Settings, folder: Position, name: Str, way: Way
   if settings.denial(name) is not none { return none }
   at = try @disk.step(folder, name)
   match @disk.nodes[at.node].kind {
+    :file if not @disk.nodes[at.node].rights.may_read => :barred(at.node)
     :file => :page(Page { node: at.node, name, way })
     :unknown(_) => :unknown(at.node)
     :folder | :link(_) | :special => none

@@ -1,3 +1,4 @@
+import file_details
 import system { FakeDisk }
 import ./address
 import ./helpers { site_of }
@@ -62,4 +63,19 @@ test "an address stops working where Linux stops following links" {
 
 test "a mapping with no folder serves nothing" {
   expect site_of(["map / {each("gone", "file")} d"], ["file"]).get("/") == "is not found"
+}
+
+test "the server's account needs to enter every folder on the way, and to read what it shows" {
+  helpers.plant(["x/open", "x/private", "x/blind/f", "x/shut/f", "x/l -> shut/f"])
+  file_details.chmod("/w/x/private", 0o600)
+  file_details.chmod("/w/x/blind", 0o711)
+  file_details.chmod("/w/x/shut", 0o744)
+  site = site_of(["user 33 33", "map / x d"], [])
+  expect site.get("/open") == "serves /w/x/open"
+  expect site.get("/private") == "is refused by the permissions of /w/x/private"
+  expect site.get("/blind/f") == "serves /w/x/blind/f"
+  expect site.get("/blind/") == "is refused by the permissions of /w/x/blind"
+  expect site.get(each("/shut/", "/shut/f")) == "is refused by the permissions of /w/x/shut"
+  expect site.get("/l") == "is not found"
+  expect site_of(["map / x d"], []).get("/private") == "serves /w/x/private"
 }

@@ -12,7 +12,8 @@ pub type Lead =
   | reaches(node: Id, links: Int)  // never a link; `links` is how many were followed to get there
   | nowhere
   | too_many_links
-  | ring(Id)  // into links that only lead to each other, with one Id for the whole ring
+  | barred(Id)  // through a folder that the server may not enter
+  | ring(Id)    // into links that only lead to each other, with one Id for the whole ring
 
 pub type Kind =
   | file
@@ -21,8 +22,17 @@ pub type Kind =
   | special        // a pipe, a socket or a device, which isn't served
   | unknown(Text)  // why the scan couldn't look at it, or inside it
 
+// What the server's account may do with a file or a folder.
+pub data Rights { may_read: Bool = true, may_enter: Bool = true }
+
 // One name in the real tree, where a link is a node of its own. Only / has no parent.
-pub data Node { parent: Id?, name: Text, kind: Kind, entries: Map<Text, Id> = Map() }
+pub data Node {
+  parent: Id?,
+  name: Text,
+  kind: Kind,
+  rights: Rights = Rights {},
+  entries: Map<Text, Id> = Map(),  // empty if the server may not enter the folder
+}
 
 pub data Snapshot { nodes: List<Node> }
 

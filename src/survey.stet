@@ -30,7 +30,7 @@ fn shown_by(answer: Answer) -> Id? {
   match answer {
     :page(page) => page.node
     :listing(folder) => folder
-    :redirect | :denied(_) | :not_found | :unknown(_) => none
+    :redirect | :denied(_) | :barred(_) | :not_found | :unknown(_) => none
   }
 }
 

@@ -28,6 +28,7 @@ pub fn describe(site: Site, answer: Answer) -> Text {
     :listing(folder) => "lists {path(site, folder)}"
     :redirect => "redirects to the same address with a slash"
     :denied(_) => "is refused"
+    :barred(node) => "is refused by the permissions of {path(site, node)}"
     :not_found => "is not found"
     :unknown(node) => "depends on {path(site, node)}, which couldn't be surveyed"
   }
@@ -38,6 +39,7 @@ pub fn lead(site: Site, found: Lead) -> Text {
     :reaches(node, _) => "leads to {path(site, node)}"
     :nowhere => "leads to nothing"
     :too_many_links => "takes more links than Linux follows"
+    :barred(folder) => "leads through {path(site, folder)}, which the server may not enter"
     :ring(_) => "leads only to links, without end"
   }
 }
@@ -53,7 +55,7 @@ pub fn reasons(mapping: Mapping, answer: Answer) -> List<Rule> {
     }
     :listing(_) => [settings.index_rule, settings.listing_rule]
     :denied(rule) => [rule]
-    :redirect | :not_found | :unknown(_) => []
+    :redirect | :barred(_) | :not_found | :unknown(_) => []
   }
 
   [mapping.rule] + others
