@@ -1,0 +1,77 @@
+#!/usr/bin/env python3
+"""Tries the built program on what only a real kernel shows."""
+import os, struct, subprocess, sys, tempfile
+
+
+def survey(command, rules, *more):
+    with open("rules", "w") as file:
+        file.write(rules)
+    done = subprocess.run([os.environ["PROGRAM"], command, "rules", *more], capture_output=True, timeout=100)
+    return done.returncode, done.stdout.decode()
+
+
+def addresses(rules):
+    code, output = survey("list", "listing off\n" + rules)
+    assert code == 0, code
+    return [line.split("\t")[0] for line in output.splitlines()]
+
+
+def touch(path, mode=0o644):
+    open(path, "w").close()
+    os.chmod(path, mode)
+
+
+# Any bytes may be in a name, and a pipe is neither served nor waited on.
+os.mkdir("odd")
+touch(b"odd/\xff\n%?")
+os.mkfifo("odd/pipe")
+assert addresses("map / odd d") == ["/%FF%0A%25%3F"]
+assert survey("resolve", "map / odd d", "/%FF%0A%25%3F")[1].splitlines()[0].endswith(r"/odd/\xff\x0a%?")
+
+# A chain of links works exactly as far as the kernel follows it.
+os.mkdir("chain")
+touch("chain/0")
+for n in range(1, 20_000):
+    os.symlink(str(n - 1), f"chain/{n}")
+assert sorted(addresses("map / chain d")) == sorted(f"/{n}" for n in range(20_000) if os.path.exists(f"chain/{n}"))
+
+# So does a long path.
+os.mkdir("long")
+os.mkdir("long/0")
+for n in range(30):
+    os.mkdir(f"long/{n + 1}")
+    os.symlink(f"../{n + 1}", f"long/{n}/" + "n" * 200)
+    for size in range(1, 202):
+        touch(f"long/{n}/" + "f" * size)
+candidates = [("/" + "n" * 200) * depth + "/" + "f" * size for depth in range(30) for size in range(1, 202)]
+assert set(addresses("map / long/0 d")) == {a for a in candidates if os.path.exists(os.getcwd() + "/long/0" + a)}
+
+# A ring of any length is one finding.
+os.mkdir("ring")
+for n in range(20_000):
+    os.symlink(str((n + 1) % 20_000), f"ring/{n}")
+code, report = survey("report", "listing off\nmap / ring d")
+assert code == 1 and "1 finding\n" in report and "Link loops (1)" in report
+
+# A link into /proc makes the survey incomplete, and is not followed.
+os.mkdir("kernel")
+os.symlink("/proc/self/root", "kernel/root")
+code, report = survey("report", "listing off\nmap / kernel d")
+assert code == 3 and "it's the kernel's own folder" in report
+
+# An access control list opens a backup that the mode alone would keep private. This uses /tmp, since
+# the account has to be allowed to enter every folder above.
+with tempfile.TemporaryDirectory(dir="/tmp") as folder:
+    os.chmod(folder, 0o755)
+    touch(f"{folder}/granted~", 0o600)
+    touch(f"{folder}/private~", 0o600)
+    entries = [(0x01, 6, 0), (0x02, 4, 54321), (0x04, 0, 0), (0x10, 4, 0), (0x20, 0, 0)]
+    try:
+        os.setxattr(f"{folder}/granted~", "system.posix_acl_access",
+                    struct.pack("<I", 2) + b"".join(struct.pack("<HHI", *entry) for entry in entries))
+    except OSError as error:
+        with open(os.environ["SKIP_FILE"], "w") as file:
+            file.write(f"the rest passed, but this disk has no access control lists: {error}")
+        sys.exit()
+    assert addresses(f"user 54321 54321\nmap / {folder} d") == ["/granted~"]
+    assert addresses(f"user 54322 54322\nmap / {folder} d") == []

@@ -1,0 +1,32 @@
+#!/usr/bin/env python3
+"""Surveys a large campus. The argument is the number of departments, each with 100 files."""
+import os, resource, subprocess, sys, time
+
+departments = int(sys.argv[1]) if len(sys.argv) > 1 else 500
+with open("rules", "w") as rules:
+    print("extensions .html\ndeny .ht*", file=rules)
+    for d in range(departments):
+        print(f"map /d{d} d{d} d{d}", file=rules)
+        for course in range(10):
+            folder = f"d{d}/teaching/course{course}"
+            os.makedirs(folder)
+            for name in ["index.html", "index.html~"] + [f"week{n}.html" for n in range(8)]:
+                open(f"{folder}/{name}", "w").close()
+            os.symlink("../..", f"{folder}/home")
+
+
+def run(*arguments):
+    start = time.time()
+    done = subprocess.run([os.environ["PROGRAM"], *arguments], capture_output=True, text=True)
+    peak = resource.getrusage(resource.RUSAGE_CHILDREN).ru_maxrss // 1024
+    print(f"{arguments[0]}: {time.time() - start:.1f} s, at most {peak} MB")
+    return done.returncode, done.stdout
+
+
+code, output = run("resolve", "rules", "/d0/teaching/course0/home/teaching/course1/week1")
+assert code == 0 and output.splitlines()[0].endswith("/d0/teaching/course1/week1.html")
+code, output = run("report", "rules", "--out", "reports")
+assert code == 1 and len(os.listdir("reports")) == departments
+assert output == "".join(f"d{d}: 202 addresses served, 13 findings\n" for d in range(departments))
+code, output = run("list", "rules")
+assert code == 0 and output.count("\n") == 202 * departments
