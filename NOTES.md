@@ -5,6 +5,11 @@
   and doesn't read Apache's or nginx's.
 - Which of a loop's endless addresses belong in "the full list"? We list those that enter no folder
   twice and follow at most one of the loop's links, and one more for any page that these miss.
+  Hidden pages are looked for only at the first kind, and an address that Linux's limits cut short
+  inside a loop isn't retried by another way around it.
+- Should the list have a limit? Links that form no loop are all followed, so 30 folders in a row, each
+  with two links to the next, really serve a billion addresses, and the survey runs out of memory.
+  SPEC.md asks for the full list, so there's no limit.
 
 ## Rules that must always hold
 1. Every listed address leads to exactly the file shown beside it.
@@ -15,3 +20,24 @@
 5. A link loop is reported once, and never makes the list endless.
 6. Each finding is in the report of the department that it concerns, beside the responsible rule.
 7. The survey changes nothing in the web folders, and says so when it couldn't see all of them.
+
+## Other rules that a user would notice
+- The mapping with the longest prefix answers alone. A shorter one is never a fallback.
+- An exact file comes first, then a folder, which redirects to its address with a slash, and then the
+  extensions. Redirects aren't listed. Names are case-sensitive.
+- Each address is listed in one spelling, percent-encoded. Paths show control characters, backslashes
+  and bytes that aren't UTF-8 as `\xNN`.
+- Links are followed wherever they lead, except into /proc and /sys, which count as not surveyed.
+- An address that takes more than 40 links, or a path over 4,095 bytes, isn't served, as on Linux.
+- Pipes, sockets and devices aren't served, and a mapping has to name a folder.
+- `deny` looks at names as the address spells them, so a link with another name gets past it. A backup
+  counts by a link's name or its target's, and a whole folder such as .git is one finding.
+- Each department that serves a backup or a listing is told of it.
+- Folders that can all reach each other are one loop, whose finding names all of its links. So are
+  links that only lead to each other. A loop or a broken link goes only to the nearest mapping.
+- A page that loses one address is reported as hidden there, with an address that still works, if any.
+  A department is also told when it hides another's pages, or its own.
+- A mapping of the very folder that a shorter prefix would have reached hides nothing.
+- `--out` is refused inside a web folder. It's created if its parent exists. Each report is replaced
+  whole, and that of a department which has left the rules stays.
+- The survey isn't atomic: a file that changes while it runs may be seen either way.

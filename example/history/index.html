@@ -1,0 +1,1 @@
+<h1>history/index.html</h1>

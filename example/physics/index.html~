@@ -1,0 +1,1 @@
+<h1>physics/index.html~</h1>

@@ -1,0 +1,1 @@
+<h1>physics/labs/safety.html</h1>

@@ -1,0 +1,1 @@
+<h1>www/index.html</h1>

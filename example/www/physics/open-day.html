@@ -1,0 +1,1 @@
+<h1>www/physics/open-day.html</h1>
