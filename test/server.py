@@ -1,0 +1,145 @@
+"""A plain model of the server and its disk, for model.py. It never sees what the program prints.
+
+It only works forward, and lets the kernel say what a path leads to. An address is a tuple of names,
+whose last is "" if it ends in a slash. The sites are too small to reach Linux's limits.
+"""
+import collections, functools, os
+from sites import NAMES, PREFIXES
+
+realpath = functools.cache(os.path.realpath)
+LAST_NAMES = sorted({"", *NAMES, *(os.path.splitext(name)[0] for name in NAMES)})
+
+# `entry` is what the server opens, in its real folder. It may be a link to `path`.
+Answer = collections.namedtuple("Answer", "way department path entry backup")
+
+
+class Broken(Exception):
+    pass
+
+
+class Ring(Exception):
+    """`links` are those that were being followed, of which `cycle` lead to each other."""
+
+    def __init__(self, links, again):
+        self.links, self.cycle = links, frozenset(links[links.index(again):])
+
+
+def is_denied(m, name):
+    return name == m.deny
+
+
+def backup_on(m, names):
+    """The first backup that these names pass, by a link's name or its target's."""
+    folder, passed = realpath(m.folder), []
+    for name in names:
+        passed += [f"{folder}/{name}", folder := realpath(f"{folder}/{name}")]
+    return next((path for path in passed if path.endswith("~")), None)
+
+
+class Server:
+    def __init__(self, mappings):
+        self.mappings = mappings
+        self.loop_of = self.find_loops()
+
+    def follow(self, path, folder="/", begun=()):
+        """Counts the links that a path takes. The kernel won't say that, or which are in a ring."""
+        links, folder = 0, "/" if path.startswith("/") else folder
+        for name in path.split("/"):
+            entry = os.path.join(folder, name)
+            if not os.path.lexists(entry):
+                raise Broken
+            if entry in begun:
+                raise Ring(begun, entry)
+            if os.path.islink(entry):
+                links += 1 + self.follow(os.readlink(entry), folder, (*begun, entry))
+            folder = realpath(entry)
+        return links
+
+    def fault(self, path):
+        try:
+            self.follow(path)
+        except (Broken, Ring) as fault:
+            return fault
+
+    def is_folder(self, path):
+        return os.path.isdir(path)
+
+    def entries(self, folder):
+        return [f"{realpath(folder)}/{name}" for name in sorted(os.listdir(folder))]
+
+    def below(self, folders):
+        """The real folders that can be reached from these, and these too."""
+        found = {realpath(folder) for folder in folders if self.is_folder(folder)}
+        more = found | {realpath(e) for folder in found for e in self.entries(folder) if self.is_folder(e)}
+        return found if more == found else self.below(more)
+
+    def find_loops(self):
+        """Maps each link of a loop to all of that loop's links."""
+        loops = collections.defaultdict(set)
+        for folder in self.below(m.folder for m in self.mappings):
+            for link in filter(os.path.islink, self.entries(folder)):
+                if isinstance(ring := self.fault(link), Ring):
+                    loops[ring.cycle].update(ring.links)
+                elif folder in (reached := self.below([link])):
+                    # Folders reach each other just when they reach the same folders.
+                    loops[frozenset(reached)].add(link)
+        return {link: tuple(sorted(links)) for links in loops.values() for link in links}
+
+    def matching(self, address):
+        """The mappings whose prefix matches, longest first."""
+        found = [m for m in self.mappings if address[:len(m.prefix)] == m.prefix]
+        return sorted(found, key=lambda m: -len(m.prefix))
+
+    def answer(self, m, address):
+        """What one mapping serves at the address, or None."""
+        rest = address[len(m.prefix):]
+        if not rest or any(name and is_denied(m, name) for name in rest):
+            return None
+        *above, last = rest
+        folder = "/".join([m.folder, *above])
+        if not last:
+            tries = [("index", name) for name in m.index]
+        elif self.is_folder(f"{folder}/{last}"):
+            return None
+        else:
+            tries = [("name", last)] + [("extension", last + ending) for ending in m.extensions]
+        for way, name in tries:
+            file = f"{folder}/{name}"
+            if os.path.isfile(file) and not is_denied(m, name):
+                entry = f"{realpath(folder)}/{name}"
+                return Answer(way, m.department, realpath(file), entry, backup_on(m, [*above, name]))
+        if not last and m.listing == "on" and self.is_folder(folder):
+            return Answer("listing", m.department, realpath(folder), realpath(folder), backup_on(m, above))
+
+    def resolve(self, address):
+        for m in self.matching(address)[:1]:
+            return self.answer(m, address)
+
+    def folder_addresses(self, m, rest=(), passed=()):
+        """Enough of a mapping's folder addresses to reach all that it serves: once an address is as long
+        as any prefix, a part that returns to the same folder can be cut out of it."""
+        path = "/".join([m.folder, *rest])
+        if not self.is_folder(path) or realpath(path) in passed:
+            return
+        yield m.prefix + rest
+        if len(m.prefix + rest) >= max(map(len, PREFIXES)):
+            passed += (realpath(path),)
+        for name in NAMES:
+            if not is_denied(m, name):
+                yield from self.folder_addresses(m, (*rest, name), passed)
+
+    def is_ordinary(self, m, names):
+        """Whether a folder's address enters no folder twice, and follows at most one link of each loop."""
+        folders, loops = [realpath(m.folder)], []
+        for name in names[len(m.prefix):]:
+            entry = f"{folders[-1]}/{name}"
+            folders.append(realpath(entry))
+            loops += [self.loop_of[entry]] if entry in self.loop_of else []
+        return len(set(folders + loops)) == len(folders + loops)
+
+    def is_handed_over(self, m, names):
+        """Whether a longer prefix of this folder's address maps the very folder that `m` would reach."""
+        return any(
+            realpath("/".join([m.folder, *longer.prefix[len(m.prefix):]])) == realpath(longer.folder)
+            for longer in self.matching(names)
+            if len(longer.prefix) > len(m.prefix) and self.is_folder(longer.folder))
