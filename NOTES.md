@@ -4,7 +4,8 @@
 - SPEC.md names no web server and no format for its rules. The program has a small format of its own,
   and doesn't read Apache's or nginx's.
 - Which of a loop's endless addresses belong in "the full list"? We list those that enter no folder
-  twice and follow at most one of the loop's links, and one more for any page that these miss.
+  twice and follow at most one of the loop's links, and one more for any page or listing that a
+  mapping serves but these miss.
   Hidden pages are looked for only at the first kind, and an address that Linux's limits cut short
   inside a loop isn't retried by another way around it.
 - Should the list have a limit? Links that form no loop are all followed, so 30 folders in a row, each

@@ -109,3 +109,18 @@ test "a folder that can't be read is reported to each mapping that would serve i
       "d unsurveyed /w/x/shut | access is denied | line 2: map /a x d",
     ]
 }
+
+test "a department is told of what it serves only through a loop, though another serves it too" {
+  expect found(
+    ["map /a a d", "map /c c e"],
+    ["a/index.html", "b/index.html", "c/f~", "a/b -> ../b", "b/c -> ../c", "c/a -> ../a"],
+  )
+      .filter(finding => not finding.contains("link_loop"))
+      .map(finding => copy finding.cut_text(" | line").0)
+    == [
+      "e backup /w/c/f~ | at /c/f~",
+      "d backup /w/c/f~ | at /a/b/c/f~",
+      "e listing /w/c | at /c/",
+      "d listing /w/c | at /a/b/c/",
+    ]
+}

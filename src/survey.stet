@@ -51,12 +51,13 @@ pub type Survey {
 pub fn Survey.new(take site: Site) -> Survey {
   found_loops = loops.find(site.disk)
   all_routes = routes.find(site, found_loops)
-  var served = List<Offer>(), hidden = List<Offer>(), listed = Set<Id>()
+  var served = List<Offer>(), hidden = List<Offer>(), listed_by_prefix = Map<Names, Set<Id>>()
 
-  // Spare routes come last, since they only supply what every other route has missed.
+  // Spare routes come last, since they only supply what their mapping's other routes have missed.
   for wants_spares in [false, true] {
     for route in all_routes {
       if (route.standing is :spare) != wants_spares { continue }
+      edit listed = listed_by_prefix.get_or_insert(route.names[..route.prefix_size], Set())
       for (entry, offer) in offers(site, route) {
         if wants_spares and listed.has(entry) { continue }
         actual = site.resolve(offer.address)

@@ -70,6 +70,10 @@ def same(found, expected):
     assert found == expected, f"extra: {list(found - expected)}, missing: {list(expected - found)}"
 
 
+def thing(answer):
+    return answer.department, answer.entry
+
+
 def check_list(server, expected, output):
     """Returns the model's answer for each listed address."""
     listed = {}
@@ -80,16 +84,22 @@ def check_list(server, expected, output):
         assert listed[address] and listed[address][:3] == tuple(shown), (text, shown)
     assert expected.ordinary <= listed.keys(), expected.ordinary - listed.keys()
 
-    # A loop adds one address for each thing that the ordinary ones miss, and no more.
-    thing = lambda answer: answer.entry
+    # A loop adds one address for each thing that a mapping's ordinary ones miss, and no more.
     same([thing(listed[address]) for address in listed.keys() - expected.ordinary],
          set(map(thing, expected.served.values())) - {thing(listed[a]) for a in expected.ordinary})
     return listed
 
 
-def check_exposures(listed, findings):
-    same([f[:2] for f in findings["Folders"]], [(a.department, a.path) for a in listed.values() if a.way == "listing"])
-    same([f[:2] for f in findings["Backups"]], [(a.department, a.backup) for a in listed.values() if a.backup])
+def check_exposures(expected, listed, findings):
+    same([f[:2] for f in findings["Folders"]],
+         [(a.department, a.path) for a in expected.served.values() if a.way == "listing"])
+
+    # Whatever a department serves only by way of a backup has one of those backups in its report.
+    backups = [f[:2] for f in findings["Backups"]]
+    same({thing(a) for a in expected.served.values() if not a.backup or (a.department, a.backup) in backups},
+         map(thing, expected.served.values()))
+    # Which of them it is depends on the way round a loop that the list took.
+    same(backups, [(a.department, a.backup) for a in listed.values() if a.backup])
 
 
 def check_hidden(expected, findings):
@@ -120,7 +130,7 @@ def check(seed, totals):
     code, output = run("report", top + "/rules")
     findings = read_findings(output)
     assert code == (1 if findings else 0)
-    check_exposures(listed, findings)
+    check_exposures(expected, listed, findings)
     check_hidden(expected, findings)
     check_links(server, expected, findings)
 
