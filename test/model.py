@@ -1,10 +1,10 @@
 #!/usr/bin/env python3
 """Compares the program with a plain model of the server, on random sites. The argument is how many."""
-import collections, os, random, re, subprocess, sys
+import collections, os, random, re, subprocess, sys, tempfile, urllib.parse
 
 sys.dont_write_bytecode = True
 from server import LAST_NAMES, Server, is_denied
-from sites import make_site
+from sites import make_site, spell
 
 Finding = collections.namedtuple("Finding", "department subject details")
 
@@ -47,7 +47,14 @@ def run(*arguments):
 
 
 def read_address(text):
-    return tuple(text.split("/")[1:])
+    address = tuple(os.fsdecode(urllib.parse.unquote_to_bytes(name)) for name in text.split("/")[1:])
+    assert text == spell(address), text
+    return address
+
+
+def read_path(text):
+    assert text.isprintable(), text
+    return os.fsdecode(re.sub(rb"\\x(..)", lambda escape: bytes([int(escape[1], 16)]), text.encode()))
 
 
 def read_findings(report):
@@ -58,7 +65,7 @@ def read_findings(report):
             department = block[3:].split(":")[0]
         elif block.startswith("  "):
             subject, *details = [line.strip() for line in block.split("\n")]
-            findings[heading].append(Finding(department, subject, details))
+            findings[heading].append(Finding(department, read_path(subject), details))
         elif block:
             heading = block.split()[0]
     return findings
@@ -77,11 +84,11 @@ def thing(answer):
 def check_list(server, expected, output):
     """Returns the model's answer for each listed address."""
     listed = {}
-    for text, *shown in [line.split("\t") for line in output.splitlines()]:
+    for text, way, department, path in [line.split("\t") for line in output.splitlines()]:
         address = read_address(text)
         assert address not in listed, f"{text} is listed twice"
         listed[address] = server.resolve(address)
-        assert listed[address] and listed[address][:3] == tuple(shown), (text, shown)
+        assert listed[address] and listed[address][:3] == (way, department, read_path(path)), text
     assert expected.ordinary <= listed.keys(), expected.ordinary - listed.keys()
 
     # A loop adds one address for each thing that a mapping's ordinary ones miss, and no more.
@@ -112,7 +119,7 @@ def check_hidden(expected, findings):
 
 def check_links(server, expected, findings):
     nearest = lambda links: min(way for link in links for way in expected.near.get(link, []))[1]
-    members = lambda f: [f.subject] + [d[5:].split(", which")[0] for d in f.details if d.startswith("with ")]
+    members = lambda f: [f.subject] + [read_path(d[5:].split(", which")[0]) for d in f.details if d.startswith("with ")]
     loops = {server.loop_of[link] for link in expected.near if link in server.loop_of}
     same([(f.department, tuple(sorted(members(f)))) for f in findings["Link"]],
          [(nearest(links), links) for links in loops])
@@ -120,9 +127,14 @@ def check_links(server, expected, findings):
          [(nearest([link]), link) for link in expected.near if server.fault(link) and link not in server.loop_of])
 
 
-def check(seed, totals):
-    top = os.path.realpath(f"site{seed}")
-    server = Server(make_site(random.Random(seed), top))
+def check_resolve(server, address, rules):
+    output, found = run("resolve", rules, spell(address))[1], server.resolve(address)
+    shown = re.match(r"\S+ (?:serves|lists) (.*)", output)
+    assert (shown and read_path(shown[1])) == (found and found.path), output
+
+
+def check(rng, top, totals):
+    server = Server(*make_site(rng, top))
     expected = Expected(server)
     code, output = run("list", top + "/rules")
     assert code == 0
@@ -133,19 +145,29 @@ def check(seed, totals):
     check_exposures(expected, listed, findings)
     check_hidden(expected, findings)
     check_links(server, expected, findings)
+    for m in server.mappings:
+        folder = rng.choice([m.prefix, *server.folder_addresses(m)])
+        check_resolve(server, (*folder, rng.choice(LAST_NAMES)), top + "/rules")
+    if expected.served:
+        check_resolve(server, rng.choice(list(expected.served)), top + "/rules")
 
     totals.update({heading: len(found) for heading, found in findings.items()})
     totals["spares"] += len(listed) - len(expected.ordinary)
     totals["rings"] += sum(not os.path.exists(f.subject) for f in findings["Link"])
+    totals["shut folders"] += sum(not server.may(os.X_OK, f) for f in server.below(m.folder for m in server.mappings))
 
 
+os.umask(0o022)
 totals = collections.Counter()
 for seed in range(int(sys.argv[1]) if len(sys.argv) > 1 else 1000):
     try:
-        check(seed, totals)
+        # This uses /tmp, since the server's account has to be allowed to enter every folder above.
+        with tempfile.TemporaryDirectory(dir="/tmp") as top:
+            os.chmod(top, 0o755)
+            check(random.Random(seed), os.path.realpath(top), totals)
     except AssertionError:
         print("failed on site", seed)
         raise
 print(dict(totals))
-for kind in ["Backups", "Pages", "Folders", "Link", "Broken", "spares", "rings"]:
+for kind in ["Backups", "Pages", "Folders", "Link", "Broken", "spares", "rings", "shut folders"]:
     assert totals[kind] > 20, f"the sites have too few of: {kind}"

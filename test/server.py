@@ -3,7 +3,7 @@
 It only works forward, and lets the kernel say what a path leads to. An address is a tuple of names,
 whose last is "" if it ends in a slash. The sites are too small to reach Linux's limits.
 """
-import collections, functools, os
+import collections, fnmatch, functools, os
 from sites import NAMES, PREFIXES
 
 realpath = functools.cache(os.path.realpath)
@@ -24,8 +24,9 @@ class Ring(Exception):
         self.links, self.cycle = links, frozenset(links[links.index(again):])
 
 
+@functools.cache
 def is_denied(m, name):
-    return name == m.deny
+    return any(fnmatch.fnmatchcase(name, pattern) for pattern in m.deny)
 
 
 def backup_on(m, names):
@@ -33,20 +34,27 @@ def backup_on(m, names):
     folder, passed = realpath(m.folder), []
     for name in names:
         passed += [f"{folder}/{name}", folder := realpath(f"{folder}/{name}")]
-    return next((path for path in passed if path.endswith("~")), None)
+    return next((path for path in passed if path.lower().endswith(("~", ".bak"))), None)
 
 
 class Server:
-    def __init__(self, mappings):
-        self.mappings = mappings
+    def __init__(self, mappings, account):
+        self.mappings, self.account = mappings, account
         self.loop_of = self.find_loops()
 
+    @functools.cache
+    def may(self, right, path):
+        """The account never owns a file here."""
+        stat = os.stat(path)
+        return not self.account or right & stat.st_mode >> (3 if stat.st_gid in self.account.groups else 0)
+
     def follow(self, path, folder="/", begun=()):
-        """Counts the links that a path takes. The kernel won't say that, or which are in a ring."""
+        """Counts the links that a path takes. The kernel won't say that, or which are in a ring, or
+        whether another account may pass."""
         links, folder = 0, "/" if path.startswith("/") else folder
         for name in path.split("/"):
             entry = os.path.join(folder, name)
-            if not os.path.lexists(entry):
+            if not os.path.lexists(entry) or not self.may(os.X_OK, folder):
                 raise Broken
             if entry in begun:
                 raise Ring(begun, entry)
@@ -61,11 +69,13 @@ class Server:
         except (Broken, Ring) as fault:
             return fault
 
+    @functools.cache
     def is_folder(self, path):
-        return os.path.isdir(path)
+        return os.path.isdir(path) and not self.fault(path)
 
     def entries(self, folder):
-        return [f"{realpath(folder)}/{name}" for name in sorted(os.listdir(folder))]
+        names = os.listdir(folder) if self.may(os.X_OK, folder) else []
+        return [f"{realpath(folder)}/{name}" for name in sorted(names)]
 
     def below(self, folders):
         """The real folders that can be reached from these, and these too."""
@@ -105,10 +115,12 @@ class Server:
             tries = [("name", last)] + [("extension", last + ending) for ending in m.extensions]
         for way, name in tries:
             file = f"{folder}/{name}"
-            if os.path.isfile(file) and not is_denied(m, name):
+            if os.path.isfile(file) and not self.fault(file) and not is_denied(m, name):
+                if not self.may(os.R_OK, file):
+                    return None
                 entry = f"{realpath(folder)}/{name}"
                 return Answer(way, m.department, realpath(file), entry, backup_on(m, [*above, name]))
-        if not last and m.listing == "on" and self.is_folder(folder):
+        if not last and m.listing == "on" and self.is_folder(folder + "/.") and self.may(os.R_OK, folder):
             return Answer("listing", m.department, realpath(folder), realpath(folder), backup_on(m, above))
 
     def resolve(self, address):

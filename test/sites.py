@@ -1,9 +1,13 @@
 """Makes random sites on the real disk, for model.py."""
-import collections, os
+import collections, os, urllib.parse
 
-FOLDERS = ["a", "b"]
-NAMES = FOLDERS + ["ab", "a.html", "a.php", "index.html", "f~"]
-PREFIXES = [(), ("a",), ("b",), ("ab",), ("a", "b"), ("a", "a.html")]
+# Between them, the names have each kind of byte that an address or a path has to escape.
+A, B = "a %41", os.fsdecode(b"b?#\xff")
+FOLDERS = [A, B]
+NAMES = FOLDERS + [A + "é", A + ".html", A + ".php", "index.html", "f\t\n\\x41~", "c.BAK"]
+PREFIXES = [(), (A,), (B,), (A + "é",), (A, B), (A, A + ".html")]
+PATTERNS = ["*~", "b???", "index.html", "*.htm?", "a*.php", A + "?", "*.bak", "?"]
+Account = collections.namedtuple("Account", "user groups")
 Mapping = collections.namedtuple("Mapping", "prefix folder department index extensions listing deny")
 
 
@@ -26,27 +30,54 @@ def make_files(rng, top):
             nearby = [f"{parent}/{rng.choice(NAMES + FOLDERS * 2)}" for _ in range(4)]
             target = rng.choice(folders * 2 + paths + nearby)
             os.symlink(rng.choice([target, os.path.relpath(target, parent)]), path)
-        elif name in FOLDERS:
+        elif name in FOLDERS + ["c.BAK"]:
             os.mkdir(path)
             folders.append(path)
         else:
             open(path, "w").close()
         paths.append(path)
+    for path in paths:  # The owner keeps every right, so the survey itself sees everything.
+        if not os.path.islink(path):
+            os.chmod(path, rng.choice([0o755] * 12 + [0o700, 0o750, 0o705, 0o714, 0o741]))
     return folders
 
 
+def spell(names):
+    """The one spelling of an address, which escapes only what RFC 3986 says that a path must."""
+    return "/" + "/".join(urllib.parse.quote(os.fsencode(name), safe="!$&'()*+,;=:@") for name in names)
+
+
+def quoted(words):
+    return " ".join(f'"{word}"' for word in words)
+
+
+def nameable(folder, link):
+    """The rules are in UTF-8, so they need a link to name a folder that isn't."""
+    if B not in folder:
+        return folder
+    os.symlink(folder, link)
+    return link
+
+
 def make_site(rng, top):
-    """Writes the files and top/rules, and returns the mappings."""
+    """Writes the files and top/rules, and returns the mappings and the server's account, if it has one."""
     folders = make_files(rng, top)
+    stranger, group = os.getuid() + 1, os.stat(top).st_gid
+    account = rng.choice([None, None, Account(stranger, [group + 1]), Account(stranger, [group + 1, group])])
+    denied_to_all = tuple(rng.sample(PATTERNS, rng.choice([0, 0, 1])))
     mappings = [
-        Mapping(prefix, rng.choice(folders[:2] * 3 + folders), f"d{i}",
-                rng.choice([(), ("index.html",), ("ab", "index.html")]),
+        Mapping(prefix, nameable(rng.choice(folders[:2] * 3 + folders), f"{top}/link{i}"), f"d{i}",
+                rng.choice([(), ("index.html",), (A + "é", "index.html")]),
                 rng.choice([(), (".html",), (".php", ".html")]),
-                rng.choice(["on", "off"]), rng.choice(["none", "none", "f~", "b", "index.html"]))
+                rng.choice(["on", "off"]), denied_to_all + (rng.choice(PATTERNS),))
         for i, prefix in enumerate(rng.sample(PREFIXES, rng.randint(1, 4)))
     ]
-    with open(top + "/rules", "w") as rules:
+    with open(top + "/rules", "w", encoding="utf-8") as rules:
+        if account:
+            print("user", account.user, *account.groups, file=rules)
+        if denied_to_all:
+            print("deny", quoted(denied_to_all), file=rules)
         for m in mappings:
-            print(f'map /{"/".join(m.prefix)} "{m.folder}" {m.department}\n index {" ".join(m.index)}\n'
-                  f' extensions {" ".join(m.extensions)}\n listing {m.listing}\n deny {m.deny}', file=rules)
-    return mappings
+            print(f'map {spell(m.prefix)} "{m.folder}" {m.department}\n index {quoted(m.index)}\n'
+                  f' extensions {" ".join(m.extensions)}\n listing {m.listing}\n deny "{m.deny[-1]}"', file=rules)
+    return mappings, account
