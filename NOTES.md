@@ -39,6 +39,9 @@
 - A page that loses one address is reported as hidden there, with an address that still works, if any.
   A department is also told when it hides another's pages, or its own.
 - A mapping of the very folder that a shorter prefix would have reached hides nothing.
-- `--out` is refused inside a web folder. It's created if its parent exists. Each report is replaced
-  whole, and that of a department which has left the rules stays.
+- `--out` is refused if a report would be in a mapped folder, or at or below what a link there leads to,
+  even one that doesn't exist yet or couldn't be surveyed. A link that `deny` refuses doesn't count.
+  Real paths are compared, so a second mount of a web folder isn't recognized.
+- `--out` is created if its parent exists. Each report is replaced whole, never through a link, and that
+  of a department which has left the rules stays.
 - The survey isn't atomic: a file that changes while it runs may be seen either way.

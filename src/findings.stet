@@ -206,7 +206,8 @@ fn bad_links(survey: Survey) -> List<Finding> {
       if route.mount(site).mapping.settings.denial(name) is not none { continue }
       if survey.loops.loop_of.get(entry) is some(number) {
         keep_nearer(site, edit loops.get_or_insert(number, route), route)
-      } else if site.disk.nodes[entry].kind is :link(:nowhere | :too_many_links | :barred(_)) {
+      } else if site.disk.nodes[entry].kind
+          is :link(:missing(_) | :nowhere | :too_many_links | :barred(_)) {
         keep_nearer(site, edit broken.get_or_insert(entry, route), route)
       }
     }

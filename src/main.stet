@@ -7,7 +7,9 @@ import ./report { Report }
 import ./rules
 import ./scan
 import ./site { Site }
+import ./snapshot { path_in }
 import ./survey { Survey }
+import ./web_places { WebPlaces }
 import ./wording
 
 // Lists the addresses that a web server's rules expose.
@@ -86,15 +88,25 @@ fn write_reports(file: cli.File, out: cli.File?) -> Outcome {
 }
 
 fn save_reports(survey: Survey, reports: [Report], out: cli.File) {
-  // A report in a web folder would give the public a list of every exposed backup.
-  folder = out.path()
-  existing: Path = if io.exists(folder) { folder } else { "{out.setting().parent_folder()}" }
-  if survey.is_in_web_folder(io.real_path(existing)) {
+  if would_publish(survey, reports, out) {
     fail Refusal { message: "{out.text()} is in a web folder, so reports can't go there" }
   }
 
+  folder = out.path()
   io.make_folders(folder)
-  for each in reports { io.save("{folder}/{each.department}.txt", each.text()) }
+  for each in reports { io.save("{folder}/{each.file_name()}", each.text()) }
+}
+
+fn would_publish(survey: Survey, reports: [Report], out: cli.File) -> Bool {
+  folder = if io.exists(out.path()) {
+    io.real_path(out.path())
+  } else {
+    (first, last) = out.text().trim_chars("/").cut_last('/')
+    path_in(io.real_path("{out.setting().parent_folder()}"), last else first)
+  }
+
+  places = WebPlaces(survey)
+  reports.any(each => places.covers(path_in(folder, each.file_name())))
 }
 
 fn resolve(file: cli.File, text: Str) -> Outcome {

@@ -29,6 +29,8 @@ pub fn by_department(survey: Survey, found: [Finding]) -> List<Report> {
   reports.values()
 }
 
+pub fn Report.file_name(self) -> Text { "{@department}.txt" }
+
 pub fn Report.summary(self) -> Text {
   addresses = @address_count.with_noun("address", "addresses")
   "{@department}: {addresses} served, {@findings.size.with_noun("finding", "findings")}"

@@ -7,7 +7,7 @@ import unix { FileInfo, Metadata }
 import ./access { Account, Grant, Permissions }
 import ./rules { Rules }
 import ./site { Mount, Site }
-import ./snapshot { Id, Kind, Lead, Node, Rights, Snapshot, max_links, name_bytes }
+import ./snapshot { Id, Kind, Lead, Node, Rights, Snapshot, max_links, name_bytes, path_in }
 
 const max_name_bytes = 255  // Linux's NAME_MAX
 
@@ -25,14 +25,19 @@ pub fn load_site(rules: Rules, base: Str) -> Site {
   Scanned { disk, leads } = take scanned
   var site = Site { disk, mounts: Map() }
   for i, mapping in rules.mappings {
-    site.mounts[mapping.prefix] = Mount { mapping, path: paths[i], lead: leads[i] }
+    site.mounts[mapping.prefix] = Mount {
+      mapping,
+      path: paths[i],
+      place: place_of(paths[i]),
+      lead: leads[i],
+    }
   }
 
   site
 }
 
 fn absolute_path(base: Str, folder: Str) -> Text {
-  whole: Text = if folder.starts_with("/") { folder } else { "{base.trim_suffix("/")}/{folder}" }
+  whole: Text = if folder.starts_with("/") { folder } else { path_in(base, folder) }
   whole.trim_suffix("/")
 }
 
@@ -40,11 +45,23 @@ fn absolute_path(base: Str, folder: Str) -> Text {
 data Scanned { disk: Snapshot, leads: List<Lead> }
 
 fn scan(folders: [Text], account: Account? = none) -> Scanned {
-  var scanner = Scanner { disk: Snapshot { nodes: [] }, account }
-  _ = scanner.add(none, "", examine("/", account) else panic("/ always exists"))
+  var scanner = Scanner(account)
   leads = folders.map(folder => scanner.locate(folder))
   scanner.list_below(leads)
   Scanned { disk: take scanner.disk, leads }
+}
+
+fn Scanner.new(account: Account?) -> Scanner {
+  var scanner = Scanner { disk: Snapshot { nodes: [] }, account }
+  _ = scanner.add(none, "", examine("/", account) else panic("/ always exists"))
+  scanner
+}
+
+// Where a mapped folder is, even if the server's account can't get to it.
+fn place_of(folder: Str) -> Text? {
+  var scanner = Scanner(account: none)
+  lead = scanner.locate(folder)
+  scanner.disk.place(lead)
 }
 
 // A link may lead anywhere and the server follows it, so the scan has to as well.
@@ -87,8 +104,7 @@ fn Scanner.list_below(edit self, leads: [Lead]) {
 fn Scanner.look_up(edit self, folder: Id, name: Str) -> Id? {
   if @disk.nodes[folder].entries.get(name) is some(known) { return known }
   if name_bytes(name) > max_name_bytes { return none }
-  path = "{@disk.path(folder).trim_suffix("/")}/{name}"
-  @add(folder, name, try examine(path, @account))
+  @add(folder, name, try examine(path_in(@disk.path(folder), name), @account))
 }
 
 fn Scanner.add(edit self, parent: Id?, name: Str, found: Examined) -> Id {
@@ -198,7 +214,7 @@ fn Scanner.trace(edit self, from: Id, path: Str, links_before: Int) -> Traced {
       continue
     }
 
-    at = @look_up(at, name) else return :done(:nowhere)
+    at = @look_up(at, name) else return :done(:missing(path_in(@disk.path(at), name)))
     if @unresolved.has(at) { return :needs(at) }
     if @disk.nodes[at].kind is :link(lead) {
       :reaches(node, followed) = lead else return :done(lead)

@@ -7,7 +7,7 @@ fn where_to(path: Str) -> Text {
   scanned = scan([path])
   match scanned.leads[0] {
     :reaches(node, links) => "{scanned.disk.path(node)} by {links}"
-    :nowhere => "nowhere"
+    :missing(_) | :nowhere => "nowhere"
     :too_many_links => "too many links"
     :barred(_) => "barred"
     :ring(_) => "ring"

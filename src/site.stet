@@ -4,8 +4,9 @@ import ./address { Address, Names, longest_prefix }
 import ./rules { Mapping, Rule, Settings }
 import ./snapshot { Id, Lead, Position, Snapshot, name_bytes }
 
-// A mapping, and where its folder is. `path` is that folder as the server would spell it.
-pub data Mount { mapping: Mapping, path: Text, lead: Lead }
+// A mapping, and where its folder is. `path` is that folder as the server would spell it, and
+// `place` is as `Snapshot.place` gives it.
+pub data Mount { mapping: Mapping, path: Text, place: Text?, lead: Lead }
 
 // The mounts are keyed by prefix, in the order of the rules file.
 pub data Site { disk: Snapshot, mounts: Map<Names, Mount> }

@@ -10,7 +10,8 @@ pub type Id = index of Snapshot.nodes
 // Where a link, or the path of a mapped folder, leads.
 pub type Lead =
   | reaches(node: Id, links: Int)  // never a link; `links` is how many were followed to get there
-  | nowhere
+  | missing(Text)                  // the real path of the first name on the way that isn't there
+  | nowhere                        // through something that isn't a folder
   | too_many_links
   | barred(Id)  // through a folder that the server may not enter
   | ring(Id)    // into links that only lead to each other, with one Id for the whole ring
@@ -70,6 +71,17 @@ pub fn Snapshot.path(self, id: Id) -> Text {
   names.reverse()
   "/" + names.join("/")
 }
+
+// The real path of what a link leads to, or of what would have to be created for it to lead on.
+pub fn Snapshot.place(self, lead: Lead) -> Text? {
+  match lead {
+    :reaches(node, _) => @path(node)
+    :missing(path) => path
+    :nowhere | :too_many_links | :barred(_) | :ring(_) => none
+  }
+}
+
+pub fn path_in(folder: Str, name: Str) -> Text { "{folder.trim_suffix("/")}/{name}" }
 
 // A name that isn't UTF-8 is shorter on disk than it is as text.
 pub fn name_bytes(name: Str) -> Int {

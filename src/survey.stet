@@ -77,13 +77,6 @@ pub fn Survey.new(take site: Site) -> Survey {
   Survey { site, loops: found_loops, routes: all_routes, served, hidden }
 }
 
-// `path` is absolute, and has no links in it.
-pub fn Survey.is_in_web_folder(self, path: Str) -> Bool {
-  @routes.any(route => {
-    "{path}/".starts_with("{@site.disk.path(route.position.node).trim_suffix("/")}/")
-  })
-}
-
 // What the route's mapping would serve from its folder if there were no other mapping. Each offer
 // comes with its entry in that folder, or with the folder itself for a listing.
 fn offers(site: Site, route: Route) -> List<(Id, Offer)> {

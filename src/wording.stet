@@ -37,7 +37,7 @@ pub fn describe(site: Site, answer: Answer) -> Text {
 pub fn lead(site: Site, found: Lead) -> Text {
   match found {
     :reaches(node, _) => "leads to {path(site, node)}"
-    :nowhere => "leads to nothing"
+    :missing(_) | :nowhere => "leads to nothing"
     :too_many_links => "takes more links than Linux follows"
     :barred(folder) => "leads through {path(site, folder)}, which the server may not enter"
     :ring(_) => "leads only to links, without end"

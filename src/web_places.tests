@@ -1,0 +1,21 @@
+import file_details
+import system { FakeDisk }
+import ./helpers { site_of }
+
+with Fs, Disk, FileInfo, FileControl = FakeDisk.new()
+
+test "a place covers all that's below it, by whole names" {
+  places = WebPlaces(Survey(site_of(["map / x d"], ["x/l -> ../y/f", "x/m -> ../gone/f", "y/f"])))
+  expect places.covers(each("/w/x", "/w/x/a/b", "/w/y/f", "/w/gone", "/w/gone/g"))
+  expect not places.covers(each("/", "/w", "/w/xx", "/w/y", "/w/y/g"))
+}
+
+test "a folder that couldn't be surveyed is still a web folder" {
+  helpers.plant(["shut/f", "x/l -> ../shut"])
+  file_details.chmod("/w/shut", 0o300)
+  expect WebPlaces(Survey(site_of(["map / {each("shut", "x")} d"], []))).covers("/w/shut/d.txt")
+}
+
+test "a mapping of the whole disk covers everything" {
+  expect WebPlaces(Survey(site_of(["map / / d"], []))).covers("/out/d.txt")
+}

@@ -1,0 +1,79 @@
+#!/usr/bin/env python3
+"""Tries to save reports where the public could fetch them, or over a page, by way of real links."""
+import os, subprocess, sys, tempfile
+
+SAVED, REFUSED, FAILED = 1, 2, 3
+
+# An entry is a file, a `folder/` or a `link -> target`. There is always a page at www/page.
+CASES = [
+    # exit code, --out, more rules, entries
+    (REFUSED, "in", "", ["in -> www"]),
+    (REFUSED, "in/new", "", ["in -> www"]),
+    (REFUSED, "in/../new", "", ["www/a/", "in -> www/a"]),
+    (REFUSED, "out", "", ["out/", "www/l -> ../out"]),
+    (REFUSED, "out/a/new", "", ["out/a/", "www/l -> ../via", "via/l -> ../out"]),
+    (REFUSED, "new", "", ["www/up -> .."]),
+    (REFUSED, "c", "", ["www/b -> ../b", "b/c -> ../c", "c/a -> ../www"]),
+    (REFUSED, "www/private", " deny private", ["www/private/"]),
+    (REFUSED, "out", "map /r alias d", ["out/", "alias -> out"]),
+    (REFUSED, "out", "", ["out/d.txt", "www/l -> ../out/d.txt"]),
+    # Saving would create what a link or a mapping leads to.
+    (REFUSED, "new", "", ["www/l -> ../new"]),
+    (REFUSED, "new/", "", ["www/l -> ../via", "via -> new/d.txt"]),
+    (REFUSED, "out", "map /e www e", ["out/", "www/l -> ../out/e.txt"]),
+    (REFUSED, "new", "map /r new d", []),
+    # A link mustn't carry the write into a web folder.
+    (FAILED, "out", "", ["out/d.txt -> ../www/page"]),
+    (FAILED, "out", "", ["out/d.txt -> ../www/new"]),
+    (FAILED, "out", "", ["out/page", "out/d.txt -> page", "www/l -> ../out/page"]),
+    (FAILED, "in", "", ["in -> www/new"]),
+    (FAILED, "www/new/deeper", "", []),
+    (FAILED, "new/../www", "", []),
+    (SAVED, "www2", "", []),
+    (SAVED, ".", "", []),
+    (SAVED, "www/../new", "", []),
+    (SAVED, "alias", "", ["out/", "alias -> out"]),
+    (SAVED, "out", "", ["out/l -> ../www", "out/other", "www/l -> ../out/other", "www/m -> ../out/gone"]),
+    (SAVED, "new", "", ["www/l -> ../ne", "www/m -> ../new2"]),
+    (SAVED, "out", " deny l", ["out/", "www/l -> ../out"]),
+]
+
+
+def plant(entry):
+    name, _, target = entry.partition(" -> ")
+    os.makedirs(os.path.dirname(name) or ".", exist_ok=True)
+    if target:
+        os.symlink(target, name)
+    elif not name.endswith("/"):
+        open(name, "w").close()
+
+
+def state():
+    paths = [os.path.join(top, name) for top, folders, files in os.walk(os.getcwd()) for name in folders + files]
+    return {(path, (stat := os.lstat(path)).st_ino, stat.st_size, stat.st_mode) for path in paths}
+
+
+def attempt(out, rules, entries):
+    """Returns the exit code, and the paths that were added, changed or removed."""
+    os.chdir(tempfile.mkdtemp(dir=home))
+    for entry in ["www/page", *entries]:
+        plant(entry)
+    with open("rules", "w") as file:
+        file.write(rules)
+    before = state()
+    done = subprocess.run([os.environ["PROGRAM"], "report", "rules", "--out", out], capture_output=True, timeout=60)
+    return done.returncode, {path for path, *_ in before ^ state()}
+
+
+home, wrong = os.getcwd(), []
+for expected, out, more, entries in CASES:
+    code, changed = attempt(out, "map / www d\n" + more, entries)
+    folder = os.path.realpath(out)
+    is_tidy = changed - {folder} == {folder + "/d.txt"} if expected == SAVED else not changed
+    if code != expected or not is_tidy:
+        wrong.append(f"--out {out} with {more!r} and {entries}: exit code {code}, changed {changed}")
+
+# The temporary folder keeps this account out for now, but www is still a web folder.
+if attempt("www", f"user {os.getuid() + 1} 54321\nmap / www d", []) != (REFUSED, set()):
+    wrong.append("a mapped folder that the server can't get to wasn't refused")
+sys.exit("\n".join(wrong) or None)
