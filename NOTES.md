@@ -6,8 +6,7 @@
 - Which of a loop's endless addresses belong in "the full list"? We list those that enter no folder
   twice and follow at most one of the loop's links, and one more for any page or listing that a
   mapping serves but these miss.
-  Hidden pages are looked for only at the first kind, and an address that Linux's limits cut short
-  inside a loop isn't retried by another way around it.
+  Hidden pages are looked for only at the first kind.
 - Should the list have a limit? Links that form no loop are all followed, so 30 folders in a row, each
   with two links to the next, really serve a billion addresses, and the survey runs out of memory.
   SPEC.md asks for the full list, so there's no limit.
@@ -29,7 +28,8 @@
 - Each address is listed in one spelling, percent-encoded. Paths show control characters, backslashes
   and bytes that aren't UTF-8 as `\xNN`.
 - Links are followed wherever they lead, except into /proc and /sys, which count as not surveyed.
-- An address that takes more than 40 links, or a path over 4,095 bytes, isn't served, as on Linux.
+- An address that takes more than 40 links, or a path over 4,095 bytes, isn't served, as on Linux. A
+  folder whose index page is cut off in that way shows no listing.
 - Pipes, sockets and devices aren't served, and a mapping has to name a folder.
 - `deny` looks at names as the address spells them, so a link with another name gets past it. A backup
   counts by a link's name or its target's, and a whole folder such as .git is one finding.

@@ -3,7 +3,8 @@
 // A link loop gives a folder endlessly many addresses, and even those that repeat no folder grow
 // factorially when folders all link to each other. So an ordinary route enters no folder twice, and
 // follows at most one link of each loop. A route that breaks either rule is a spare, and is only
-// followed into a folder that still lacks a clear route, so that nothing public is overlooked.
+// followed into a folder that lacks a clear route with as much room left under Linux's limits, so
+// that nothing public is overlooked. A route is clear if no other mapping takes anything below it.
 import ./address { Names }
 import ./loops { Loops }
 import ./site { Mount, Site }
@@ -43,14 +44,18 @@ fn routes_of(site: Site, mount: Mount, loops: Loops, above_a_prefix: Set<Names>)
   names = mount.mapping.prefix
   first = Route { names, prefix_size: names.size, position, standing: :ordinary }
   var routes = List<Route>(), waiting = Deque<Trail>(), spares = Deque<Trail>()
-  var has_clear_route = Set<Id>()  // A route is clear if no other mapping takes anything below it.
+  var clear = Map<Id, List<Position>>()
   waiting.push_back(Trail { route: first, folders: [position.node], loops_used: [] })
   while (waiting.pop_front() else spares.pop_front()) is some(trail) {
     route = trail.route
     folder = route.position.node
-    if route.standing is :spare and has_clear_route.has(folder) { continue }
-    if route.standing is not :hidden and not above_a_prefix.has(route.names) {
-      has_clear_route.add(folder)
+    has_clear_route =
+      clear.get(folder) is some(known) and known.any(at => at.is_as_good_as(route.position))
+    if route.standing is :spare and has_clear_route { continue }
+    if route.standing is not :hidden
+        and not has_clear_route
+        and not above_a_prefix.has(route.names) {
+      clear.get_or_insert(folder, []).push(route.position)
     }
 
     for name, entry in site.disk.nodes[folder].entries {

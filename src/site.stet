@@ -112,6 +112,12 @@ pub fn Site.answer_in(self, settings: Settings, folder: Position, last: read Tex
   }
 
   if not settings.shows_listings { return :denied(settings.listing_rule) }
+
+  // An index page that's out of reach of Linux's limits is no reason to show the folder's names.
+  if settings.index_names.any(name => @may_be_page(settings, folder.node, name)) {
+    return :not_found
+  }
+
   if rights.may_read { :listing(folder.node) } else { :barred(folder.node) }
 }
 
@@ -125,4 +131,11 @@ fn Site.try_page(self, settings: Settings, folder: Position, name: Str, way: Way
     :unknown(_) => :unknown(at.node)
     :folder | :link(_) | :special => none
   }
+}
+
+fn Site.may_be_page(self, settings: Settings, folder: Id, name: Str) -> Bool {
+  settings.denial(name) is none
+    and @disk.nodes[folder].entries.get(name) is some(entry)
+    and @disk.follow(entry) is some((node, _))
+    and @disk.nodes[node].kind is :file | :unknown(_)
 }

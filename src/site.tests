@@ -79,3 +79,9 @@ test "the server's account needs to enter every folder on the way, and to read w
   expect site.get("/l") == "is not found"
   expect site_of(["map / x d"], []).get("/private") == "serves /w/x/private"
 }
+
+test "going round a loop until the index page is out of reach doesn't show a listing" {
+  site = site_of(["map / x d"], ["x/f", "x/index.html -> f", "x/s -> ."])
+  expect site.get("/s".repeat(39) + "/") == "serves /w/x/f"
+  expect site.get("/s".repeat(40) + "/") == "is not found"
+}

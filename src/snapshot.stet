@@ -40,6 +40,11 @@ pub data Snapshot { nodes: List<Node> }
 // How far the lookup of a path has got, and how much of Linux's limits it has used.
 pub data Position { node: Id, links: Int, path_bytes: Int }
 
+// Whether a lookup can go on from here wherever it can from `other`.
+pub fn Position.is_as_good_as(self, other: Position) -> Bool {
+  @node == other.node and @links <= other.links and @path_bytes <= other.path_bytes
+}
+
 // Looks up one more name, following it if it's a link. What's below an unknown node is unknown too.
 pub fn Snapshot.step(self, from: Position, name: Str) -> Position? {
   if @nodes[from.node].kind is :unknown(_) { return from }

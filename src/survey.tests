@@ -53,3 +53,9 @@ test "a loop adds an address only for a file that has no other" {
   expect served(["listing off", "map / x d", "map /a y e"], ["x/f", "x/a/g", "x/s -> .", "y/"])
     == ["/f /w/x/f", "/s/a/g /w/x/a/g"]
 }
+
+test "a page that Linux's limits cut off is listed by a shorter way round a loop" {
+  helpers.plant(["a/b -> ../b", "b/c -> ../c", "c/a -> ../a", "c/l -> ../f", "f", "1 -> c"])
+  for n in 2..40 { helpers.plant(["{n} -> {n - 1}"]) }
+  expect served(["listing off", "map / a d"], ["a/far -> ../39"]) == ["/b/c/l /w/f"]
+}

@@ -46,6 +46,12 @@ for n in range(30):
 candidates = [("/" + "n" * 200) * depth + "/" + "f" * size for depth in range(30) for size in range(1, 202)]
 assert set(addresses("map / long/0 d")) == {a for a in candidates if os.path.exists(os.getcwd() + "/long/0" + a)}
 
+# Inside a loop, the files that one way is too long for are listed by another.
+for n in range(30):
+    os.symlink(f"../{n + 1}", f"long/{n}/s")
+os.symlink("../0", "long/30/s")
+assert len({line.split("\t")[3] for line in survey("list", "listing off\nmap / long/0 d")[1].splitlines()}) == 30 * 201
+
 # A ring of any length is one finding.
 os.mkdir("ring")
 for n in range(20_000):
