@@ -5,9 +5,11 @@
 // follows at most one link of each loop. A route that breaks either rule is a spare, and is only
 // followed into a folder that lacks a clear route with as much room left under Linux's limits, so
 // that nothing public is overlooked. A route is clear if no other mapping takes anything below it.
+part proofs/routes
+
 import ./address { Names }
 import ./loops { Loops }
-import ./site { Mount, Site }
+import ./site { Mount, Site, better_goes_on, folder_at, is_longest_match, one_name_more }
 import ./snapshot { Id, Position }
 
 pub type Standing =
@@ -27,26 +29,154 @@ pub fn Route.mount(self, site: Site) -> read Mount { site.mounts[@names[..@prefi
 // A route, with what decides whether it may go on.
 type Trail { route: Route, folders: List<Id>, loops_used: List<Size> }
 
-// Returns every mapping's routes. A mapping's shorter routes come first, and its spares come last.
-pub fn find(site: Site, loops: Loops) -> List<Route> {
-  var above_a_prefix = Set<Names>(), routes = List<Route>()
-  for prefix, _ in site.mounts {
-    for size in 0..prefix.size { above_a_prefix.add(copy prefix[..size]) }
+// The trails that are yet to be followed.
+type Agenda { waiting: Deque<Trail> = Deque(), spares: Deque<Trail> = Deque() }
+
+fn Agenda.add(edit self, take trail: Trail) {
+  claim every route: Route {
+    @has(route) == ((old self).has(route) or route == old trail.route)
   }
 
-  for _, mount in site.mounts { routes.append(routes_of(site, mount, loops, above_a_prefix)) }
+  if trail.route.standing is :spare { @spares.push_back(trail) } else { @waiting.push_back(trail) }
+}
+
+fn Agenda.add_all(edit self, take trails: List<Trail>) {
+  claim every route: Route {
+    @has(route) == ((old self).has(route) or any trail in old trails { trail.route == route })
+  }
+
+  for trail in take trails { @add(trail) }
+}
+
+fn Agenda.next(edit self) -> Trail? {
+  claim every route: Route {
+    (old self).has(route) == (@has(route) or (result is some(trail) and trail.route == route))
+  }
+
+  claim if result is none {
+    every route: Route { not @has(route) }
+  }
+
+  @waiting.pop_front() else @spares.pop_front()
+}
+
+// The route's names really lead from the folder of this prefix's mapping to the route's own, and
+// it's hidden just if a longer prefix matches them.
+pub spec fn Route.is_real(self, site: Site, prefix: [Text], mount: Mount) -> Bool {
+  @prefix_size == prefix.size
+    and prefix.is_prefix_of(@names)
+    and folder_at(site, mount, @names[@prefix_size..]) == @position
+    and (@standing is not :hidden) == is_longest_match(site.mounts, @names, @prefix_size)
+}
+
+pub spec fn is_clear(site: Site, names: [Text]) -> Bool {
+  every prefix, _ in site.mounts { prefix.size <= names.size or prefix[..names.size] != names }
+}
+
+// The route has this very address, or is a clear way to the same folder with no less room left.
+pub spec fn Route.stands_for(self, site: Site, names: [Text], at: Position) -> Bool {
+  @standing is not :hidden
+    and ((@names == names and @position == at)
+      or (is_clear(site, @names) and @position.is_as_good_as(at)))
+}
+
+// The route is a real one of the mapping that its prefix names.
+pub spec fn Route.is_in(self, site: Site) -> Bool {
+  @prefix_size <= @names.size
+    and site.mounts.get(@names[..@prefix_size]) is some(mount)
+    and @is_real(site, @names[..@prefix_size], mount)
+}
+
+pub spec fn Route.has_prefix(self, prefix: [Text]) -> Bool {
+  @prefix_size == prefix.size and prefix.is_prefix_of(@names)
+}
+
+// The folder at this address, if it's the mapping of this prefix that answers there.
+pub spec fn served_folder(site: Site, prefix: [Text], mount: Mount, names: [Text]) -> Position? {
+  if not prefix.is_prefix_of(names) or not is_longest_match(site.mounts, names, prefix.size) {
+    return none
+  }
+
+  folder_at(site, mount, names[prefix.size..])
+}
+
+pub spec fn reaches_all(routes: [Route], site: Site, prefix: [Text], mount: Mount) -> Bool {
+  every names: Names {
+    if served_folder(site, prefix, mount, names) is some(at) {
+      any route in routes {
+        route.has_prefix(prefix) and route.stands_for(site, names, at)
+      }
+    }
+  }
+}
+
+// Returns every mapping's routes. A mapping's shorter routes come first, and its spares come last.
+pub fn find(site: Site, loops: Loops) -> List<Route> {
+  claim every route in result { route.is_in(site) }
+
+  // The walk reaches every folder that a mapping answers from, by a route of that mapping.
+  claim every prefix, mount in site.mounts { reaches_all(result, site, prefix, mount) }
+
+  above_a_prefix = above_prefixes(site)
+  var routes = List<Route>()
+  for prefix, mount in site.mounts {
+    routes.append(routes_of(site, prefix, mount, loops, above_a_prefix))
+  }
+
   routes
 }
 
-fn routes_of(site: Site, mount: Mount, loops: Loops, above_a_prefix: Set<Names>) -> List<Route> {
+fn above_prefixes(site: Site) -> Set<Names> {
+  claim every prefix, _ in site.mounts {
+    every size in 0..prefix.size { result.has(prefix[..size]) }
+  }
+
+  var above = Set<Names>()
+  for prefix, _ in site.mounts {
+    for size in 0..prefix.size { above.add(copy prefix[..size]) }
+  }
+
+  above
+}
+
+fn routes_of(
+  site: Site,
+  prefix: Names,
+  mount: Mount,
+  loops: Loops,
+  above_a_prefix: Set<Names>,
+) -> List<Route> {
+  proved require site.mounts.has(prefix)
+  proved require every names: Names { above_a_prefix.has(names) or is_clear(site, names) }
+
+  claim every route in result { route.is_real(site, prefix, mount) }
+  claim reaches_all(result, site, prefix, mount)
+
   position = site.root(mount) else return []
   if site.disk.nodes[position.node].kind is not :folder { return [] }
-  names = mount.mapping.prefix
-  first = Route { names, prefix_size: names.size, position, standing: :ordinary }
-  var routes = List<Route>(), waiting = Deque<Trail>(), spares = Deque<Trail>()
-  var clear = Map<Id, List<Position>>()
-  waiting.push_back(Trail { route: first, folders: [position.node], loops_used: [] })
-  while (waiting.pop_front() else spares.pop_front()) is some(trail) {
+  first = Route { names: prefix, prefix_size: prefix.size, position, standing: :ordinary }
+  var routes = List<Route>(), agenda = Agenda {}, clear = Map<Id, List<Position>>()
+  spec start = first
+  spec var met: List<Route> = [first]
+  agenda.add(Trail { route: first, folders: [position.node], loops_used: [] })
+  while agenda.next() is some(trail) {
+    invariant met.has(start)
+    invariant every route in routes { route.is_real(site, prefix, mount) }
+    invariant every route: Route {
+      if agenda.has(route) { route.is_real(site, prefix, mount) }
+    }
+
+    invariant every route in routes { has_next(route, site, mount, met) }
+    invariant every route in met {
+      route.standing is :hidden
+        or agenda.has(route)
+        or covers(routes, site, route.names, route.position)
+    }
+
+    invariant every _, known in clear {
+      every at in known { is_cleared(routes, site, at) }
+    }
+
     route = trail.route
     folder = route.position.node
     has_clear_route =
@@ -58,19 +188,49 @@ fn routes_of(site: Site, mount: Mount, loops: Loops, above_a_prefix: Set<Names>)
       clear.get_or_insert(folder, []).push(route.position)
     }
 
-    for name, entry in site.disk.nodes[folder].entries {
-      next = trail.enter(site, mount, name, loops.loop_of.get(entry)) else continue
-      if next.route.standing is :spare { spares.push_back(next) } else { waiting.push_back(next) }
-    }
-
+    onward = trail.onward(site, prefix, mount, loops)
+    spec met = met + onward.map(next => next.route)
+    agenda.add_all(onward)
     routes.push(route)
+  }
+
+  prove every names: Names {
+    if served_folder(site, prefix, mount, names) is some(at) { covers(routes, site, names, at) }
+  } by {
+    walk_is_complete(routes, site, prefix, mount, names)
   }
 
   routes
 }
 
+fn Trail.onward(self, site: Site, prefix: Names, mount: Mount, loops: Loops) -> List<Trail> {
+  proved require @route.is_real(site, prefix, mount)
+  claim every next in result { next.route.is_real(site, prefix, mount) }
+  claim has_next(@route, site, mount, result.map(next => next.route))
+
+  var trails = List<Trail>()
+  for name, entry in site.disk.nodes[@route.position.node].entries {
+    if @enter(site, mount, name, loops.loop_of.get(entry)) is some(next) { trails.push(next) }
+  }
+
+  trails
+}
+
 // Returns none if the entry isn't a folder, or there's no reason to go in.
-fn Trail.enter(self, site: Site, mount: Mount, name: Str, on_loop: Size?) -> Trail? {
+fn Trail.enter(self, site: Site, mount: Mount, name: Text, on_loop: Size?) -> Trail? {
+  claim every prefix: Names {
+    if @route.is_real(site, prefix, mount) and result is some(next) {
+      next.route.is_real(site, prefix, mount)
+    }
+  }
+
+  claim if @route.next_folder(site, mount, name) is some(at) {
+    result is some(next)
+      and next.route.standing is not :hidden
+      and next.route.names == @route.names + [name]
+      and next.route.position == at
+  }
+
   position = try site.disk.step(@route.position, name)
   if site.disk.nodes[position.node].kind is not :folder { return none }
   if mount.mapping.settings.denial(name) is not none { return none }

@@ -1,5 +1,7 @@
 // The forward direction: what the server answers for an address. This is the one definition of the
 // server's behavior, and the survey asks it about every address before listing one.
+part proofs/site
+
 import ./address { Address, Names, longest_prefix }
 import ./rules { Mapping, Rule, Settings }
 import ./snapshot { Id, Lead, Position, Snapshot, name_bytes }
@@ -46,7 +48,7 @@ pub fn Site.resolve(self, wanted: Address) -> Answer {
   @answer(@mounts[wanted.names[..size]], wanted.names[size..], wanted.ends_in_slash)
 }
 
-spec fn is_longest_match(mounts: Map<Names, Mount>, names: [Text], size: Int) -> Bool {
+pub spec fn is_longest_match(mounts: Map<Names, Mount>, names: [Text], size: Int) -> Bool {
   0 <= size <= names.size
     and mounts.has(names[..size])
     and every longer in size + 1..=names.size { not mounts.has(names[..longer]) }
@@ -59,17 +61,68 @@ pub fn Site.root(self, mount: Mount) -> Position? {
   Position { node, links, path_bytes: name_bytes(mount.path) }
 }
 
+// This is none unless the name is that of a folder which the server would go on into.
+pub spec fn Site.subfolder(self, settings: Settings, folder: Position, name: Str) -> Position? {
+  at = @disk.step(folder, name) else return none
+  if @disk.is_folder(at.node) and settings.denial(name) is none { at } else { none }
+}
+
+pub spec fn Site.top_folder(self, mount: Mount) -> Position? {
+  at = @root(mount) else return none
+  if @disk.is_folder(at.node) { at } else { none }
+}
+
+// The folder that a mapping reaches by the names that follow its prefix.
+pub spec fn folder_at(site: Site, mount: Mount, rest: [Text]) -> Position? {
+  decreases rest.size
+  claim if result is not none { site.top_folder(mount) is not none }
+  claim if result is not none {
+    every name in rest { mount.mapping.settings.denial(name) is none }
+  }
+
+  if rest.size == 0 { return site.top_folder(mount) }
+  above = folder_at(site, mount, rest[..rest.size - 1]) else return none
+  site.subfolder(mount.mapping.settings, above, rest[rest.size - 1])
+}
+
 // What one mapping answers for the names that follow its prefix.
 pub fn Site.answer(self, mount: Mount, rest: [Text], ends_in_slash: Bool) -> Answer {
+  // What's shown is just what the folder that the names lead to has for the last of them.
+  spec folders = if ends_in_slash { rest.size } else { rest.size - 1 }
+  claim if result is :page(_) | :listing(_) {
+    folders >= 0
+      and folder_at(self, mount, rest[..folders]) is some(at)
+      and result == @answer_in(mount.mapping.settings, at, rest.get(folders))
+  }
+
+  claim if folders >= 0
+      and folder_at(self, mount, rest[..folders]) is some(at)
+      and (ends_in_slash or mount.mapping.settings.denial(rest[folders]) is none) {
+    result == @answer_in(mount.mapping.settings, at, rest.get(folders))
+  }
+
   settings = mount.mapping.settings
   for name in rest {
     if settings.denial(name) is some(rule) { return :denied(rule) }
   }
 
+  prove if folders >= 0 and folder_at(self, mount, rest[..folders]) is not none {
+    @top_folder(mount) is not none
+  } by {
+    folders_above(self, mount, rest[..folders], 0)
+  }
+
   var folder = @root(mount) else return :not_found
   if rest.is_empty() and not ends_in_slash { return :redirect }
   depth = if ends_in_slash { rest.size } else { rest.size - 1 }
-  for name in rest[..depth] {
+  for i, name in rest[..depth] {
+    invariant if folder_at(self, mount, rest[..i]) is some(at) { at == folder }
+    invariant if @disk.is_folder(folder.node) { folder_at(self, mount, rest[..i]) == folder }
+
+    proof folders_above(self, mount, rest[..depth], i + 1)
+    proof one_name_more(self, mount, rest[..i], name)
+    prove rest[..i] + [name] == rest[..i + 1]
+    prove settings.denial(name) is none
     if not @disk.nodes[folder.node].rights.may_enter { return :barred(folder.node) }
     folder = @disk.step(folder, name) else return :not_found
   }

@@ -9,9 +9,9 @@ pub type Id = index of Snapshot.nodes
 
 // Where a link, or the path of a mapped folder, leads.
 pub type Lead =
-  | reaches(node: Id, links: Int)  // never a link; `links` is how many were followed to get there
-  | missing(Text)                  // the real path of the first name on the way that isn't there
-  | nowhere                        // through something that isn't a folder
+  | reaches(node: Id, links: Size)  // never a link; `links` is how many were followed to get there
+  | missing(Text)                   // the real path of the first name on the way that isn't there
+  | nowhere                         // through something that isn't a folder
   | too_many_links
   | barred(Id)  // through a folder that the server may not enter
   | ring(Id)    // into links that only lead to each other, with one Id for the whole ring
@@ -38,7 +38,7 @@ pub data Node {
 pub data Snapshot { nodes: List<Node> }
 
 // How far the lookup of a path has got, and how much of Linux's limits it has used.
-pub data Position { node: Id, links: Int, path_bytes: Int }
+pub data Position { node: Id, links: Size, path_bytes: Size }
 
 // Whether a lookup can go on from here wherever it can from `other`.
 pub fn Position.is_as_good_as(self, other: Position) -> Bool {
@@ -48,6 +48,7 @@ pub fn Position.is_as_good_as(self, other: Position) -> Bool {
 // Looks up one more name, following it if it's a link. What's below an unknown node is unknown too.
 pub fn Snapshot.step(self, from: Position, name: Str) -> Position? {
   if @nodes[from.node].kind is :unknown(_) { return from }
+  if @nodes[from.node].kind is not :folder or not @nodes[from.node].rights.may_enter { return none }
   entry = try @nodes[from.node].entries.get(name)
   (node, followed) = try @follow(entry)
   links = from.links + followed
@@ -56,8 +57,12 @@ pub fn Snapshot.step(self, from: Position, name: Str) -> Position? {
   Position { node, links, path_bytes }
 }
 
+pub spec fn Snapshot.is_folder(self, id: Id) -> Bool {
+  @nodes.get(Int(id)) is some(node) and node.kind is :folder
+}
+
 // Returns what an entry stands for, and the number of links that it takes to get there.
-pub fn Snapshot.follow(self, entry: Id) -> (Id, Int)? {
+pub fn Snapshot.follow(self, entry: Id) -> (Id, Size)? {
   match @nodes[entry].kind {
     :link(:reaches(node, links)) => (node, links)
     :link(_) => none
@@ -89,6 +94,6 @@ pub fn Snapshot.place(self, lead: Lead) -> Text? {
 pub fn path_in(folder: Str, name: Str) -> Text { "{folder.trim_suffix("/")}/{name}" }
 
 // A name that isn't UTF-8 is shorter on disk than it is as text.
-pub fn name_bytes(name: Str) -> Int {
+pub fn name_bytes(name: Str) -> Size {
   if name.is_ascii() { name.size } else { system.raw_name_bytes(name).size }
 }
