@@ -1,4 +1,6 @@
 // The backward direction: from each file to the addresses that reach it.
+part proofs/survey
+
 import ./address { Address, Names }
 import ./loops { Loops }
 import ./routes { Route }
@@ -43,43 +45,103 @@ pub type Survey {
 }
   // Every listed address resolves forward to exactly what's shown.
   claim every offer in @served { @site.resolve(offer.address) == offer.answer }
+  // It's put down to the mapping that answers it.
+  claim every offer in @served { offer.is_real(@site) and not offer.is_taken(@site) }
   // A page is hidden only at an address that doesn't lead to it.
   claim every offer in @hidden {
     shown_by(@site.resolve(offer.address)) != shown_by(offer.answer)
   }
+  // Its own mapping would serve it there, but one with a longer prefix takes the address.
+  claim every offer in @hidden {
+    offer.answer is :page(_) and offer.is_real(@site) and offer.is_taken(@site)
+  }
+
+// The offer's mapping, if it were the only one, would show just this at the offer's address.
+pub spec fn Offer.is_real(self, site: Site) -> Bool {
+  @prefix_size <= @address.names.size
+    and site.mounts.get(@address.names[..@prefix_size]) is some(mount)
+    and shown_by(@answer) is not none
+    and (if site.answer(mount, @address.names[@prefix_size..], @address.ends_in_slash) returns own {
+      own == @answer
+    })
+}
+
+// Another mapping has a longer prefix of the offer's address.
+pub spec fn Offer.is_taken(self, site: Site) -> Bool {
+  any size in @prefix_size + 1..=@address.names.size { site.mounts.has(@address.names[..size]) }
+}
 
 pub fn Survey.new(take site: Site) -> Survey {
   found_loops = loops.find(site.disk)
   all_routes = routes.find(site, found_loops)
-  var served = List<Offer>(), hidden = List<Offer>(), listed_by_prefix = Map<Names, Set<Id>>()
+  var lists = Lists {}
 
   // Spare routes come last, since they only supply what their mapping's other routes have missed.
-  for wants_spares in [false, true] {
-    for route in all_routes {
-      if (route.standing is :spare) != wants_spares { continue }
-      edit listed = listed_by_prefix.get_or_insert(route.names[..route.prefix_size], Set())
-      for (entry, offer) in offers(site, route) {
-        if wants_spares and listed.has(entry) { continue }
-        actual = site.resolve(offer.address)
-        if address.longest_prefix(site.mounts, offer.address.names) == route.prefix_size {
-          if actual != offer.answer { panic("an address doesn't lead back to its own file") }
-          listed.add(entry)
-          served.push(offer)
-        } else if not wants_spares
-            and offer.answer is :page(_)
-            and shown_by(actual) != shown_by(offer.answer) {
-          hidden.push(offer)
-        }
-      }
-    }
+  for route in all_routes {
+    invariant lists.is_right(site)
+
+    if route.standing is not :spare { lists.add_route(site, route) }
   }
 
-  Survey { site, loops: found_loops, routes: all_routes, served, hidden }
+  for route in all_routes {
+    invariant lists.is_right(site)
+
+    if route.standing is :spare { lists.add_route(site, route) }
+  }
+
+  Survey {
+    site,
+    loops: found_loops,
+    routes: all_routes,
+    served: take lists.served,
+    hidden: take lists.hidden,
+  }
+}
+
+// `entries` has, for each prefix, the entries that its mapping has an address for in `served`.
+type Lists {
+  served: List<Offer> = [],
+  hidden: List<Offer> = [],
+  entries: Map<Names, Set<Id>> = Map(),
+}
+
+fn Lists.add_route(edit self, site: Site, route: Route) {
+  proved require @is_right(site) and route.is_in(site)
+  claim @is_right(site)
+
+  for (entry, offer) in offers(site, route) {
+    invariant @is_right(site)
+
+    @add(site, entry, offer, is_spare: route.standing is :spare)
+  }
+}
+
+fn Lists.add(edit self, site: Site, entry: Id, take offer: Offer, is_spare: Bool) {
+  proved require @is_right(site) and offer.is_real(site)
+  claim @is_right(site)
+
+  edit listed = @entries.get_or_insert(offer.address.names[..offer.prefix_size], Set())
+  if is_spare and listed.has(entry) { return }
+  actual = site.resolve(offer.address)
+  if address.longest_prefix(site.mounts, offer.address.names) == offer.prefix_size {
+    // So the next line never panics.
+    prove actual == offer.answer
+    if actual != offer.answer { panic("an address doesn't lead back to its own file") }
+    listed.add(entry)
+    @served.push(offer)
+  } else if not is_spare
+      and offer.answer is :page(_)
+      and shown_by(actual) != shown_by(offer.answer) {
+    @hidden.push(offer)
+  }
 }
 
 // What the route's mapping would serve from its folder if there were no other mapping. Each offer
 // comes with its entry in that folder, or with the folder itself for a listing.
 fn offers(site: Site, route: Route) -> List<(Id, Offer)> {
+  proved require route.is_in(site)
+  claim every pair in result { pair.1.is_real(site) }
+
   settings = route.mount(site).mapping.settings
   entries = site.disk.nodes[route.position.node].entries
   var found = List<(Id, Offer)>()
@@ -99,6 +161,9 @@ fn offers(site: Site, route: Route) -> List<(Id, Offer)> {
 }
 
 fn offer_at(site: Site, settings: Settings, route: Route, last: Text?) -> Offer {
+  proved require route.is_in(site) and settings == route.mount(site).mapping.settings
+  claim if shown_by(result.answer) is not none { result.is_real(site) }
+
   var names = route.names
   if last is some(name) { names.push(name) }
   Offer {
