@@ -36,7 +36,9 @@ pub fn Site.resolve(self, wanted: Address) -> Answer {
   // The mapping with the longest matching prefix answers alone, even when it has nothing there.
   claim every size in 0..=wanted.names.size {
     if is_longest_match(@mounts, wanted.names, size) {
-      result == @answer(@mounts[wanted.names[..size]], wanted.names[size..], wanted.ends_in_slash)
+      @answer(@mounts[wanted.names[..size]], wanted.names[size..], wanted.ends_in_slash) returns _
+        and result
+          == @answer(@mounts[wanted.names[..size]], wanted.names[size..], wanted.ends_in_slash)
     }
   }
 
@@ -75,6 +77,7 @@ pub spec fn Site.top_folder(self, mount: Mount) -> Position? {
 // The folder that a mapping reaches by the names that follow its prefix.
 pub spec fn folder_at(site: Site, mount: Mount, rest: [Text]) -> Position? {
   decreases rest.size
+  claim if result is some(at) { site.disk.is_folder(at.node) }
   claim if result is not none { site.top_folder(mount) is not none }
   claim if result is not none {
     every name in rest { mount.mapping.settings.denial(name) is none }
@@ -92,6 +95,7 @@ pub fn Site.answer(self, mount: Mount, rest: [Text], ends_in_slash: Bool) -> Ans
   claim if result is :page(_) | :listing(_) {
     folders >= 0
       and folder_at(self, mount, rest[..folders]) is some(at)
+      and @answer_in(mount.mapping.settings, at, rest.get(folders)) returns _
       and result == @answer_in(mount.mapping.settings, at, rest.get(folders))
   }
 
@@ -134,6 +138,31 @@ pub fn Site.answer(self, mount: Mount, rest: [Text], ends_in_slash: Bool) -> Ans
   }
 }
 
+// The file of this name, if it isn't denied and the server may read it.
+pub spec fn Site.open_file(self, settings: Settings, folder: Position, name: Str) -> Id? {
+  at = @disk.step(folder, name) else return none
+  node = @disk.nodes.get(Int(at.node)) else return none
+  if node.kind is :file
+      and node.rights.may_read
+      and settings.denial(name) returns _
+      and settings.denial(name) is none {
+    at.node
+  } else {
+    none
+  }
+}
+
+pub spec fn Site.shows_listing(self, settings: Settings, folder: Id) -> Bool {
+  node = @disk.nodes.get(Int(folder)) else return false
+  settings.shows_listings
+    and node.rights.may_enter
+    and node.rights.may_read
+    and every name in settings.index_names {
+      @page_behind(settings, folder, name) returns _
+        and @page_behind(settings, folder, name) is none
+    }
+}
+
 // The answer for the last name of an address, or for none if the address ends with the folder.
 pub fn Site.answer_in(self, settings: Settings, folder: Position, last: read Text?) -> Answer {
   // A name leads only to the file of that name, or of that name and one of the extensions.
@@ -143,6 +172,18 @@ pub fn Site.answer_in(self, settings: Settings, folder: Position, last: read Tex
 
   // A denied name is never opened, even as an index page or through an extension.
   claim if result is :page(page) { settings.denial(page.name) is none }
+
+  // A page is a file that may be fetched, and every such file is served by its own name.
+  claim if result is :page(page) { @open_file(settings, folder, page.name) == page.node }
+  claim if last is some(name) and @open_file(settings, folder, name) is some(node) {
+    result is :page(page) and page.node == node and page.name == name
+  }
+
+  // Whether a folder shows a listing doesn't depend on the way to it.
+  claim if result is :listing(node) { node == folder.node }
+  claim if @disk.is_folder(folder.node) {
+    (result is :listing(_)) == (last is none and @shows_listing(settings, folder.node))
+  }
 
   rights = @disk.nodes[folder.node].rights
   if not rights.may_enter { return :barred(folder.node) }
@@ -167,7 +208,7 @@ pub fn Site.answer_in(self, settings: Settings, folder: Position, last: read Tex
   if not settings.shows_listings { return :denied(settings.listing_rule) }
 
   // An index page that's out of reach of Linux's limits is no reason to show the folder's names.
-  if settings.index_names.any(name => @may_be_page(settings, folder.node, name)) {
+  if settings.index_names.any(name => @page_behind(settings, folder.node, name) is not none) {
     return :not_found
   }
 
@@ -186,9 +227,9 @@ fn Site.try_page(self, settings: Settings, folder: Position, name: Str, way: Way
   }
 }
 
-fn Site.may_be_page(self, settings: Settings, folder: Id, name: Str) -> Bool {
-  settings.denial(name) is none
-    and @disk.nodes[folder].entries.get(name) is some(entry)
-    and @disk.follow(entry) is some((node, _))
-    and @disk.nodes[node].kind is :file | :unknown(_)
+// The file that a name leads to, or may for all that the scan saw, if Linux had no limits.
+fn Site.page_behind(self, settings: Settings, folder: Id, name: Str) -> Id? {
+  if settings.denial(name) is not none { return none }
+  (node, _) = try @disk.follow(try @disk.nodes[folder].entries.get(name))
+  if @disk.nodes[node].kind is :file | :unknown(_) { node } else { none }
 }

@@ -3,9 +3,9 @@ part proofs/survey
 
 import ./address { Address, Names }
 import ./loops { Loops }
-import ./routes { Route }
+import ./routes { Route, is_clear, reaches_all, served_folder }
 import ./rules { Mapping, Settings }
-import ./site { Answer, Page, Site }
+import ./site { Answer, Page, Site, is_longest_match }
 import ./snapshot { Id, Position }
 
 // An address, and the page or listing that the mapping of its first `prefix_size` names has for it.
@@ -47,6 +47,8 @@ pub type Survey {
   claim every offer in @served { @site.resolve(offer.address) == offer.answer }
   // It's put down to the mapping that answers it.
   claim every offer in @served { offer.is_real(@site) and not offer.is_taken(@site) }
+  // Whatever any address shows is listed, under the mapping that answers that address.
+  claim every wanted: Address { is_accounted_for(@served, @site, wanted) }
   // A page is hidden only at an address that doesn't lead to it.
   claim every offer in @hidden {
     shown_by(@site.resolve(offer.address)) != shown_by(offer.answer)
@@ -55,6 +57,31 @@ pub type Survey {
   claim every offer in @hidden {
     offer.answer is :page(_) and offer.is_real(@site) and offer.is_taken(@site)
   }
+
+pub spec fn is_accounted_for(served: [Offer], site: Site, wanted: Address) -> Bool {
+  if site.resolve(wanted) returns answer {
+    every size in 0..=wanted.names.size {
+      if can_be_asked(wanted)
+          and is_longest_match(site.mounts, wanted.names, size)
+          and shown_by(answer) is some(node) {
+        shows(served, wanted.names[..size], node)
+      }
+    }
+  }
+}
+
+// A server reads a path that ends in one of these names as ending in a slash.
+pub spec fn can_be_asked(wanted: Address) -> Bool {
+  wanted.ends_in_slash or (wanted.names.last() is some(name) and name is not "" | "." | "..")
+}
+
+pub spec fn shows(served: [Offer], prefix: [Text], node: Id) -> Bool {
+  any offer in served { offer.has_prefix(prefix) and shown_by(offer.answer) == node }
+}
+
+pub spec fn Offer.has_prefix(self, prefix: [Text]) -> Bool {
+  @prefix_size == prefix.size and prefix.is_prefix_of(@address.names)
+}
 
 // The offer's mapping, if it were the only one, would show just this at the offer's address.
 pub spec fn Offer.is_real(self, site: Site) -> Bool {
@@ -77,16 +104,26 @@ pub fn Survey.new(take site: Site) -> Survey {
   var lists = Lists {}
 
   // Spare routes come last, since they only supply what their mapping's other routes have missed.
-  for route in all_routes {
+  for i, route in all_routes {
     invariant lists.is_right(site)
+    invariant every done in all_routes[..i] {
+      done.standing is :spare or is_listed(lists.served, site, done)
+    }
 
     if route.standing is not :spare { lists.add_route(site, route) }
   }
 
-  for route in all_routes {
+  for i, route in all_routes {
     invariant lists.is_right(site)
+    invariant every j, done in all_routes {
+      (j >= i and done.standing is :spare) or is_listed(lists.served, site, done)
+    }
 
     if route.standing is :spare { lists.add_route(site, route) }
+  }
+
+  prove every wanted: Address { is_accounted_for(lists.served, site, wanted) } by {
+    routes_suffice(lists.served, site, all_routes, wanted)
   }
 
   Survey {
@@ -107,18 +144,23 @@ type Lists {
 
 fn Lists.add_route(edit self, site: Site, route: Route) {
   proved require @is_right(site) and route.is_in(site)
-  claim @is_right(site)
+  claim @is_right(site) and keeps(old @served, @served)
+  claim is_listed(@served, site, route)
 
-  for (entry, offer) in offers(site, route) {
-    invariant @is_right(site)
+  found = offers(site, route)
+  spec all = found
+  for i, (entry, offer) in take found {
+    invariant @is_right(site) and keeps(old @served, @served)
+    invariant every pair in all[..i] { is_kept(@served, site, pair.1) }
 
     @add(site, entry, offer, is_spare: route.standing is :spare)
   }
 }
 
 fn Lists.add(edit self, site: Site, entry: Id, take offer: Offer, is_spare: Bool) {
-  proved require @is_right(site) and offer.is_real(site)
-  claim @is_right(site)
+  proved require @is_right(site) and offer.is_real(site) and offer.is_of(site, entry)
+  claim @is_right(site) and keeps(old @served, @served)
+  claim is_kept(@served, site, old offer)
 
   edit listed = @entries.get_or_insert(offer.address.names[..offer.prefix_size], Set())
   if is_spare and listed.has(entry) { return }
@@ -140,7 +182,8 @@ fn Lists.add(edit self, site: Site, entry: Id, take offer: Offer, is_spare: Bool
 // comes with its entry in that folder, or with the folder itself for a listing.
 fn offers(site: Site, route: Route) -> List<(Id, Offer)> {
   proved require route.is_in(site)
-  claim every pair in result { pair.1.is_real(site) }
+  claim are_real(result, site)
+  claim every last: Text? { is_offered(result, site, route, last) }
 
   settings = route.mount(site).mapping.settings
   entries = site.disk.nodes[route.position.node].entries
@@ -151,18 +194,72 @@ fn offers(site: Site, route: Route) -> List<(Id, Offer)> {
   if front.answer is :page(page) { found.push((entries[page.name], front)) }
 
   for name, entry in entries {
-    for last in last_names(settings, name) {
-      offer = offer_at(site, settings, route, last)
-      if offer.answer is :page(page) and page.name == name { found.push((entry, offer)) }
+    invariant are_real(found, site) and is_offered(found, site, route, none)
+    invariant every asked: Text {
+      if opened_for(site, settings, route, asked) is some(file) and not _rest.has(file) {
+        is_offered(found, site, route, asked)
+      }
     }
+
+    offer_entry(site, settings, route, name, entry, edit found)
   }
 
   found
 }
 
+fn offer_entry(
+  site: Site,
+  settings: Settings,
+  route: Route,
+  name: Text,
+  entry: Id,
+  edit found: List<(Id, Offer)>,
+) {
+  proved require route.is_in(site) and settings == route.mount(site).mapping.settings
+  proved require site.disk.nodes.get(Int(route.position.node)) is some(folder)
+    and folder.entries.get(name) == entry
+  proved require are_real(found, site)
+  claim are_real(found, site)
+  claim every last: Text? {
+    if is_offered(old found, site, route, last) { is_offered(found, site, route, last) }
+  }
+
+  claim every last: Text {
+    if opened_for(site, settings, route, last) == name { is_offered(found, site, route, last) }
+  }
+
+  lasts = last_names(settings, name)
+  prove every asked: Text {
+    if opened_for(site, settings, route, asked) == name { lasts.has(asked) }
+  } by {
+    if asked != name and known_answer(site, settings, route.position, asked) is some(:page(page)) {
+      no_name_is_missed(site, settings, route.position, asked, page)
+    }
+  }
+
+  for i, last in lasts {
+    invariant are_real(found, site)
+    invariant every asked: Text? {
+      if is_offered(old found, site, route, asked) { is_offered(found, site, route, asked) }
+    }
+
+    invariant every asked in lasts[..i] {
+      if opened_for(site, settings, route, asked) == name { is_offered(found, site, route, asked) }
+    }
+
+    offer = offer_at(site, settings, route, last)
+    if offer.answer is :page(page) and page.name == name { found.push((entry, offer)) }
+  }
+}
+
 fn offer_at(site: Site, settings: Settings, route: Route, last: Text?) -> Offer {
   proved require route.is_in(site) and settings == route.mount(site).mapping.settings
   claim if shown_by(result.answer) is not none { result.is_real(site) }
+  claim result.address.names == names_with(route, last) and result.prefix_size == route.prefix_size
+  claim if owed(site, route, last) is some(node) { shown_by(result.answer) == node }
+  claim if last is some(asked) and opened_for(site, settings, route, asked) is some(name) {
+    result.answer is :page(page) and page.name == name
+  }
 
   var names = route.names
   if last is some(name) { names.push(name) }
