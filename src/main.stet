@@ -54,19 +54,29 @@ fn load(file: cli.File) -> Site {
 fn list(file: cli.File) -> Outcome {
   claim never uses files except [files.read]
 
-  survey = Survey(load(file))
-  var rows = survey.served.map(offer => wording.row(survey.site, offer))
-  rows.sort()
-  io.with_stdout(add => {
-    for row in rows { add(row) }
-  })
+  // It prints the survey's rows, and nothing else.
+  claim if succeeds {
+    any wording.rows(_) returned rows { io.printed() == joined(rows) }
+  }
 
+  survey = Survey(load(file))
+  print_rows(wording.rows(survey))
   unseen = findings.unsurveyed(survey)
   for finding in unseen {
     io.print_error("survey: couldn't survey {finding.subject}: {finding.details.join(", ")}")
   }
 
   if unseen.is_empty() { :fine } else { :incomplete }
+}
+
+spec fn joined(rows: [Text]) -> [u8] { rows.flat_map(row => row.bytes) }
+
+fn print_rows(rows: [Text]) {
+  claim if succeeds { io.printed() == joined(rows) }
+
+  io.with_stdout(add => {
+    for row in rows { add(row) }
+  })
 }
 
 fn write_reports(file: cli.File, out: cli.File?) -> Outcome {

@@ -28,7 +28,7 @@ pub fn Offer.node(self) -> Id {
   shown_by(@answer) else panic("an offer is a page or a listing")
 }
 
-fn shown_by(answer: Answer) -> Id? {
+pub fn shown_by(answer: Answer) -> Id? {
   match answer {
     :page(page) => page.node
     :listing(folder) => folder

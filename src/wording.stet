@@ -4,10 +4,12 @@ import ./address { Address }
 import ./rules { Mapping, Rule }
 import ./site { Answer, Site }
 import ./snapshot { Id, Lead }
-import ./survey { Offer }
+import ./survey { Offer, Survey, shown_by }
 
 // Editors choose file names, so a name mustn't be able to forge a line or steer a terminal.
 pub fn printable(text: Str) -> Text {
+  claim every c in result.bytes { c >= ' ' }
+
   var shown = ""
   for c in text.chars {
     if c == '\\' or c.is_unsafe_to_print() {
@@ -68,11 +70,66 @@ pub fn explanation(site: Site, wanted: Address, answer: Answer) -> Text {
   text
 }
 
+// The lines of the full list, in order.
+pub fn rows(survey: Survey) -> List<Text> {
+  // A request for a line's first field is answered with the path that the line ends with.
+  claim every line in result {
+    if address_in(line) returns asked {
+      asked is some(wanted)
+        and (if survey.site.resolve(wanted) returns answer {
+          ends_with_path(line, survey.site, answer)
+        })
+    }
+  }
+
+  // Each of the survey's addresses has its line, and there are no others.
+  claim every offer in survey.served {
+    any line in result { begins_with_address(line, offer.address) }
+  }
+
+  claim result.size == survey.served.size
+
+  var lines = List<Text>()
+  for done, offer in survey.served {
+    invariant lines.size == done
+    invariant every i in 0..done {
+      begins_with_address(lines[i], survey.served[i].address)
+        and ends_with_path(lines[i], survey.site, survey.served[i].answer)
+    }
+
+    lines.push(row(survey.site, offer))
+  }
+
+  lines.sort()
+  lines
+}
+
+fn address_in(line: Str) -> Address? { address.parse(line.cut('\t').0) }
+
+spec fn begins_with_address(line: Str, written: Address) -> Bool {
+  if address_in(line) returns asked { asked == written }
+}
+
+spec fn ends_with_path(line: Str, site: Site, answer: Answer) -> Bool {
+  shown_by(answer) is some(node)
+    and path(site, node) returns _
+    and line.bytes.ends_with(['\t'] + path(site, node).bytes + ['\n'])
+}
+
 // One line of the full list: the address, how it's served, the department and the file or folder.
-pub fn row(site: Site, offer: Offer) -> Text {
+fn row(site: Site, offer: Offer) -> Text {
+  require offer.address.is_proper()
+  claim begins_with_address(result, offer.address) and ends_with_path(result, site, offer.answer)
+
   way = if offer.answer is :page(page) { page.way.name } else { "listing" }
   department = offer.mapping(site).department
-  "{offer.address.text()}\t{way}\t{department}\t{path(site, offer.node())}\n"
+  (first, last) = (offer.address.text(), path(site, offer.node()))
+  line = "{first}\t{way}\t{department}\t{last}\n"
+  prove not first.has('\t')
+  prove line.cut('\t').0 == first
+  prove begins_with_address(line, offer.address)
+  prove line.bytes.ends_with(['\t'] + last.bytes + ['\n'])
+  line
 }
 
 expect printable("a\tb\n\\é\u{1b}" + system.decode_file_name([0xff])) == `a\x09b\x0a\x5cé\x1b\xff`

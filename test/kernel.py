@@ -1,6 +1,6 @@
 #!/usr/bin/env python3
 """Tries the built program on what only a real kernel shows."""
-import os, struct, subprocess, sys, tempfile
+import os, struct, subprocess, sys, tempfile, urllib.parse
 
 
 def survey(command, rules, *more):
@@ -27,6 +27,15 @@ touch(b"odd/\xff\n%?")
 os.mkfifo("odd/pipe")
 assert addresses("map / odd d") == ["/%FF%0A%25%3F"]
 assert survey("resolve", "map / odd d", "/%FF%0A%25%3F")[1].splitlines()[0].endswith(r"/odd/\xff\x0a%?")
+
+# Each address reads back, even where taking off the extension leaves half a character.
+os.mkdir("bytes")
+stems = [b"n%c" % byte for byte in range(1, 256) if byte != ord("/")]
+stems += [b"\xe2\x82", *(text.encode() for text in ["\ufffd", "\U0010feff", "\u202e", "\u2028", "%2e"])]
+for stem in stems:
+    touch(b"bytes/" + stem + b".x")
+assert sorted(map(urllib.parse.unquote_to_bytes, addresses("extensions .x\nmap / bytes d"))) == sorted(
+    b"/" + stem + ending for stem in stems for ending in [b"", b".x"])
 
 # A chain of links works exactly as far as the kernel follows it.
 os.mkdir("chain")
