@@ -30,13 +30,49 @@ pub data Finding {
 }
 
 pub fn find(survey: Survey) -> List<Finding> {
-  unsurveyed(survey)
-    + backups(survey)
+  // Each raw listing and each backup in the list is put to its department, beside its `map` line.
+  claim every offer in survey.served { tells_of_listing(result, survey.site, offer) }
+  claim every offer in survey.served { tells_of_backup(result, survey.site, offer) }
+
+  (open_backups, raw_listings) = (backups(survey), listings(survey))
+  spec exposed = (open_backups, raw_listings)
+  found = unsurveyed(survey)
+    + open_backups
     + hidden_pages(survey)
     + hiding_mappings(survey)
-    + listings(survey)
+    + raw_listings
     + bad_links(survey)
     + missing_folders(survey.site)
+  prove every finding in exposed.0 { found.has(finding) }
+  prove every finding in exposed.1 { found.has(finding) }
+  found
+}
+
+pub spec fn tells_of_listing(found: [Finding], site: Site, offer: Offer) -> Bool {
+  if offer.answer is :listing(folder) { tells(found, site, prefix_of(offer), :listing, folder) }
+}
+
+pub spec fn tells_of_backup(found: [Finding], site: Site, offer: Offer) -> Bool {
+  if backup_behind(site, offer) is some((node, _)) {
+    tells(found, site, prefix_of(offer), :backup, node)
+  }
+}
+
+spec fn prefix_of(offer: Offer) -> [Text] {
+  offer.address.names[..min(offer.prefix_size, offer.address.names.size)]
+}
+
+spec fn tells(found: [Finding], site: Site, prefix: [Text], topic: Topic, node: Id) -> Bool {
+  any finding in found { finding.is_about(site, prefix, topic, node) }
+}
+
+spec fn Finding.is_about(self, site: Site, prefix: [Text], topic: Topic, node: Id) -> Bool {
+  site.mounts.get(prefix) is some(mount)
+    and @department == mount.mapping.department
+    and @topic == topic
+    and @rules.first() == mount.mapping.rule
+    and wording.path(site, node) returns _
+    and @subject == wording.path(site, node)
 }
 
 fn Finding.new(
@@ -63,24 +99,46 @@ fn Exposure.text(self) -> Text {
   if @count == 1 { "at {@first.address.text()}" } else { "at {@first.address.text()} and {more}" }
 }
 
+fn Exposure.finding(
+  self,
+  site: Site,
+  prefix: Names,
+  topic: Topic,
+  node: Id,
+  why: [Rule],
+) -> Finding {
+  claim result.is_about(site, prefix, topic, node)
+
+  Finding(site.mounts[prefix].mapping, topic, wording.path(site, node), [@text()], why)
+}
+
 fn backups(survey: Survey) -> List<Finding> {
+  claim every offer in survey.served { tells_of_backup(result, survey.site, offer) }
+
   site = survey.site
   var found = Map<(Names, Id), (Exposure, Rule)>()
-  for offer in survey.served {
+  for i, offer in survey.served {
+    invariant every done in survey.served[..i] {
+      if backup_behind(site, done) is some((backup, _)) {
+        any key, _ in found { key.0 == prefix_of(done) and key.1 == backup }
+      }
+    }
+
     (node, rule) = backup_behind(site, offer) else continue
-    key = (offer.mapping(site).prefix, node)
+    key = (offer.prefix(), node)
     found.get_or_insert_by(key, () => (Exposure { first: offer }, rule)).0.count += 1
   }
 
-  found.map(((prefix, node), (exposure, rule)) => {
-    Finding(
-      site.mounts[prefix].mapping,
-      :backup,
-      wording.path(site, node),
-      [exposure.text()],
-      [rule],
-    )
-  })
+  var findings = List<Finding>()
+  for (prefix, node), (exposure, rule) in found {
+    invariant every key, _ in found {
+      _rest.has(key) or tells(findings, site, key.0, :backup, key.1)
+    }
+
+    findings.push(exposure.finding(site, prefix, :backup, node, [rule]))
+  }
+
+  findings
 }
 
 // Returns the outermost backup on the way to what's offered, so that all of a folder such as .git
@@ -107,18 +165,32 @@ fn backup_rule(patterns: [Pattern], name: Str) -> Rule? {
 }
 
 fn listings(survey: Survey) -> List<Finding> {
+  claim every offer in survey.served { tells_of_listing(result, survey.site, offer) }
+
   site = survey.site
   var found = Map<(Names, Id), Exposure>()
-  for offer in survey.served {
+  for i, offer in survey.served {
+    invariant every done in survey.served[..i] {
+      if done.answer is :listing(shown) {
+        any key, _ in found { key.0 == prefix_of(done) and key.1 == shown }
+      }
+    }
+
     :listing(folder) = offer.answer else continue
-    found.get_or_insert((offer.mapping(site).prefix, folder), Exposure { first: offer }).count += 1
+    found.get_or_insert((offer.prefix(), folder), Exposure { first: offer }).count += 1
   }
 
-  found.map(((prefix, folder), exposure) => {
-    mapping = site.mounts[prefix].mapping
-    why = wording.reasons(mapping, exposure.first.answer)[1..]
-    Finding(mapping, :listing, wording.path(site, folder), [exposure.text()], why)
-  })
+  var findings = List<Finding>()
+  for (prefix, folder), exposure in found {
+    invariant every key, _ in found {
+      _rest.has(key) or tells(findings, site, key.0, :listing, key.1)
+    }
+
+    why = wording.reasons(site.mounts[prefix].mapping, exposure.first.answer)[1..]
+    findings.push(exposure.finding(site, prefix, :listing, folder, why))
+  }
+
+  findings
 }
 
 fn hider(site: Site, offer: Offer) -> read Mapping {

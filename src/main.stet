@@ -37,6 +37,9 @@ table Outcome     | exit_code: u8 {
 // The command can't be carried out as it was given.
 type Refusal { message: Text }
 
+// Nothing is written but reports, and those only once their place has been found not to be public.
+claim never uses files except [files.read, save_reports]
+
 fn load(file: cli.File) -> Site {
   (text, base) = {
     (io.read_text(file.path()), io.real_path("{file.setting().parent_folder()}"))
@@ -98,6 +101,10 @@ fn write_reports(file: cli.File, out: cli.File?) -> Outcome {
 }
 
 fn save_reports(survey: Survey, reports: [Report], out: cli.File) {
+  claim never uses files except [files.read, io.make_folders, io.save]
+  claim before io.make_folders(_, _) { last would_publish returned false }
+  claim before io.save(_, _, _) { last would_publish returned false }
+
   if would_publish(survey, reports, out) {
     fail Refusal { message: "{out.text()} is in a web folder, so reports can't go there" }
   }

@@ -11,6 +11,8 @@ import ./snapshot { Id, Position }
 // An address, and the page or listing that the mapping of its first `prefix_size` names has for it.
 pub data Offer { address: Address, prefix_size: Size, answer: Answer }
 
+pub fn Offer.prefix(self) -> Names { copy @address.names[..@prefix_size] }
+
 pub fn Offer.mapping(self, site: Site) -> read Mapping {
   site.mounts[@address.names[..@prefix_size]].mapping
 }
