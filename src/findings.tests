@@ -124,3 +124,31 @@ test "a department is told of what it serves only through a loop, though another
       "d listing /w/c | at /a/b/c/",
     ]
 }
+
+type Place = a | b | c | d
+type Links = List<(Place, Place)> where it.size <= 8
+
+test "a department is told of each unreadable folder that one of its answers depends on" (
+  links: Links,
+  shut: Place,
+) {
+  helpers.plant(["a/b -> ../b", "b/c -> ../c", "c/a -> ../a", "d/"])
+  for i, (from, to) in links { helpers.plant(["{from.name}/{i} -> ../{to.name}"]) }
+  file_details.chmod("/w/{shut.name}", 0o300)
+  survey = Survey(site_of(["map / a d", "map /0 b e"], []))
+  told = find(survey).filter(finding => finding.topic is :unsurveyed)
+
+  names: List<Text> = ["a", "b", "c"] + List.filled_by(links.size, i => "{i}")
+  var waiting: List<Names> = [[], ["0"]]
+  while waiting.pop() is some(folder) {
+    answer = survey.site.resolve(address.Address { names: folder, ends_in_slash: true })
+    if answer is :unknown(_) {
+      department = if folder.first() == "0" { "e" } else { "d" }
+      expect told.count(
+        finding => finding.department == department and finding.subject == "/w/{shut.name}"
+      ) == 1
+    } else if answer is :listing(_) and folder.size < 4 {
+      for name in names { waiting.push(folder + [name]) }
+    }
+  }
+}

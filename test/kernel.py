@@ -61,6 +61,15 @@ for n in range(30):
 os.symlink("../0", "long/30/s")
 assert len({line.split("\t")[3] for line in survey("list", "listing off\nmap / long/0 d")[1].splitlines()}) == 30 * 201
 
+# Folders that all link to each other are one loop, and names of many lengths don't multiply its addresses.
+for a in range(60):
+    os.makedirs(f"web/{a}")
+    touch(f"web/{a}/f")
+    for b in range(60):
+        os.symlink(f"../{b}", f"web/{a}/{b}" + "n" * ((a * 31 + b * 57) % 240))
+assert len(addresses("map / web/0 d")) == 60
+assert "1 finding\n" in survey("report", "listing off\nmap / web/0 d")[1]
+
 # A ring of any length is one finding.
 os.mkdir("ring")
 for n in range(20_000):

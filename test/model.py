@@ -1,6 +1,6 @@
 #!/usr/bin/env python3
 """Compares the program with a plain model of the server, on random sites. The argument is how many."""
-import collections, os, random, re, subprocess, sys, tempfile, urllib.parse
+import collections, os, random, re, shlex, subprocess, sys, tempfile, urllib.parse
 
 sys.dont_write_bytecode = True
 from server import LAST_NAMES, Server, is_denied
@@ -127,6 +127,33 @@ def check_links(server, expected, findings):
          [(nearest([link]), link) for link in expected.near if server.fault(link) and link not in server.loop_of])
 
 
+def check_rules(server, expected, findings, rules):
+    """Each finding quotes its department's map line, and then the rules that are responsible."""
+    quote = collections.defaultdict(dict)
+    department = None
+    for number, line in enumerate(open(rules, encoding="utf-8"), 1):
+        words = shlex.split(line)
+        department = words[-1] if words[0] == "map" else department
+        quote[department][words[0]] = f"line {number}: " + " ".join(f'"{w}"' if " " in w else w for w in words)
+
+    taker = lambda address: server.matching(address)[0].department
+    responsible = {
+        "Backups": lambda f: ["built in: backups " + ("*~" if f.subject.endswith("~") else "*.bak")],
+        "Folders": lambda f: [quote[f.department]["index"], quote[f.department]["listing"]],
+        "Pages": lambda f: list({quote[taker(read_address(d.split()[0]))]["map"] for d in f.details if d[0] == "/"}),
+        "Mappings": lambda f: [quote[f.details[0].split()[-1]]["map"]] if f.details[0].startswith("hides") else [],
+    }
+    for heading, found in findings.items():
+        for f in found:
+            others = responsible[heading](f) if heading in responsible else []
+            assert [d[6:] for d in f.details if d.startswith("rule, ")] == [quote[f.department]["map"], *others], f
+
+    taken = collections.Counter(pair for pair, _ in {((taker(a), loser), page) for loser, page, a in expected.hidden})
+    same([(f.department, f.details[0] if f.details[0].startswith("hides") else f.subject) for f in findings["Mappings"]],
+         [(winner, f"hides {n} page{'s' * (n > 1)} of {loser}") for (winner, loser), n in taken.items()]
+         + [(m.department, m.folder) for m in server.mappings if not server.is_folder(m.folder)])
+
+
 def check_resolve(server, address, rules):
     output, found = run("resolve", rules, spell(address))[1], server.resolve(address)
     shown = re.match(r"\S+ (?:serves|lists) (.*)", output)
@@ -145,6 +172,7 @@ def check(rng, top, totals):
     check_exposures(expected, listed, findings)
     check_hidden(expected, findings)
     check_links(server, expected, findings)
+    check_rules(server, expected, findings, top + "/rules")
     for m in server.mappings:
         folder = rng.choice([m.prefix, *server.folder_addresses(m)])
         check_resolve(server, (*folder, rng.choice(LAST_NAMES)), top + "/rules")
