@@ -43,6 +43,8 @@ pub fn find(survey: Survey) -> List<Finding> {
     + raw_listings
     + bad_links(survey)
     + missing_folders(survey.site)
+
+  // The join loses neither kind.
   prove every finding in exposed.0 { found.has(finding) }
   prove every finding in exposed.1 { found.has(finding) }
   found

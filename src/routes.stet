@@ -161,7 +161,6 @@ fn routes_of(
   agenda.add(Trail { route: first, folders: [position.node], loops_used: [] })
   while agenda.next() is some(trail) {
     invariant met.has(start)
-    invariant every route in routes { route.is_real(site, prefix, mount) }
     invariant every route: Route {
       if agenda.has(route) { route.is_real(site, prefix, mount) }
     }

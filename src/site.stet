@@ -110,12 +110,6 @@ pub fn Site.answer(self, mount: Mount, rest: [Text], ends_in_slash: Bool) -> Ans
     if settings.denial(name) is some(rule) { return :denied(rule) }
   }
 
-  prove if folders >= 0 and folder_at(self, mount, rest[..folders]) is not none {
-    @top_folder(mount) is not none
-  } by {
-    folders_above(self, mount, rest[..folders], 0)
-  }
-
   var folder = @root(mount) else return :not_found
   if rest.is_empty() and not ends_in_slash { return :redirect }
   depth = if ends_in_slash { rest.size } else { rest.size - 1 }
@@ -124,8 +118,6 @@ pub fn Site.answer(self, mount: Mount, rest: [Text], ends_in_slash: Bool) -> Ans
     invariant if @disk.is_folder(folder.node) { folder_at(self, mount, rest[..i]) == folder }
 
     proof folders_above(self, mount, rest[..depth], i + 1)
-    proof one_name_more(self, mount, rest[..i], name)
-    prove rest[..i] + [name] == rest[..i + 1]
     prove settings.denial(name) is none
     if not @disk.nodes[folder.node].rights.may_enter { return :barred(folder.node) }
     folder = @disk.step(folder, name) else return :not_found

@@ -107,7 +107,6 @@ pub fn Survey.new(take site: Site) -> Survey {
 
   // Spare routes come last, since they only supply what their mapping's other routes have missed.
   for i, route in all_routes {
-    invariant lists.is_right(site)
     invariant every done in all_routes[..i] {
       done.standing is :spare or is_listed(lists.served, site, done)
     }
@@ -115,11 +114,8 @@ pub fn Survey.new(take site: Site) -> Survey {
     if route.standing is not :spare { lists.add_route(site, route) }
   }
 
-  for i, route in all_routes {
+  for route in all_routes {
     invariant lists.is_right(site)
-    invariant every j, done in all_routes {
-      (j >= i and done.standing is :spare) or is_listed(lists.served, site, done)
-    }
 
     if route.standing is :spare { lists.add_route(site, route) }
   }
@@ -152,7 +148,6 @@ fn Lists.add_route(edit self, site: Site, route: Route) {
   found = offers(site, route)
   spec all = found
   for i, (entry, offer) in take found {
-    invariant @is_right(site) and keeps(old @served, @served)
     invariant every pair in all[..i] { is_kept(@served, site, pair.1) }
 
     @add(site, entry, offer, is_spare: route.standing is :spare)

@@ -89,17 +89,7 @@ pub fn rows(survey: Survey) -> List<Text> {
 
   claim result.size == survey.served.size
 
-  var lines = List<Text>()
-  for done, offer in survey.served {
-    invariant lines.size == done
-    invariant every i in 0..done {
-      begins_with_address(lines[i], survey.served[i].address)
-        and ends_with_path(lines[i], survey.site, survey.served[i].answer)
-    }
-
-    lines.push(row(survey.site, offer))
-  }
-
+  var lines = survey.served.map(offer => row(survey.site, offer))
   lines.sort()
   lines
 }
@@ -123,13 +113,7 @@ fn row(site: Site, offer: Offer) -> Text {
 
   way = if offer.answer is :page(page) { page.way.name } else { "listing" }
   department = offer.mapping(site).department
-  (first, last) = (offer.address.text(), path(site, offer.node()))
-  line = "{first}\t{way}\t{department}\t{last}\n"
-  prove not first.has('\t')
-  prove line.cut('\t').0 == first
-  prove begins_with_address(line, offer.address)
-  prove line.bytes.ends_with(['\t'] + last.bytes + ['\n'])
-  line
+  "{offer.address.text()}\t{way}\t{department}\t{path(site, offer.node())}\n"
 }
 
 expect printable("a\tb\n\\é\u{1b}" + system.decode_file_name([0xff])) == `a\x09b\x0a\x5cé\x1b\xff`

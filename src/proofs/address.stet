@@ -47,8 +47,5 @@ proof fn spelling_splits(written: Address) {
     and spelling(written)[1..].parts('/') == pieces(written)
 
   segments_split(written.names)
-  parts_join(segments(written.names), '/', [])
   prove spelling(written).parts('/') == [[]] + pieces(written)
-  prove spelling(written) == [u8('/')] + spelling(written)[1..]
-  parts_join([], '/', spelling(written)[1..])
 }

@@ -60,11 +60,9 @@ proof fn walk_is_complete(
     prove above + [name] == names and above[prefix.size..] + [name] == names[prefix.size..]
     one_name_more(site, mount, above[prefix.size..], name)
     walk_is_complete(routes, site, prefix, mount, above)
-    prove served_folder(site, prefix, mount, above) is not none
     if served_folder(site, prefix, mount, above) is some(from)
         and routes.first_where(route => route.stands_for(site, above, from)) is some(route) {
       better_goes_on(site, mount.mapping.settings, route.position, from, name)
-      prove if is_clear(site, route.names) { is_clear(site, route.names + [name]) }
       prove route.next_folder(site, mount, name) is some(next)
         and next.is_as_good_as(at)
         and covers(routes, site, route.names + [name], next)

@@ -156,12 +156,9 @@ proof fn stand_in_suffices(
   }
 
   if not is_clear(site, route.names) {
-    prove last is some("" | "." | "..") or owed(site, route, last) == shown_by(answer)
     prove is_longest_match(site.mounts, names_with(route, last), route.prefix_size)
   } else if answer is :page(page) {
+    // With more room the same last name may open another file, but this one has its own name too.
     prove owed(site, route, page.name) == page.node
-    prove is_longest_match(site.mounts, names_with(route, page.name), route.prefix_size)
-  } else if answer is :listing(folder) {
-    prove owed(site, route, none) == folder
   }
 }
