@@ -6,7 +6,10 @@
 - Which of a loop's endless addresses belong in "the full list"? We list those that enter no folder
   twice and follow at most one of the loop's links, and one more for any page or listing that a
   mapping serves but these miss.
-  Hidden pages are looked for only at the first kind.
+  Hidden pages are looked for only at the first kind. Backups are looked for at listed addresses, so a
+  link such as `site.old -> .` is reported as a loop, and not as a backup too.
+- Is a link to something inside a backup folder, such as `cfg -> .git/config`, an open backup? It's
+  listed, but not reported, since only the link's name and its target's own name count.
 - Should the list have a limit? Links that form no loop are all followed, so 30 folders in a row, each
   with two links to the next, really serve a billion addresses, and the survey runs out of memory.
   SPEC.md asks for the full list, so there's no limit.
@@ -35,7 +38,8 @@
   counts by a link's name or its target's, and a whole folder such as .git is one finding.
 - Each department that serves a backup or a listing is told of it.
 - Folders that can all reach each other are one loop, whose finding names all of its links. So are
-  links that only lead to each other. A loop or a broken link goes only to the nearest mapping.
+  links that only lead to each other. A link that leads into such a ring is named with it. A loop or a
+  broken link goes only to the nearest mapping, or the first in the rules if several are as near.
 - A page that loses one address is reported as hidden there, with an address that still works, if any.
   A department is also told when it hides another's pages, or its own.
 - A mapping of the very folder that a shorter prefix would have reached hides nothing.

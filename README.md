@@ -54,20 +54,38 @@ Run the survey as an account that can read all the web folders. What it can't re
 
 ## What's proved, and what isn't
 
-Proved, about the survey's picture of the disk:
+The scan makes a picture of the disk, and `resolve` defines what the server answers from it. The
+proofs are about those two, on runs that don't stop with a panic.
+
+Proved:
 - An address is answered by the mapping with the longest prefix of whole names, and by no other.
+- The address in each line that `list` prints, read back as a request, leads to the path that ends
+  that line. How a path is spelled, and the two fields in between, are only tested.
+- Every page or listing that any address shows is in the list, at an address of the same mapping,
+  whatever the loops and however near Linux's limits. That it has all of its other addresses is only
+  tested.
+- Each of those listings has a finding, and so does each backup that was recognized on the way to
+  a listed address. It names that mapping's department and `map` line. Recognizing backups is only
+  tested.
+- The survey counts a page as hidden only at an address where its own mapping would serve it, a longer
+  prefix matches, and the answer isn't that page. Finding every hidden page, and turning them into
+  findings, are only tested.
+- Each finding goes to the report of the department that it names, and to no other. The report's text
+  is only tested.
 - In any one folder, a name leads only to the file of that name, or of that name and a listed
-  extension, and working backward from that file tries that name. The file's name is never one that a
-  `deny` line was found to match. Getting to the right folder is only tested.
-- `list`, `resolve` and `report` without `--out` only read files.
+  extension. The file's name is never one that a `deny` line was found to match.
+- Only `report --out` writes files, and only after its check for web folders has passed. That the
+  check is right, and is about the files that are then written, is only tested.
 
-Checked on every run, with a proof that the check can't be skipped:
-- Every address that the survey keeps resolves forward to the file or folder kept with it.
-- A page is called hidden only at an address that doesn't resolve to it.
+Checked on every run: each name in a printed address is one that a request can spell.
 
-Only tested:
-- That the picture and the forward rules match the real disk, that nothing public is missed, and what
-  the list and the reports print. test/model.py compares these with a plain model on random sites,
-  where the kernel follows the links.
-- That each loop is reported once and its list ends.
-- Reading the rules, matching patterns, permissions, and keeping reports out of the web folders.
+Only tested, besides those:
+- That the picture and `resolve` match the real disk. test/model.py compares the list and the reports
+  with a plain model on 1,000 random sites, which have links, odd names, wildcards and a `user`. The
+  model works out the addresses, listings, hidden pages and loops by itself, and the kernel follows
+  its links. test/kernel.py tries Linux's limits.
+- That each loop is reported once, and that its list ends.
+- That each department is told of what couldn't be surveyed.
+- Keeping reports out of the web folders, which test/out.py tries with real links.
+- Reading the rules, matching patterns and permissions. Those are compared with the rules of acl(5),
+  and no test runs as another user or asks a real web server.
