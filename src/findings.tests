@@ -36,6 +36,16 @@ test "a backup is found behind a link or an extension, and a whole folder is one
     ]
 }
 
+test "a link into a backup folder opens that backup" {
+  expect found(
+    ["listing off", "deny .git", "map / x d"],
+    ["x/.git/config", "x/.git/refs/main", "x/cfg -> .git/config", "x/r -> .git/refs"],
+  )
+    == [
+      "d backup /w/x/.git | at /cfg and 1 other address | line 3: map / x d | built in: backups .git",
+    ]
+}
+
 test "each department that exposes a backup is told" {
   expect found(["listing off", "map /a x d", "map /b x e"], ["x/f~"]) == [
     "d backup /w/x/f~ | at /a/f~ | line 2: map /a x d | built in: backups *~",
