@@ -30,10 +30,13 @@ def is_denied(m, name):
 
 
 def backup_on(m, names):
-    """The first backup that these names pass, by a link's name or its target's."""
+    """The first backup that these names pass or get inside, but for those that hold the mapping's folder."""
     folder, passed = realpath(m.folder), []
     for name in names:
-        passed += [f"{folder}/{name}", folder := realpath(f"{folder}/{name}")]
+        entry = f"{folder}/{name}"
+        folder = realpath(entry)
+        around = [folder[:end] for end, c in enumerate(folder) if c == "/"]
+        passed += [entry, *(f for f in around if not f"{realpath(m.folder)}/".startswith(f + "/")), folder]
     return next((path for path in passed if path.lower().endswith(("~", ".bak"))), None)
 
 

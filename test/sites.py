@@ -11,6 +11,11 @@ Account = collections.namedtuple("Account", "user groups")
 Mapping = collections.namedtuple("Mapping", "prefix folder department index extensions listing deny")
 
 
+def link_if_free(target, path):
+    if not os.path.lexists(path):
+        os.symlink(target, path)
+
+
 def make_files(rng, top):
     """Returns the folders that it made."""
     folders = [top + "/x", top + "/y", top + "/z"]
@@ -36,6 +41,9 @@ def make_files(rng, top):
         else:
             open(path, "w").close()
         paths.append(path)
+    in_backups = [path for path in paths if "c.BAK/" in path]
+    if in_backups:  # Nor does chance often make a link into a backup.
+        link_if_free(rng.choice(in_backups), f"{rng.choice(folders)}/{rng.choice(NAMES)}")
     for path in paths:  # The owner keeps every right, so the survey itself sees everything.
         if not os.path.islink(path):
             os.chmod(path, rng.choice([0o755] * 12 + [0o700, 0o750, 0o705, 0o714, 0o741]))
