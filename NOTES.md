@@ -8,8 +8,6 @@
   mapping serves but these miss.
   Hidden pages are looked for only at the first kind. Backups are looked for at listed addresses, so a
   link such as `site.old -> .` is reported as a loop, and not as a backup too.
-- Is a link to something inside a backup folder, such as `cfg -> .git/config`, an open backup? It's
-  listed, but not reported, since only the link's name and its target's own name count.
 - Should the list have a limit? Links that form no loop are all followed, so 30 folders in a row, each
   with two links to the next, really serve a billion addresses, and the survey runs out of memory.
   SPEC.md asks for the full list, so there's no limit.
@@ -35,7 +33,8 @@
   folder whose index page is cut off in that way shows no listing.
 - Pipes, sockets and devices aren't served, and a mapping has to name a folder.
 - `deny` looks at names as the address spells them, so a link with another name gets past it. A backup
-  counts by a link's name or its target's, and a whole folder such as .git is one finding.
+  counts by a link's name, its target's, or that of a folder above the target which doesn't hold the
+  mapping's own. A whole folder such as .git is one finding.
 - Each department that serves a backup or a listing is told of it.
 - Folders that can all reach each other are one loop, whose finding names all of its links. So are
   links that only lead to each other. A link that leads into such a ring is named with it. A loop or a

@@ -4,7 +4,7 @@ import ./address { Names }
 import ./routes { Route }
 import ./rules { Mapping, Pattern, Rule }
 import ./site { Site }
-import ./snapshot { Id }
+import ./snapshot { Id, Snapshot }
 import ./survey { Offer, Survey }
 import ./wording
 
@@ -144,21 +144,31 @@ fn backups(survey: Survey) -> List<Finding> {
 }
 
 // Returns the outermost backup on the way to what's offered, so that all of a folder such as .git
-// is one finding. A link counts by its own name and by its target's.
+// is one finding. A link counts by its own name, and by where it leads.
 fn backup_behind(site: Site, offer: Offer) -> (Id, Rule)? {
   mount = site.mounts[offer.address.names[..offer.prefix_size]]
   patterns = mount.mapping.settings.backups
-  var at = (site.root(mount) else panic("a mapping that serves has a folder")).node
+  root = (site.root(mount) else panic("a mapping that serves has a folder")).node
+  var at = root
   for name in offer.names_on_disk() {
     entry = site.disk.nodes[at].entries[name]
     at = (site.disk.follow(entry) else panic("a served link leads somewhere")).0
     if backup_rule(patterns, name) is some(rule) { return (entry, rule) }
-    if at != entry and backup_rule(patterns, site.disk.nodes[at].name) is some(rule) {
-      return (at, rule)
-    }
+    if at != entry and backup_around(site.disk, patterns, at, root) is some(found) { return found }
   }
 
   none
+}
+
+// Returns the outermost backup among a link's target and the folders above it. Those that hold the
+// mapping's own folder don't count, since all of its pages are in them.
+fn backup_around(disk: Snapshot, patterns: [Pattern], target: Id, root: Id) -> (Id, Rule)? {
+  var outermost: (Id, Rule)? = none, at = target
+  loop {
+    if backup_rule(patterns, disk.nodes[at].name) is some(rule) { outermost = (at, rule) }
+    at = disk.nodes[at].parent else return outermost
+    if disk.is_within(root, at) { return outermost }
+  }
 }
 
 fn backup_rule(patterns: [Pattern], name: Str) -> Rule? {

@@ -46,6 +46,13 @@ test "a link into a backup folder opens that backup" {
     ]
 }
 
+test "a folder that holds the mapping's own doesn't make its links backups" {
+  expect found(
+    ["listing off", "map / {each("s.old", "s.old/x")} d"],
+    ["s.old/f", "s.old/x/l -> ../f"],
+  ) == []
+}
+
 test "each department that exposes a backup is told" {
   expect found(["listing off", "map /a x d", "map /b x e"], ["x/f~"]) == [
     "d backup /w/x/f~ | at /a/f~ | line 2: map /a x d | built in: backups *~",

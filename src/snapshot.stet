@@ -82,6 +82,13 @@ pub fn Snapshot.path(self, id: Id) -> Text {
   "/" + names.join("/")
 }
 
+// Whether the node is that folder, or is below it in the real tree.
+pub fn Snapshot.is_within(self, id: Id, folder: Id) -> Bool {
+  var at = id
+  while at != folder { at = @nodes[at].parent else return false }
+  true
+}
+
 // The real path of what a link leads to, or of what would have to be created for it to lead on.
 pub fn Snapshot.place(self, lead: Lead) -> Text? {
   match lead {
