@@ -142,6 +142,17 @@ test "a department is told of what it serves only through a loop, though another
     ]
 }
 
+test "a hidden page is found though it's two links into a loop" {
+  expect found(
+    ["listing off", "map / a d", "map /b y e"],
+    ["a/b -> ../b", "b/c -> ../c", "c/a -> ../a", "c/f", "y/"],
+  ).filter(finding => not finding.contains("link_loop"))
+    == [
+      "d hidden /w/c/f | /b/c/f is not found | no address leads to it | line 2: map / a d | line 3: map /b y e",
+      "e hiding /b/ | hides 1 page of d | line 3: map /b y e | line 2: map / a d",
+    ]
+}
+
 type Place = a | b | c | d
 type Links = List<(Place, Place)> where it.size <= 8
 
