@@ -14,13 +14,15 @@ class Expected:
 
     def __init__(self, server):
         self.served, self.ordinary, self.hidden = {}, set(), set()
+        self.offered, self.not_lost = set(), set()  # pairs of a department and a page
         self.near = collections.defaultdict(list)  # for each link, how far it is from each department
         for m in server.mappings:
             for names in server.folder_addresses(m):
-                is_ordinary = server.is_ordinary(m, names) and not server.is_handed_over(m, names)
+                is_handed_over = server.is_handed_over(m, names)
+                is_ordinary = server.is_ordinary(m, names) and not is_handed_over
                 for last in LAST_NAMES:
-                    self.ask(server, m, (*names, last), is_ordinary)
-                if is_ordinary or server.matching(names)[0] == m:
+                    self.ask(server, m, (*names, last), is_ordinary, is_handed_over)
+                if not is_handed_over:
                     rest = names[len(m.prefix):]
                     folder = "/".join([m.folder, *rest])
                     distance = server.follow(folder) - server.follow(m.folder), len(rest)
@@ -28,15 +30,17 @@ class Expected:
                         if not is_denied(m, os.path.basename(link)):
                             self.near[link].append((distance, m.department))
 
-    def ask(self, server, m, address, is_ordinary):
+    def ask(self, server, m, address, is_ordinary, is_handed_over):
         found = server.answer(m, address)
         if found and server.matching(address)[0] == m:
             self.served[address] = found
             if is_ordinary:
                 self.ordinary.add(address)
-        elif found and is_ordinary and found.way != "listing":
-            instead = server.resolve(address)
-            if not instead or instead.path != found.path:
+        if found and found.way != "listing":
+            self.offered.add((m.department, found.path))
+            if is_handed_over or not server.hidden_at(m, address):
+                self.not_lost.add((m.department, found.path))
+            elif is_ordinary:
                 self.hidden.add((m.department, found.path, address))
 
 
@@ -109,12 +113,26 @@ def check_exposures(expected, listed, findings):
     same(backups, [(a.department, a.backup) for a in listed.values() if a.backup])
 
 
-def check_hidden(expected, findings):
-    same([(f.department, f.subject, read_address(line.split()[0]))
-          for f in findings["Pages"] for line in f.details if line.startswith("/")], expected.hidden)
+def check_hidden(server, expected, findings):
+    """Returns the department, the page and the address of each that's hidden."""
+    hidden = [(f.department, f.subject, read_address(line.split()[0]))
+              for f in findings["Pages"] for line in f.details if line.startswith("/")]
+    mapping = {m.department: m for m in server.mappings}
+    same([(d, page, a) for d, page, a in hidden if server.is_ordinary(mapping[d], a[:-1])], expected.hidden)
+
+    # No page loses all of its addresses without its department being told.
+    assert not (untold := expected.offered - expected.not_lost - {each[:2] for each in hidden}), untold
+    # A way round a loop is named only for a page that the mapping's ordinary addresses don't serve.
+    served = {thing(expected.served[address]) for address in expected.ordinary}
+    for department, page, address in set(hidden) - expected.hidden:
+        own = server.hidden_at(mapping[department], address)
+        assert own and own.path == page and thing(own) not in served, address
+    assert len(hidden) == len(set(hidden)), hidden
+
     for f in findings["Pages"]:
         is_reachable = any(answer.path == f.subject for answer in expected.served.values())
         assert ("no address leads to it" in f.details) != is_reachable, f
+    return hidden
 
 
 def check_links(server, expected, findings):
@@ -127,7 +145,7 @@ def check_links(server, expected, findings):
          [(nearest([link]), link) for link in expected.near if server.fault(link) and link not in server.loop_of])
 
 
-def check_rules(server, expected, findings, rules):
+def check_rules(server, hidden, findings, rules):
     """Each finding quotes its department's map line, and then the rules that are responsible."""
     quote = collections.defaultdict(dict)
     department = None
@@ -148,7 +166,7 @@ def check_rules(server, expected, findings, rules):
             others = responsible[heading](f) if heading in responsible else []
             assert [d[6:] for d in f.details if d.startswith("rule, ")] == [quote[f.department]["map"], *others], f
 
-    taken = collections.Counter(pair for pair, _ in {((taker(a), loser), page) for loser, page, a in expected.hidden})
+    taken = collections.Counter(pair for pair, _ in {((taker(a), loser), page) for loser, page, a in hidden})
     same([(f.department, f.details[0] if f.details[0].startswith("hides") else f.subject) for f in findings["Mappings"]],
          [(winner, f"hides {n} page{'s' * (n > 1)} of {loser}") for (winner, loser), n in taken.items()]
          + [(m.department, m.folder) for m in server.mappings if not server.is_folder(m.folder)])
@@ -170,9 +188,9 @@ def check(rng, top, totals):
     findings = read_findings(output)
     assert code == (1 if findings else 0)
     check_exposures(expected, listed, findings)
-    check_hidden(expected, findings)
+    hidden = check_hidden(server, expected, findings)
     check_links(server, expected, findings)
-    check_rules(server, expected, findings, top + "/rules")
+    check_rules(server, hidden, findings, top + "/rules")
     for m in server.mappings:
         folder = rng.choice([m.prefix, *server.folder_addresses(m)])
         check_resolve(server, (*folder, rng.choice(LAST_NAMES)), top + "/rules")
@@ -181,6 +199,7 @@ def check(rng, top, totals):
 
     totals.update({heading: len(found) for heading, found in findings.items()})
     totals["spares"] += len(listed) - len(expected.ordinary)
+    totals["hidden in loops"] += len(hidden) - len(expected.hidden)
     totals["rings"] += sum(not os.path.exists(f.subject) for f in findings["Link"])
     totals["shut folders"] += sum(not server.may(os.X_OK, f) for f in server.below(m.folder for m in server.mappings))
 
@@ -197,5 +216,5 @@ for seed in range(int(sys.argv[1]) if len(sys.argv) > 1 else 1000):
         print("failed on site", seed)
         raise
 print(dict(totals))
-for kind in ["Backups", "Pages", "Folders", "Link", "Broken", "spares", "rings", "shut folders"]:
+for kind in ["Backups", "Pages", "Folders", "Link", "Broken", "spares", "hidden in loops", "rings", "shut folders"]:
     assert totals[kind] > 20, f"the sites have too few of: {kind}"

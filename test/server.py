@@ -130,6 +130,11 @@ class Server:
         for m in self.matching(address)[:1]:
             return self.answer(m, address)
 
+    def hidden_at(self, m, address):
+        """What the mapping has at the address, if the server doesn't show it there."""
+        own, shown = self.answer(m, address), self.resolve(address)
+        return own if own and own.path != (shown and shown.path) else None
+
     def folder_addresses(self, m, rest=(), passed=()):
         """Enough of a mapping's folder addresses to reach all that it serves: once an address is as long
         as any prefix, a part that returns to the same folder can be cut out of it."""
