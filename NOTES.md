@@ -6,8 +6,8 @@
 - Which of a loop's endless addresses belong in "the full list"? We list those that enter no folder
   twice and follow at most one of the loop's links, and one more for any page or listing that a
   mapping serves but these miss.
-  Hidden pages are looked for only at the first kind. Backups are looked for at listed addresses, so a
-  link such as `site.old -> .` is reported as a loop, and not as a backup too.
+  Backups are looked for at listed addresses, so a link such as
+  `site.old -> .` is reported as a loop, and not as a backup too.
 - Should the list have a limit? Links that form no loop are all followed, so 30 folders in a row, each
   with two links to the next, really serve a billion addresses, and the survey runs out of memory.
   SPEC.md asks for the full list, so there's no limit.
@@ -40,7 +40,8 @@
   links that only lead to each other. A link that leads into such a ring is named with it. A loop or a
   broken link goes only to the nearest mapping, or the first in the rules if several are as near.
 - A page that loses one address is reported as hidden there, with an address that still works, if any.
-  A department is also told when it hides another's pages, or its own.
+  A department is also told when it hides another's pages, or its own. An address that goes further
+  round a loop is named only for a page that the mapping's ordinary addresses don't serve.
 - A mapping of the very folder that a shorter prefix would have reached hides nothing.
 - `--out` is refused if a report would be in a mapped folder, or at or below what a link there leads to,
   even one that doesn't exist yet or couldn't be surveyed. A link that `deny` refuses doesn't count.

@@ -5,6 +5,7 @@
 // follows at most one link of each loop. A route that breaks either rule is a spare, and is only
 // followed into a folder that lacks a clear route with as much room left under Linux's limits, so
 // that nothing public is overlooked. A route is clear if no other mapping takes anything below it.
+// A hidden spare only serves to find hidden pages, so any route with as much room will do for it.
 part proofs/routes
 
 import ./address { Names }
@@ -12,16 +13,12 @@ import ./loops { Loops }
 import ./site { Mount, Site, better_goes_on, folder_at, is_longest_match, one_name_more }
 import ./snapshot { Id, Position }
 
-pub type Standing =
-  | ordinary
-  | spare
-  | hidden  // a longer prefix takes this route's addresses
-
 pub data Route {
   names: Names,  // the folder's address, which begins with the mapping's prefix
   prefix_size: Size,
   position: Position,
-  standing: Standing,
+  is_spare: Bool = false,
+  is_hidden: Bool = false,  // a longer prefix takes this route's addresses
 }
 
 pub fn Route.mount(self, site: Site) -> read Mount { site.mounts[@names[..@prefix_size]] }
@@ -37,7 +34,7 @@ fn Agenda.add(edit self, take trail: Trail) {
     @has(route) == ((old self).has(route) or route == old trail.route)
   }
 
-  if trail.route.standing is :spare { @spares.push_back(trail) } else { @waiting.push_back(trail) }
+  if trail.route.is_spare { @spares.push_back(trail) } else { @waiting.push_back(trail) }
 }
 
 fn Agenda.add_all(edit self, take trails: List<Trail>) {
@@ -60,13 +57,24 @@ fn Agenda.next(edit self) -> Trail? {
   @waiting.pop_front() else @spares.pop_front()
 }
 
+// The positions at which routes have arrived in each folder.
+type Reached { by_folder: Map<Id, List<Position>> = Map() }
+
+fn Reached.has_as_good_as(self, position: Position) -> Bool {
+  @by_folder.get(position.node) is some(known) and known.any(at => at.is_as_good_as(position))
+}
+
+fn Reached.add(edit self, position: Position) {
+  if not @has_as_good_as(position) { @by_folder.get_or_insert(position.node, []).push(position) }
+}
+
 // The route's names really lead from the folder of this prefix's mapping to the route's own, and
 // it's hidden just if a longer prefix matches them.
 pub spec fn Route.is_real(self, site: Site, prefix: [Text], mount: Mount) -> Bool {
   @prefix_size == prefix.size
     and prefix.is_prefix_of(@names)
     and folder_at(site, mount, @names[@prefix_size..]) == @position
-    and (@standing is not :hidden) == is_longest_match(site.mounts, @names, @prefix_size)
+    and @is_hidden != is_longest_match(site.mounts, @names, @prefix_size)
 }
 
 pub spec fn is_clear(site: Site, names: [Text]) -> Bool {
@@ -75,7 +83,7 @@ pub spec fn is_clear(site: Site, names: [Text]) -> Bool {
 
 // The route has this very address, or is a clear way to the same folder with no less room left.
 pub spec fn Route.stands_for(self, site: Site, names: [Text], at: Position) -> Bool {
-  @standing is not :hidden
+  not @is_hidden
     and ((@names == names and @position == at)
       or (is_clear(site, @names) and @position.is_as_good_as(at)))
 }
@@ -154,8 +162,8 @@ fn routes_of(
 
   position = site.root(mount) else return []
   if site.disk.nodes[position.node].kind is not :folder { return [] }
-  first = Route { names: prefix, prefix_size: prefix.size, position, standing: :ordinary }
-  var routes = List<Route>(), agenda = Agenda {}, clear = Map<Id, List<Position>>()
+  first = Route { names: prefix, prefix_size: prefix.size, position }
+  var routes = List<Route>(), agenda = Agenda {}, reached = Reached {}, clear = Reached {}
   spec start = first
   spec var met: List<Route> = [first]
   agenda.add(Trail { route: first, folders: [position.node], loops_used: [] })
@@ -167,25 +175,18 @@ fn routes_of(
 
     invariant every route in routes { has_next(route, site, mount, met) }
     invariant every route in met {
-      route.standing is :hidden
-        or agenda.has(route)
-        or covers(routes, site, route.names, route.position)
+      route.is_hidden or agenda.has(route) or covers(routes, site, route.names, route.position)
     }
 
-    invariant every _, known in clear {
+    invariant every _, known in clear.by_folder {
       every at in known { is_cleared(routes, site, at) }
     }
 
     route = trail.route
-    folder = route.position.node
-    has_clear_route =
-      clear.get(folder) is some(known) and known.any(at => at.is_as_good_as(route.position))
-    if route.standing is :spare and has_clear_route { continue }
-    if route.standing is not :hidden
-        and not has_clear_route
-        and not above_a_prefix.has(route.names) {
-      clear.get_or_insert(folder, []).push(route.position)
-    }
+    rivals = if route.is_hidden { reached } else { clear }
+    if route.is_spare and rivals.has_as_good_as(route.position) { continue }
+    reached.add(route.position)
+    if not route.is_hidden and not above_a_prefix.has(route.names) { clear.add(route.position) }
 
     onward = trail.onward(site, prefix, mount, loops)
     spec met = met + onward.map(next => next.route)
@@ -225,7 +226,7 @@ fn Trail.enter(self, site: Site, mount: Mount, name: Text, on_loop: Size?) -> Tr
 
   claim if @route.next_folder(site, mount, name) is some(at) {
     result is some(next)
-      and next.route.standing is not :hidden
+      and not next.route.is_hidden
       and next.route.names == @route.names + [name]
       and next.route.position == at
   }
@@ -234,20 +235,16 @@ fn Trail.enter(self, site: Site, mount: Mount, name: Text, on_loop: Size?) -> Tr
   if site.disk.nodes[position.node].kind is not :folder { return none }
   if mount.mapping.settings.denial(name) is not none { return none }
   names = @route.names + [name]
-  var standing = @route.standing, loops_used = @loops_used
+  var is_hidden = @route.is_hidden, loops_used = @loops_used
   if site.mounts.get(names) is some(other) {
     // A mapping of this very folder takes it over, and hides nothing.
-    if site.root(other)?.node == position.node or standing is :spare { return none }
-    standing = :hidden
+    if site.root(other)?.node == position.node { return none }
+    is_hidden = true
   }
 
   is_second_link = on_loop is some(number) and @loops_used.has(number)
   if on_loop is some(number) { loops_used.push_unique(number) }
-  if is_second_link or @folders.has(position.node) {
-    if standing is :hidden { return none }
-    standing = :spare
-  }
-
-  route = Route { names, prefix_size: @route.prefix_size, position, standing }
+  is_spare = @route.is_spare or is_second_link or @folders.has(position.node)
+  route = Route { names, prefix_size: @route.prefix_size, position, is_spare, is_hidden }
   Trail { route, folders: @folders + [position.node], loops_used }
 }

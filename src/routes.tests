@@ -7,13 +7,9 @@ fn routes_in(rule_lines: [Str], entries: [Str]) -> Text {
   site = site_of(rule_lines, entries)
   find(site, loops.find(site.disk))
     .map(route => {
-      mark = match route.standing {
-        :ordinary => ""
-        :spare => " (spare)"
-        :hidden => " (hidden)"
-      }
-
-      "/{route.names.join("/")}{mark}"
+      hidden = if route.is_hidden { " (hidden)" } else { "" }
+      spare = if route.is_spare { " (spare)" } else { "" }
+      "/{route.names.join("/")}{hidden}{spare}"
     })
     .join(", ")
 }

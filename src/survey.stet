@@ -107,17 +107,15 @@ pub fn Survey.new(take site: Site) -> Survey {
 
   // Spare routes come last, since they only supply what their mapping's other routes have missed.
   for i, route in all_routes {
-    invariant every done in all_routes[..i] {
-      done.standing is :spare or is_listed(lists.served, site, done)
-    }
+    invariant every done in all_routes[..i] { done.is_spare or is_listed(lists.served, site, done) }
 
-    if route.standing is not :spare { lists.add_route(site, route) }
+    if not route.is_spare { lists.add_route(site, route) }
   }
 
   for route in all_routes {
     invariant lists.is_right(site)
 
-    if route.standing is :spare { lists.add_route(site, route) }
+    if route.is_spare { lists.add_route(site, route) }
   }
 
   prove every wanted: Address { is_accounted_for(lists.served, site, wanted) } by {
@@ -150,7 +148,7 @@ fn Lists.add_route(edit self, site: Site, route: Route) {
   for i, (entry, offer) in take found {
     invariant every pair in all[..i] { is_kept(@served, site, pair.1) }
 
-    @add(site, entry, offer, is_spare: route.standing is :spare)
+    @add(site, entry, offer, is_spare: route.is_spare)
   }
 }
 
@@ -168,9 +166,7 @@ fn Lists.add(edit self, site: Site, entry: Id, take offer: Offer, is_spare: Bool
     if actual != offer.answer { panic("an address doesn't lead back to its own file") }
     listed.add(entry)
     @served.push(offer)
-  } else if not is_spare
-      and offer.answer is :page(_)
-      and shown_by(actual) != shown_by(offer.answer) {
+  } else if offer.answer is :page(_) and shown_by(actual) != shown_by(offer.answer) {
     @hidden.push(offer)
   }
 }

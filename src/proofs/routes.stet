@@ -11,13 +11,13 @@ spec fn covers(routes: [Route], site: Site, names: [Text], at: Position) -> Bool
 
 spec fn is_cleared(routes: [Route], site: Site, at: Position) -> Bool {
   any route in routes {
-    route.standing is not :hidden and route.position == at and is_clear(site, route.names)
+    not route.is_hidden and route.position == at and is_clear(site, route.names)
   }
 }
 
 // The folder that one more name leads to, if the route's mapping still answers there.
 spec fn Route.next_folder(self, site: Site, mount: Mount, name: Text) -> Position? {
-  if @standing is :hidden or site.mounts.has(@names + [name]) { return none }
+  if @is_hidden or site.mounts.has(@names + [name]) { return none }
   site.subfolder(mount.mapping.settings, @position, name)
 }
 
@@ -26,7 +26,7 @@ spec fn has_next(route: Route, site: Site, mount: Mount, met: [Route]) -> Bool {
   every name: Text {
     if route.next_folder(site, mount, name) is some(at) {
       any next in met {
-        next.standing is not :hidden and next.names == route.names + [name] and next.position == at
+        not next.is_hidden and next.names == route.names + [name] and next.position == at
       }
     }
   }
