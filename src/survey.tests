@@ -59,3 +59,10 @@ test "a page that Linux's limits cut off is listed by a shorter way round a loop
   for n in 2..40 { helpers.plant(["{n} -> {n - 1}"]) }
   expect served(["listing off", "map / a d"], ["a/far -> ../39"]) == ["/b/c/l /w/f"]
 }
+
+test "a loop that deny cuts costs the list no address" {
+  expect served(
+    ["listing off", "deny .*", "map / x d"],
+    ["x/a -> ../s", "s/latest -> v1", "s/v1/f", "s/v1/.back -> ../../x"],
+  ) == ["/a/latest/f /w/s/v1/f", "/a/v1/f /w/s/v1/f"]
+}
