@@ -95,6 +95,12 @@ def check_list(server, expected, output):
         assert listed[address] and listed[address][:3] == (way, department, read_path(path)), text
     assert expected.ordinary <= listed.keys(), expected.ordinary - listed.keys()
 
+    # A mapping whose addresses aren't endless has every one of them listed.
+    for m in server.mappings:
+        entries = [e for folder in server.below([m.folder], m) for e in server.entries(folder)]
+        if not any(server.loop_through(e, m) for e in entries if not is_denied(m, os.path.basename(e))):
+            assert all(a in listed for a, found in expected.served.items() if found.department == m.department), m
+
     # A loop adds one address for each thing that a mapping's ordinary ones miss, and no more.
     same([thing(listed[address]) for address in listed.keys() - expected.ordinary],
          set(map(thing, expected.served.values())) - {thing(listed[a]) for a in expected.ordinary})

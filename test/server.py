@@ -80,11 +80,19 @@ class Server:
         names = os.listdir(folder) if self.may(os.X_OK, folder) else []
         return [f"{realpath(folder)}/{name}" for name in sorted(names)]
 
-    def below(self, folders):
-        """The real folders that can be reached from these, and these too."""
+    def below(self, folders, m=None):
+        """The real folders that can be reached from these, and these too, by names that `m` allows."""
         found = {realpath(folder) for folder in folders if self.is_folder(folder)}
-        more = found | {realpath(e) for folder in found for e in self.entries(folder) if self.is_folder(e)}
-        return found if more == found else self.below(more)
+        more = found | {realpath(e) for folder in found for e in self.entries(folder)
+                        if self.is_folder(e) and not (m and is_denied(m, os.path.basename(e)))}
+        return found if more == found else self.below(more, m)
+
+    @functools.cache
+    def loop_through(self, link, m=None):
+        """Names the loop of folders that a link is in, if any. Folders reach each other just when they
+        reach the same folders."""
+        reached = self.below([link], m) if os.path.islink(link) else ()
+        return frozenset(reached) if os.path.dirname(link) in reached else None
 
     def find_loops(self):
         """Maps each link of a loop to all of that loop's links."""
@@ -93,9 +101,8 @@ class Server:
             for link in filter(os.path.islink, self.entries(folder)):
                 if isinstance(ring := self.fault(link), Ring):
                     loops[ring.cycle].update(ring.links)
-                elif folder in (reached := self.below([link])):
-                    # Folders reach each other just when they reach the same folders.
-                    loops[frozenset(reached)].add(link)
+                elif loop := self.loop_through(link):
+                    loops[loop].add(link)
         return {link: tuple(sorted(links)) for links in loops.values() for link in links}
 
     def matching(self, address):
@@ -154,7 +161,7 @@ class Server:
         for name in names[len(m.prefix):]:
             entry = f"{folders[-1]}/{name}"
             folders.append(realpath(entry))
-            loops += [self.loop_of[entry]] if entry in self.loop_of else []
+            loops += filter(None, [self.loop_through(entry, m)])
         return len(set(folders + loops)) == len(folders + loops)
 
     def is_handed_over(self, m, names):
