@@ -39,6 +39,8 @@
 - Folders that can all reach each other are one loop, whose finding names all of its links. So are
   links that only lead to each other. A link that leads into such a ring is named with it. A loop or a
   broken link goes only to the nearest mapping, or the first in the rules if several are as near.
+- A loop that `deny` cuts takes no address off that mapping's list. It's still reported, unless all of
+  its links are out of reach.
 - A page that loses one address is reported as hidden there, with an address that still works, if any.
   A department is also told when it hides another's pages, or its own. An address that goes further
   round a loop is named only for a page that the mapping's ordinary addresses don't serve.

@@ -1,6 +1,7 @@
 // What a department should know about its part of the survey.
 import glob
 import ./address { Names }
+import ./loops
 import ./routes { Route }
 import ./rules { Mapping, Pattern, Rule }
 import ./site { Site }
@@ -283,13 +284,14 @@ pub fn unsurveyed(survey: Survey) -> List<Finding> {
 // Each loop and each broken link is reported once, to the mapping that's nearest to it.
 fn bad_links(survey: Survey) -> List<Finding> {
   site = survey.site
-  var loops = Map<Size, Route>(), broken = Map<Id, Route>()
+  on_disk = loops.find(site.disk)
+  var looping = Map<Size, Route>(), broken = Map<Id, Route>()
   for route in survey.routes {
     for name, entry in site.disk.nodes[route.position.node].entries {
       if site.disk.nodes[entry].kind is not :link(_) { continue }
       if route.mount(site).mapping.settings.denial(name) is not none { continue }
-      if survey.loops.loop_of.get(entry) is some(number) {
-        keep_nearer(site, edit loops.get_or_insert(number, route), route)
+      if on_disk.loop_of.get(entry) is some(number) {
+        keep_nearer(site, edit looping.get_or_insert(number, route), route)
       } else if site.disk.nodes[entry].kind
           is :link(:missing(_) | :nowhere | :too_many_links | :barred(_)) {
         keep_nearer(site, edit broken.get_or_insert(entry, route), route)
@@ -297,7 +299,7 @@ fn bad_links(survey: Survey) -> List<Finding> {
     }
   }
 
-  loops.map((number, route) => loop_finding(site, route, survey.loops.links[number]))
+  looping.map((number, route) => loop_finding(site, route, on_disk.links[number]))
     + broken.map((link, route) => {
       detail = link_text(site, link)
       Finding(route.mount(site).mapping, :broken_link, wording.path(site, link), [detail])

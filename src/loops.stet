@@ -1,13 +1,13 @@
 // Finds the link loops on disk. Folders that can all reach each other count as one loop, however
 // many links join them, and so do links that only lead to each other.
 import graph
+import ./rules { Settings }
 import ./snapshot { Id, Snapshot }
 
 // `links` has each loop's links, and `loop_of` has each such link's position in `links`.
 pub data Loops { links: List<List<Id>>, loop_of: Map<Id, Size> }
 
-pub fn find(disk: Snapshot) -> Loops {
-  links = folder_loops(disk) + rings(disk)
+fn Loops.new(take links: List<List<Id>>) -> Loops {
   var loop_of = Map<Id, Size>()
   for number, members in links {
     for link in members { loop_of[link] = number }
@@ -16,20 +16,35 @@ pub fn find(disk: Snapshot) -> Loops {
   Loops { links, loop_of }
 }
 
-fn folder_loops(disk: Snapshot) -> List<List<Id>> {
-  var nodes = List<Id>(), edges = List<(Id, Id)>()
+pub fn find(disk: Snapshot) -> Loops {
+  var folders = List<Id>()
   for id: Id, node in disk.nodes {
-    (target, _) = disk.follow(id) else continue
-    if disk.nodes[target].kind is not :folder { continue }
-    nodes.push(id)
-    if node.parent is some(parent) and disk.nodes[parent].kind is :folder {
-      edges.push((parent, id))
-    }
-
-    if target != id { edges.push((id, target)) }
+    if node.kind is :folder { folders.push(id) }
   }
 
-  graph.strongly_connected_components(nodes, edges)
+  Loops(folder_loops(disk, folders, _ => true) + rings(disk))
+}
+
+// The loops that the addresses of a mapping of `root` can go round. A denied name cuts a loop.
+pub fn served_from(disk: Snapshot, root: Id, settings: Settings) -> Loops {
+  Loops(folder_loops(disk, [root], name => settings.denial(name) is none))
+}
+
+// The loops in and below these folders.
+fn folder_loops(disk: Snapshot, folders: [Id], is_followed: fn(Str) -> Bool) -> List<List<Id>> {
+  var waiting = copy folders, nodes = Set.of(folders), edges = List<(Id, Id)>()
+  while waiting.pop() is some(folder) {
+    for name, entry in disk.nodes[folder].entries {
+      (target, _) = disk.follow(entry) else continue
+      if disk.nodes[target].kind is not :folder or not is_followed(name) { continue }
+      if not nodes.has(target) { waiting.push(target) }
+      nodes.extend([entry, target])
+      edges.push((folder, entry))
+      if target != entry { edges.push((entry, target)) }
+    }
+  }
+
+  graph.strongly_connected_components(nodes.keys(), edges)
     .filter(group => group.size > 1)
     .map(group => group.filter(id => disk.nodes[id].kind is :link(_)))
 }

@@ -119,7 +119,7 @@ pub spec fn reaches_all(routes: [Route], site: Site, prefix: [Text], mount: Moun
 }
 
 // Returns every mapping's routes. A mapping's shorter routes come first, and its spares come last.
-pub fn find(site: Site, loops: Loops) -> List<Route> {
+pub fn find(site: Site) -> List<Route> {
   claim every route in result { route.is_in(site) }
 
   // The walk reaches every folder that a mapping answers from, by a route of that mapping.
@@ -128,7 +128,7 @@ pub fn find(site: Site, loops: Loops) -> List<Route> {
   above_a_prefix = above_prefixes(site)
   var routes = List<Route>()
   for prefix, mount in site.mounts {
-    routes.append(routes_of(site, prefix, mount, loops, above_a_prefix))
+    routes.append(routes_of(site, prefix, mount, above_a_prefix))
   }
 
   routes
@@ -147,13 +147,7 @@ fn above_prefixes(site: Site) -> Set<Names> {
   above
 }
 
-fn routes_of(
-  site: Site,
-  prefix: Names,
-  mount: Mount,
-  loops: Loops,
-  above_a_prefix: Set<Names>,
-) -> List<Route> {
+fn routes_of(site: Site, prefix: Names, mount: Mount, above_a_prefix: Set<Names>) -> List<Route> {
   proved require site.mounts.has(prefix)
   proved require every names: Names { above_a_prefix.has(names) or is_clear(site, names) }
 
@@ -162,6 +156,7 @@ fn routes_of(
 
   position = site.root(mount) else return []
   if site.disk.nodes[position.node].kind is not :folder { return [] }
+  own_loops = loops.served_from(site.disk, position.node, mount.mapping.settings)
   first = Route { names: prefix, prefix_size: prefix.size, position }
   var routes = List<Route>(), agenda = Agenda {}, reached = Reached {}, clear = Reached {}
   spec start = first
@@ -188,7 +183,7 @@ fn routes_of(
     reached.add(route.position)
     if not route.is_hidden and not above_a_prefix.has(route.names) { clear.add(route.position) }
 
-    onward = trail.onward(site, prefix, mount, loops)
+    onward = trail.onward(site, prefix, mount, own_loops)
     spec met = met + onward.map(next => next.route)
     agenda.add_all(onward)
     routes.push(route)
@@ -203,14 +198,14 @@ fn routes_of(
   routes
 }
 
-fn Trail.onward(self, site: Site, prefix: Names, mount: Mount, loops: Loops) -> List<Trail> {
+fn Trail.onward(self, site: Site, prefix: Names, mount: Mount, own_loops: Loops) -> List<Trail> {
   proved require @route.is_real(site, prefix, mount)
   claim every next in result { next.route.is_real(site, prefix, mount) }
   claim has_next(@route, site, mount, result.map(next => next.route))
 
   var trails = List<Trail>()
   for name, entry in site.disk.nodes[@route.position.node].entries {
-    if @enter(site, mount, name, loops.loop_of.get(entry)) is some(next) { trails.push(next) }
+    if @enter(site, mount, name, own_loops.loop_of.get(entry)) is some(next) { trails.push(next) }
   }
 
   trails

@@ -5,7 +5,7 @@ with Fs, Disk, FileInfo, FileControl = FakeDisk.new()
 
 fn routes_in(rule_lines: [Str], entries: [Str]) -> Text {
   site = site_of(rule_lines, entries)
-  find(site, loops.find(site.disk))
+  find(site)
     .map(route => {
       hidden = if route.is_hidden { " (hidden)" } else { "" }
       spare = if route.is_spare { " (spare)" } else { "" }

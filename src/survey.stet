@@ -2,7 +2,6 @@
 part proofs/survey
 
 import ./address { Address, Names }
-import ./loops { Loops }
 import ./routes { Route, is_clear, reaches_all, served_folder }
 import ./rules { Mapping, Settings }
 import ./site { Answer, Page, Site, is_longest_match }
@@ -40,7 +39,6 @@ pub fn shown_by(answer: Answer) -> Id? {
 
 pub type Survey {
   pub readonly site: Site,
-  pub readonly loops: Loops,
   pub readonly routes: List<Route>,
   pub readonly served: List<Offer>,
   pub readonly hidden: List<Offer>,
@@ -101,8 +99,7 @@ pub spec fn Offer.is_taken(self, site: Site) -> Bool {
 }
 
 pub fn Survey.new(take site: Site) -> Survey {
-  found_loops = loops.find(site.disk)
-  all_routes = routes.find(site, found_loops)
+  all_routes = routes.find(site)
   var lists = Lists {}
 
   // Spare routes come last, since they only supply what their mapping's other routes have missed.
@@ -122,13 +119,7 @@ pub fn Survey.new(take site: Site) -> Survey {
     routes_suffice(lists.served, site, all_routes, wanted)
   }
 
-  Survey {
-    site,
-    loops: found_loops,
-    routes: all_routes,
-    served: take lists.served,
-    hidden: take lists.hidden,
-  }
+  Survey { site, routes: all_routes, served: take lists.served, hidden: take lists.hidden }
 }
 
 // `entries` has, for each prefix, the entries that its mapping has an address for in `served`.
