@@ -104,6 +104,14 @@ test "a ring of links is one loop, and a link to nothing is broken" {
     ]
 }
 
+test "a link into another department's ring is broken, and the ring stays that department's" {
+  expect found(
+    ["listing off", "map /a a art", "map /p p physics"],
+    ["p/old/x -> y", "p/old/y -> x", "a/l -> ../p/old/x"],
+  ).map(finding => copy finding.cut_text(" | ").0)
+    == ["physics link_loop /w/p/old/x", "art broken_link /w/a/l"]
+}
+
 test "a mapping needs a folder" {
   expect found(["map /a gone d", "map /b f d"], ["f"]) == [
     "d missing_folder /w/gone | leads to nothing | line 1: map /a gone d",
