@@ -3,7 +3,7 @@
 import collections, os, random, re, shlex, subprocess, sys, tempfile, urllib.parse
 
 sys.dont_write_bytecode = True
-from server import LAST_NAMES, Server, is_denied
+from server import LAST_NAMES, Ring, Server, is_denied
 from sites import make_site, spell
 
 Finding = collections.namedtuple("Finding", "department subject details")
@@ -144,9 +144,15 @@ def check_hidden(server, expected, findings):
 def check_links(server, expected, findings):
     nearest = lambda links: min(way for link in links for way in expected.near.get(link, []))[1]
     members = lambda f: [f.subject] + [read_path(d[5:].split(", which")[0]) for d in f.details if d.startswith("with ")]
-    loops = {server.loop_of[link] for link in expected.near if link in server.loop_of}
+    # A loop goes to a department that has one of its links, or failing that, one that leads into it.
+    own, into = collections.defaultdict(list), collections.defaultdict(list)
+    for link in expected.near:
+        if link in server.loop_of:
+            own[server.loop_of[link]].append(link)
+        elif isinstance(ring := server.fault(link), Ring):
+            into[tuple(sorted(ring.cycle))].append(link)
     same([(f.department, tuple(sorted(members(f)))) for f in findings["Link"]],
-         [(nearest(links), links) for links in loops])
+         [(nearest(links), loop) for loop, links in (into | own).items()])
     same([f[:2] for f in findings["Broken"]],
          [(nearest([link]), link) for link in expected.near if server.fault(link) and link not in server.loop_of])
 

@@ -18,10 +18,10 @@ class Broken(Exception):
 
 
 class Ring(Exception):
-    """`links` are those that were being followed, of which `cycle` lead to each other."""
+    """`cycle` has those of the links being followed that lead to each other."""
 
     def __init__(self, links, again):
-        self.links, self.cycle = links, frozenset(links[links.index(again):])
+        self.cycle = frozenset(links[links.index(again):])
 
 
 @functools.cache
@@ -100,7 +100,7 @@ class Server:
         for folder in self.below(m.folder for m in self.mappings):
             for link in filter(os.path.islink, self.entries(folder)):
                 if isinstance(ring := self.fault(link), Ring):
-                    loops[ring.cycle].update(ring.links)
+                    loops[ring.cycle].update(ring.cycle)
                 elif loop := self.loop_through(link):
                     loops[loop].add(link)
         return {link: tuple(sorted(links)) for links in loops.values() for link in links}

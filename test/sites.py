@@ -25,6 +25,11 @@ def make_files(rng, top):
     if rng.random() < 0.3:  # Chance seldom makes a loop in which one folder is two links from another.
         for folder, target in zip(folders, "yzx"):
             os.symlink(f"../{target}", f"{folder}/{rng.choice(FOLDERS)}")
+    if rng.random() < 0.2:  # The same goes for a ring that other links lead into.
+        ring = [f"{folder}/{rng.choice(NAMES[2:])}" for folder in rng.sample(folders, 2)]
+        os.symlink(*ring)
+        os.symlink(*reversed(ring))
+        paths += ring * 2
     link_share = rng.choice([0, 0.2, 0.5])
     for _ in range(rng.randint(3, 28)):
         parent, name = rng.choice(folders), rng.choice(NAMES + FOLDERS * 2)
