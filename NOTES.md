@@ -37,8 +37,9 @@
   mapping's own. A whole folder such as .git is one finding.
 - Each department that serves a backup or a listing is told of it.
 - Folders that can all reach each other are one loop, whose finding names all of its links. So are
-  links that only lead to each other. A link that leads into such a ring is named with it. A loop or a
-  broken link goes only to the nearest mapping, or the first in the rules if several are as near.
+  links that only lead to each other. A link that leads into such a ring is a broken link. A loop or a
+  broken link goes only to the nearest mapping, or the first in the rules if several are as near. A ring
+  outside the web folders goes to the nearest that leads into it.
 - A loop that `deny` cuts takes no address off that mapping's list. It's still reported, unless all of
   its links are out of reach.
 - A page that loses one address is reported as hidden there, with an address that still works, if any.

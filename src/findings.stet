@@ -285,18 +285,26 @@ pub fn unsurveyed(survey: Survey) -> List<Finding> {
 fn bad_links(survey: Survey) -> List<Finding> {
   site = survey.site
   on_disk = loops.find(site.disk)
-  var looping = Map<Size, Route>(), broken = Map<Id, Route>()
+  var looping = Map<Size, Route>(), led_into = Map<Size, Route>(), broken = Map<Id, Route>()
   for route in survey.routes {
     for name, entry in site.disk.nodes[route.position.node].entries {
-      if site.disk.nodes[entry].kind is not :link(_) { continue }
+      :link(lead) = site.disk.nodes[entry].kind else continue
       if route.mount(site).mapping.settings.denial(name) is not none { continue }
       if on_disk.loop_of.get(entry) is some(number) {
         keep_nearer(site, edit looping.get_or_insert(number, route), route)
-      } else if site.disk.nodes[entry].kind
-          is :link(:missing(_) | :nowhere | :too_many_links | :barred(_)) {
+      } else if lead is not :reaches(_, _) {
         keep_nearer(site, edit broken.get_or_insert(entry, route), route)
       }
+
+      if lead is :into_ring(ring) {
+        keep_nearer(site, edit led_into.get_or_insert(on_disk.loop_of[ring], route), route)
+      }
     }
+  }
+
+  // A ring that's in no mapping's folders goes to one that leads into it.
+  for number, route in led_into {
+    if not looping.has(number) { looping[number] = route }
   }
 
   looping.map((number, route) => loop_finding(site, route, on_disk.links[number]))

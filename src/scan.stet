@@ -182,20 +182,26 @@ fn Scanner.resolve_link(edit self, link: Id) {
   var chain: List<Id> = [link], begun = Set.of([link])
   while chain.last() is some(current) {
     folder = @disk.nodes[current].parent else panic("/ isn't a link")
-    lead: Lead = match @trace(folder, copy @unresolved[current], links_before: 1) {
-      :done(found) => found
-      :needs(other) if begun.has(other) => :ring(other)
+    match @trace(folder, copy @unresolved[current], links_before: 1) {
+      :done(lead) => {
+        @set_lead(current, lead)
+        _ = chain.pop()
+      }
+      :needs(other) if begun.has(other) => {
+        start = chain.find(other) else panic("a link stays in the chain until it's resolved")
+        for member in chain.split_off(start) { @set_lead(member, :ring(other)) }
+      }
       :needs(other) => {
         begun.add(other)
         chain.push(other)
-        continue
       }
     }
-
-    @disk.nodes[current].kind = :link(lead)
-    _ = @unresolved.swap_remove(current)
-    _ = chain.pop()
   }
+}
+
+fn Scanner.set_lead(edit self, link: Id, take lead: Lead) {
+  @disk.nodes[link].kind = :link(lead)
+  _ = @unresolved.swap_remove(link)
 }
 
 type Traced = done(Lead) | needs(Id)
@@ -217,6 +223,7 @@ fn Scanner.trace(edit self, from: Id, path: Str, links_before: Int) -> Traced {
     at = @look_up(at, name) else return :done(:missing(path_in(@disk.path(at), name)))
     if @unresolved.has(at) { return :needs(at) }
     if @disk.nodes[at].kind is :link(lead) {
+      if lead is :ring(ring) { return :done(:into_ring(ring)) }
       :reaches(node, followed) = lead else return :done(lead)
       at = node
       links += followed

@@ -10,7 +10,7 @@ fn where_to(path: Str) -> Text {
     :missing(_) | :nowhere => "nowhere"
     :too_many_links => "too many links"
     :barred(_) => "barred"
-    :ring(_) => "ring"
+    :ring(_) | :into_ring(_) => "ring"
   }
 }
 
@@ -27,8 +27,10 @@ test "links are followed as Linux follows them" {
 
 test "the links of a ring, and those that lead into it, share one Id" {
   plant(["a -> b", "b -> c/x", "c -> a", "into -> b", "own -> own"])
-  leads = scan(["/w/a", "/w/b", "/w/c", "/w/into", "/w/own"]).leads
-  expect leads.all(lead => lead is :ring(_))
+  Scanned { disk, leads } = scan(["/w/into", "/w/a", "/w/b", "/w/c", "/w/own"])
+  expect disk.nodes.filter(node => node.kind is :link(:ring(_))).map(node => node.name).sorted()
+    == ["a", "b", "c", "own"]
+  expect leads.all(lead => lead is :into_ring(_))
   expect leads[..4].all(lead => lead == leads[0]) and leads[4] != leads[0]
 }
 

@@ -13,8 +13,9 @@ pub type Lead =
   | missing(Text)                   // the real path of the first name on the way that isn't there
   | nowhere                         // through something that isn't a folder
   | too_many_links
-  | barred(Id)  // through a folder that the server may not enter
-  | ring(Id)    // into links that only lead to each other, with one Id for the whole ring
+  | barred(Id)     // through a folder that the server may not enter
+  | ring(Id)       // back to this link by way of links alone; the Id is the same for the whole ring
+  | into_ring(Id)  // to a ring that this link isn't part of, which has that Id
 
 pub type Kind =
   | file
@@ -94,7 +95,7 @@ pub fn Snapshot.place(self, lead: Lead) -> Text? {
   match lead {
     :reaches(node, _) => @path(node)
     :missing(path) => path
-    :nowhere | :too_many_links | :barred(_) | :ring(_) => none
+    :nowhere | :too_many_links | :barred(_) | :ring(_) | :into_ring(_) => none
   }
 }
 

@@ -43,6 +43,7 @@ pub fn lead(site: Site, found: Lead) -> Text {
     :too_many_links => "takes more links than Linux follows"
     :barred(folder) => "leads through {path(site, folder)}, which the server may not enter"
     :ring(_) => "leads only to links, without end"
+    :into_ring(_) => "leads into a loop of links"
   }
 }
 
