@@ -121,6 +121,16 @@ test "reports are never saved in a web folder" with scenarios {
   })
 }
 
+test "a report never replaces the rules file" with scenarios {
+  scenarios.run(main, autostart: false, files: campus, () => {
+    scenarios.write_file("law.txt", "map /art art art\nmap / law law")
+    expect run_command("report law.txt --out {each(".", "art/..")}")
+      == refused("a report would replace law.txt")
+    expect scenarios.read_file("law.txt") == "map /art art art\nmap / law law"
+    expect scenarios.read_file("art.txt") is none
+  })
+}
+
 test "a report that can't be saved is a failure, and the old one stays" with scenarios {
   scenarios.run(main, autostart: false, files: campus, () => {
     scenarios.write_file("out/central.txt", "old")
