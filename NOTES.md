@@ -50,5 +50,5 @@
   even one that doesn't exist yet or couldn't be surveyed. A link that `deny` refuses doesn't count.
   Real paths are compared, so a second mount of a web folder isn't recognized.
 - `--out` is created if its parent exists. Each report is replaced whole, never through a link, and that
-  of a department which has left the rules stays.
+  of a department which has left the rules stays. `--out` is refused if a report would replace the rules.
 - The survey isn't atomic: a file that changes while it runs may be seen either way.

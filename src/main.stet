@@ -90,7 +90,7 @@ fn write_reports(file: cli.File, out: cli.File?) -> Outcome {
   found = findings.find(survey)
   reports = report.by_department(survey, found)
   if out is some(folder) {
-    save_reports(survey, reports, folder)
+    save_reports(survey, reports, folder, file)
     for each in reports { Console.print(each.summary()) }
   } else {
     io.with_stdout(add => add(reports.map(each => each.text()).join("\n")))
@@ -100,7 +100,7 @@ fn write_reports(file: cli.File, out: cli.File?) -> Outcome {
   if found.is_empty() { :fine } else { :needs_attention }
 }
 
-fn save_reports(survey: Survey, reports: [Report], out: cli.File) {
+fn save_reports(survey: Survey, reports: [Report], out: cli.File, rules_file: cli.File) {
   claim never uses files except [files.read, io.make_folders, io.save]
   claim before io.make_folders(_, _) { last would_publish returned false }
   claim before io.save(_, _, _) { last would_publish returned false }
@@ -110,6 +110,10 @@ fn save_reports(survey: Survey, reports: [Report], out: cli.File) {
   }
 
   folder = out.path()
+  if reports.any(each => io.is_same_file("{folder}/{each.file_name()}", rules_file.path())) {
+    fail Refusal { message: "a report would replace {rules_file.text()}" }
+  }
+
   io.make_folders(folder)
   for each in reports { io.save("{folder}/{each.file_name()}", each.text()) }
 }
