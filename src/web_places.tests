@@ -19,3 +19,10 @@ test "a folder that couldn't be surveyed is still a web folder" {
 test "a mapping of the whole disk covers everything" {
   expect WebPlaces(Survey(site_of(["map / / d"], []))).covers("/out/d.txt")
 }
+
+// A second mount gives a folder another real path. No test can make one, so a link stands in for
+// it.
+test "a web folder is known by a path that the survey never saw" {
+  places = WebPlaces(Survey(site_of(["map / x d"], ["x/", "mount -> x"])))
+  expect places.covers("/w/mount/d.txt")
+}
