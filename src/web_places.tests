@@ -26,3 +26,12 @@ test "a web folder is known by a path that the survey never saw" {
   places = WebPlaces(Survey(site_of(["map / x d"], ["x/", "mount -> x"])))
   expect places.covers("/w/mount/d.txt")
 }
+
+test "a folder is as public by a second path as by its own" {
+  folder = each("x", "x/a", "x/a/b", "y", "y/linked", "y/linked/c", "y/other", "shut", ".")
+  helpers.plant(["x/a/b/", "y/linked/c/", "y/other/", "shut/", "mount -> {folder}"])
+  file_details.chmod("/w/shut", 0o300)
+  places = WebPlaces(Survey(site_of(["map / x d"], ["x/l -> ../y/linked", "x/s -> ../shut"])))
+  is_public = folder is not "y" | "y/other" | "."
+  expect places.covers("/w/mount/{each("d.txt", "new/d.txt")}") == is_public
+}
