@@ -48,7 +48,7 @@
 - A mapping of the very folder that a shorter prefix would have reached hides nothing.
 - `--out` is refused if a report would be in a mapped folder, or at or below what a link there leads to,
   even one that doesn't exist yet or couldn't be surveyed. A link that `deny` refuses doesn't count.
-  Real paths are compared, so a second mount of a web folder isn't recognized.
+  A second mount of a surveyed folder counts as that folder.
 - `--out` is created if its parent exists. Each report is replaced whole, never through a link, and that
   of a department which has left the rules stays. `--out` is refused if a report would replace the rules.
 - The survey isn't atomic: a file that changes while it runs may be seen either way.

@@ -64,6 +64,15 @@ fn place_of(folder: Str) -> Text? {
   scanner.disk.place(lead)
 }
 
+pub data Identity { device: Int, inode: Int }
+
+// Returns none unless a folder can be seen at the path.
+pub fn identify_folder(path: Str) -> Identity? {
+  metadata = try (file_details.metadata(on_disk(path), follow: true) catch _ { none })
+  if metadata.kind is not :folder { return none }
+  Identity { device: metadata.device, inode: metadata.inode }
+}
+
 // A link may lead anywhere and the server follows it, so the scan has to as well.
 fn on_disk(path: Str) -> Path { system.any_path(path) }
 
