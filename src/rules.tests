@@ -47,6 +47,7 @@ test "each mistake is reported with its line" {
   expect mistake_in("map / x d\n user 1 1") == "2: user is given once, above the first map"
   expect mistake_in("alias x") == "1: there is no rule called alias"
   expect mistake_in(`map / "x d`) == "1: a quote isn't closed"
+  expect mistake_in(`deny "Copy of "*`) == "1: quotes go around a whole word"
   expect mistake_in("map / x\u{0} d") == "1: the line has a control character"
 }
 
