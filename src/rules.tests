@@ -56,3 +56,20 @@ test "damaged rules never cause a panic" (position: u8, inserted: Text) {
   at = Int(position) % valid.size
   _ = mistake_in(valid[..at] + inserted + valid[at..])
 }
+
+table Piece | written: Str {
+  letter    | "a"
+  space     | " "
+  quote     | `"`
+  hash      | "#"
+}
+
+test "a line's words are set apart by spaces, and a report quotes them so that they read back" (
+  pieces: List<Piece>,
+) {
+  line = "deny " + pieces.map(piece => piece.written).join("")
+  words = split_words(line, 1) catch _ { return }
+  expect words.size - 1 + words.sum(word => word.count(" ")) <= line.count(" ")
+  expect not words.any(word => word.has('"'))
+  expect split_words(words.map(word => quoted(word)).join(" "), 1) == words
+}
