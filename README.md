@@ -47,8 +47,9 @@ files with two million addresses take about 10 seconds and 1.4 GB.
 
 Lines above the first `map` apply to every mapping. Lines that are indented under a `map` apply to
 that one, where `deny` and `backups` add to the patterns above, and the others replace. `user` is only
-given at the top. A pattern may use `*` and `?`. Put a word with spaces in double quotes. A comment is
-a line that begins with `#`, or follows a `#` that stands alone.
+given at the top. A pattern may use `*` and `?`, and a backslash makes the next character literal. Put
+a word with spaces in double quotes, which go around the whole word. A comment is a line that begins
+with `#`, or follows a `#` that stands alone.
 
 Run the survey as an account that can read all the web folders. What it can't read is reported.
 

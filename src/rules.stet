@@ -169,11 +169,13 @@ fn split_words(content: Str, line: Int) -> List<Text> {
     if rest.strip_prefix("\"") is some(inside) {
       (word, some(after)) = inside.cut('"')
         else fail Mistake { line, message: "a quote isn't closed" }
+      if not after.is_empty() and not after[0].is_space() { fail stray_quote(line) }
       words.push(word)
       rest = after.trim_start()
     } else {
       end = rest.bytes.find_where(c => c.is_space()) else rest.size
       if rest[..end] == "#" { break }
+      if rest[..end].has('"') { fail stray_quote(line) }
       words.push(rest[..end])
       rest = rest[end..].trim_start()
     }
@@ -182,6 +184,8 @@ fn split_words(content: Str, line: Int) -> List<Text> {
   words
 }
 
+fn stray_quote(line: Int) -> Mistake { Mistake { line, message: "quotes go around a whole word" } }
+
 fn quoted(word: Str) -> Text {
-  if word.bytes.any(c => c.is_space()) { "\"{word}\"" } else { word }
+  if word is "" | "#" or word.bytes.any(c => c.is_space()) { "\"{word}\"" } else { word }
 }
