@@ -19,6 +19,11 @@ test "each editor's backup is found" {
   expect finding.starts_with("d backup /w/x/{name} | ")
 }
 
+test "a backup's case doesn't matter in any alphabet" {
+  name = each("Копия a", "a КОПИЯ", "a.ält", "a.ÄLT")
+  expect found(["listing off", "backups *копия* *.Ält", "map / x d"], ["x/{name}"]).size == 1
+}
+
 test "a backup that's denied or hidden isn't open to the public" {
   expect found(["listing off", "deny *~", "map / x d", "map /a y d"], ["x/f~", "x/a/g.bak", "y/"])
     .all(finding => finding.starts_with("d hidden /w/x/a/g.bak"))
