@@ -1,5 +1,6 @@
 // What a department should know about its part of the survey.
 import glob
+import unicode
 import ./address { Names }
 import ./loops
 import ./routes { Route }
@@ -173,8 +174,8 @@ fn backup_around(disk: Snapshot, patterns: [Pattern], target: Id, root: Id) -> (
 }
 
 fn backup_rule(patterns: [Pattern], name: Str) -> Rule? {
-  lower = name.lower_ascii()
-  patterns.first_where(pattern => glob.matches_wildcard(pattern.wildcard, lower))?.rule
+  folded = unicode.fold_simple(name)
+  patterns.first_where(pattern => glob.matches_wildcard(pattern.wildcard, folded))?.rule
 }
 
 fn listings(survey: Survey) -> List<Finding> {

@@ -1,5 +1,6 @@
 // The rules file, which says how the server maps addresses to folders. README.md has its format.
 import glob
+import unicode
 import ./access { Account }
 import ./address { Names }
 
@@ -30,7 +31,7 @@ pub data Settings {
   shows_listings: Bool = true,
   listing_rule: Rule = Rule { words: "listing on" },
   denied: List<Pattern> = [],
-  backups: List<Pattern> = built_in_backups,  // in lower case, since they ignore case
+  backups: List<Pattern> = built_in_backups,  // folded, since they ignore case
 }
 
 // Returns the rule that makes the server refuse this name, if there is one.
@@ -143,7 +144,8 @@ fn Settings.apply(edit self, words: [Text], line: Int, rule: Rule) {
       @listing_rule = rule
     }
     "deny" => @denied.append(parse_patterns(values, line, rule))
-    "backups" => @backups.append(parse_patterns(values.map(v => v.lower_ascii()), line, rule))
+    "backups" =>
+      @backups.append(parse_patterns(values.map(v => unicode.fold_simple(v)), line, rule))
     else => fail Mistake { line, message: "there is no rule called {quoted(words[0])}" }
   }
 }
