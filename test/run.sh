@@ -24,5 +24,11 @@ expect_exit 0 "$PROGRAM" resolve rules /art/
 expect_text out 'line 1: map /art art art'
 expect_exit 1 "$PROGRAM" resolve rules /arts/
 
+to_full_disk() { "$PROGRAM" "$@" > /dev/full; }
+for command in 'list rules' 'report rules' 'report rules --out reports' 'resolve rules /art/'; do
+  expect_exit 3 to_full_disk $command
+  expect_text err 'the disk is full'
+done
+
 expect_exit 0 "$PROGRAM" --help
 expect_text out usage
