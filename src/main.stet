@@ -91,7 +91,7 @@ fn write_reports(file: cli.File, out: cli.File?) -> Outcome {
   reports = report.by_department(survey, found)
   if out is some(folder) {
     save_reports(survey, reports, folder, file)
-    for each in reports { Console.print(each.summary()) }
+    print_rows(reports.map(each => "{each.summary()}\n"))
   } else {
     io.with_stdout(add => add(reports.map(each => each.text()).join("\n")))
   }
@@ -136,7 +136,7 @@ fn resolve(file: cli.File, text: Str) -> Outcome {
   wanted = address.parse(text) else fail Refusal { message: "{text} isn't a path such as /a/b" }
   site = load(file)
   answer = site.resolve(wanted)
-  Console.print(wording.explanation(site, wanted, answer))
+  print_rows(["{wording.explanation(site, wanted, answer)}\n"])
   match answer {
     :page(_) | :listing(_) | :redirect => :fine
     :denied(_) | :barred(_) | :not_found => :needs_attention
