@@ -85,3 +85,8 @@ test "going round a loop until the index page is out of reach doesn't show a lis
   expect site.get("/s".repeat(39) + "/") == "serves /w/x/f"
   expect site.get("/s".repeat(40) + "/") == "is not found"
 }
+
+test "a mapping whose folder couldn't be seen isn't said to redirect" {
+  expect site_of(["map /a /proc/gone d"], []).get("/a")
+    == "depends on /proc, which couldn't be surveyed"
+}
