@@ -2,6 +2,7 @@ import file_details
 import system { FakeDisk }
 import ./address
 import ./helpers { site_of }
+import ./scan
 import ./wording
 
 with Fs, Disk, FileInfo, FileControl = FakeDisk.new()
@@ -89,4 +90,15 @@ test "going round a loop until the index page is out of reach doesn't show a lis
 test "a mapping whose folder couldn't be seen isn't said to redirect" {
   expect site_of(["map /a /proc/gone d"], []).get("/a")
     == "depends on /proc, which couldn't be surveyed"
+}
+
+test "a failed read gives the true answer, or says that it couldn't be surveyed" {
+  helpers.plant(["x/index.html", "x/s/f.html", "x/l -> s", "file"])
+  parsed = rules.parse("user 33 33\nextensions .html\nmap / x d\nmap /a gone d\nmap /b file d")
+  truth = scan.load_site(parsed, "/w")
+  Fs.failing_calls = [each(0..80)]
+  site = scan.load_site(parsed, "/w")
+  for text in ["/", "/index", "/s", "/s/", "/l/f", "/l/g", "/a", "/a/", "/b"] {
+    expect site.get(text) == truth.get(text) or site.get(text).ends_with("couldn't be surveyed")
+  }
 }
