@@ -111,6 +111,7 @@ pub fn Site.answer(self, mount: Mount, rest: [Text], ends_in_slash: Bool) -> Ans
   }
 
   var folder = @root(mount) else return :not_found
+  if @disk.nodes[folder.node].kind is :unknown(_) { return :unknown(folder.node) }
   if rest.is_empty() and not ends_in_slash { return :redirect }
   depth = if ends_in_slash { rest.size } else { rest.size - 1 }
   for i, name in rest[..depth] {
