@@ -52,3 +52,16 @@ test "a folder that can't be listed is unknown, and not empty" {
   file_details.chmod("/w/a", 0o300)
   expect scan(["/w"]).disk.nodes.any(node => node.name == "a" and node.kind is :unknown(_))
 }
+
+// NTFS allows 255 characters, which may be more bytes. The fake disk can only pretend to list one.
+test "a listed name isn't passed over for being long" {
+  plant(["a/f"])
+  name = "字".repeat(100)
+  Fs.list.answer_next(:ok([name]))
+  expect scan(["/w/a"]).disk.nodes.any(node => node.name == name)
+}
+
+test "a link to a name that's too long for the disk leads nowhere" {
+  plant(["l -> {"n".repeat(256)}"])
+  expect where_to("/w/l") == "nowhere"
+}
