@@ -111,6 +111,9 @@ fn Scanner.list_below(edit self, leads: [Lead]) {
 
 // Returns the node for a name in a folder, and adds it if it's new. Returns none if it's missing.
 fn Scanner.look_up(edit self, folder: Id, name: Str) -> Id? {
+  // Only the disk can say that a name isn't there.
+  claim if result is none { examine returned none }
+
   if @disk.nodes[folder].entries.get(name) is some(known) { return known }
   if name_bytes(name) > max_name_bytes { return none }
   @add(folder, name, try examine(path_in(@disk.path(folder), name), @account))
