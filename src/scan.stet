@@ -9,7 +9,7 @@ import ./rules { Rules }
 import ./site { Mount, Site }
 import ./snapshot { Id, Kind, Lead, Node, Rights, Snapshot, max_links, name_bytes, path_in }
 
-const max_name_bytes = 255  // Linux's NAME_MAX
+const max_name_bytes = 255  // Linux's NAME_MAX, which NTFS and some others exceed
 
 type Scanner {
   disk: Snapshot,
@@ -115,8 +115,13 @@ fn Scanner.look_up(edit self, folder: Id, name: Str) -> Id? {
   claim if result is none { examine returned none }
 
   if @disk.nodes[folder].entries.get(name) is some(known) { return known }
-  if name_bytes(name) > max_name_bytes { return none }
   @add(folder, name, try examine(path_in(@disk.path(folder), name), @account))
+}
+
+// A disk that can't hold so long a name refuses to look it up, and doesn't call it missing.
+fn Scanner.is_too_long(self, folder: Id, name: Str) -> Bool {
+  name_bytes(name) > max_name_bytes
+    and examine(path_in(@disk.path(folder), name), @account)?.kind is some(:unknown(_))
 }
 
 fn Scanner.add(edit self, parent: Id?, name: Str, found: Examined) -> Id {
@@ -232,6 +237,7 @@ fn Scanner.trace(edit self, from: Id, path: Str, links_before: Int) -> Traced {
       continue
     }
 
+    if @is_too_long(at, name) { return :done(:nowhere) }
     at = @look_up(at, name) else return :done(:missing(path_in(@disk.path(at), name)))
     if @unresolved.has(at) { return :needs(at) }
     if @disk.nodes[at].kind is :link(lead) {

@@ -64,4 +64,5 @@ test "a listed name isn't passed over for being long" {
 test "a link to a name that's too long for the disk leads nowhere" {
   plant(["l -> {"n".repeat(256)}"])
   expect where_to("/w/l") == "nowhere"
+  expect not scan(["/w/l"]).disk.nodes.any(node => node.kind is :unknown(_))
 }
