@@ -41,3 +41,13 @@ test "twelve folders that all link to each other have few routes" {
 
   expect routes_in(["map / . d"], []).count(",") + 1 == 1 + 12 + 12 * 11
 }
+
+test "a loop isn't walked again for each link that has a shorter name" {
+  for from in 0..6 {
+    for size in 0..8 {
+      helpers.plant(["{from}/{"a".repeat(size)}b -> ../{(from + 1) % 6}"])
+    }
+  }
+
+  expect routes_in(["map / 0 d"], []).count("(spare)") == 4
+}
