@@ -51,3 +51,19 @@ test "a loop isn't walked again for each link that has a shorter name" {
 
   expect routes_in(["map / 0 d"], []).count("(spare)") == 4
 }
+
+type Small = Int where 0 <= it < 5
+
+test "a spare is never followed where another has as much room" (
+  links: List<(Small, Small, Small)>,
+) {
+  for from in 0..5 { helpers.plant(["{from}/aaaaab -> ../{(from + 1) % 5}"]) }
+  for (from, to, size) in Set.of(links) {
+    helpers.plant(["{from}/{"a".repeat(size)}b{to} -> ../{to}"])
+  }
+
+  spares = find(site_of(["map / 0 d"], [])).filter(route => route.is_spare)
+  for spare in spares {
+    expect spares.count(other => other.position.is_as_good_as(spare.position)) == 1
+  }
+}
