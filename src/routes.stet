@@ -27,14 +27,20 @@ pub fn Route.mount(self, site: Site) -> read Mount { site.mounts[@names[..@prefi
 type Trail { route: Route, folders: List<Id>, loops_used: List<Size> }
 
 // The trails that are yet to be followed.
-type Agenda { waiting: Deque<Trail> = Deque(), spares: Deque<Trail> = Deque() }
+type Agenda { waiting: Deque<Trail> = Deque(), spares: Heap<Trail> = Heap() }
+
+// Spares are taken in this order, so that none is followed only to be outdone by a later one.
+fn has_more_room(a: Trail, b: Trail) -> Bool {
+  (a.route.position.links, a.route.position.path_bytes)
+    < (b.route.position.links, b.route.position.path_bytes)
+}
 
 fn Agenda.add(edit self, take trail: Trail) {
   claim every route: Route {
     @has(route) == ((old self).has(route) or route == old trail.route)
   }
 
-  if trail.route.is_spare { @spares.push_back(trail) } else { @waiting.push_back(trail) }
+  if trail.route.is_spare { @spares.push(trail, has_more_room) } else { @waiting.push_back(trail) }
 }
 
 fn Agenda.add_all(edit self, take trails: List<Trail>) {
@@ -54,7 +60,7 @@ fn Agenda.next(edit self) -> Trail? {
     every route: Route { not @has(route) }
   }
 
-  @waiting.pop_front() else @spares.pop_front()
+  @waiting.pop_front() else @spares.pop(has_more_room)
 }
 
 // The positions at which routes have arrived in each folder.
@@ -66,6 +72,12 @@ fn Reached.has_as_good_as(self, position: Position) -> Bool {
 
 fn Reached.add(edit self, position: Position) {
   if not @has_as_good_as(position) { @by_folder.get_or_insert(position.node, []).push(position) }
+}
+
+// `reached` has all the routes that were followed, and `clear` has the clear ones.
+fn Route.is_needless(self, reached: Reached, clear: Reached) -> Bool {
+  rivals = if @is_hidden { reached } else { clear }
+  @is_spare and rivals.has_as_good_as(@position)
 }
 
 // The route's names really lead from the folder of this prefix's mapping to the route's own, and
@@ -178,15 +190,20 @@ fn routes_of(site: Site, prefix: Names, mount: Mount, above_a_prefix: Set<Names>
     }
 
     route = trail.route
-    rivals = if route.is_hidden { reached } else { clear }
-    if route.is_spare and rivals.has_as_good_as(route.position) { continue }
+    if route.is_needless(reached, clear) { continue }
     reached.add(route.position)
     if not route.is_hidden and not above_a_prefix.has(route.names) { clear.add(route.position) }
 
     onward = trail.onward(site, prefix, mount, own_loops)
-    spec met = met + onward.map(next => next.route)
-    agenda.add_all(onward)
     routes.push(route)
+    prove every next in onward {
+      if not next.route.is_hidden and next.route.is_needless(reached, clear) {
+        covers(routes, site, next.route.names, next.route.position)
+      }
+    }
+
+    spec met = met + onward.map(next => next.route)
+    agenda.add_all(onward.filter(next => not next.route.is_needless(reached, clear)))
   }
 
   prove every names: Names {

@@ -70,6 +70,14 @@ for a in range(60):
 assert len(addresses("map / web/0 d")) == 60
 assert "1 finding\n" in survey("report", "listing off\nmap / web/0 d")[1]
 
+# Nor do they multiply the work, when the longest comes first.
+for a in range(38):
+    os.makedirs(f"ladder/{a}")
+    touch(f"ladder/{a}/f")
+    for size in range(100):
+        os.symlink(f"../{(a + 1) % 38}", f"ladder/{a}/" + "a" * size + "b")
+assert len(addresses("map / ladder/0 d")) == 1 + 100 + 36
+
 # A ring of any length is one finding.
 os.mkdir("ring")
 for n in range(20_000):
