@@ -3,21 +3,31 @@
 ## Open questions
 - SPEC.md names no web server and no format for its rules. The program has a small format of its own,
   and doesn't read Apache's or nginx's.
-- Which of a loop's endless addresses belong in "the full list"? We list those that enter no folder
-  twice and follow at most one of the loop's links, and one more for any page or listing that a
-  mapping serves but these miss.
-  Backups are looked for at listed addresses, so a link such as
-  `site.old -> .` is reported as a loop, and not as a backup too.
-- Should the list have a limit? Links that form no loop are all followed, so 30 folders in a row, each
-  with two links to the next, really serve a billion addresses, and the survey runs out of memory.
-  SPEC.md asks for the full list, so there's no limit.
+- Should the list have a limit? Links that form no loop are all followed, so 18 folders in a row, each
+  with two links to the next, really serve 262,144 addresses, which take 760 MB. Each further folder
+  doubles that, so one editor can leave every department without a report. SPEC.md asks for the full
+  list, so there's no limit. The survey could instead stop at some number of ways into one folder, and
+  say that it's incomplete.
+- Which of a loop's endless addresses belong in "the full list"? We list the ordinary ones, which enter
+  no folder twice and follow at most one of the loop's links, and one more for any page or listing that
+  a mapping serves but these miss. So a link back to the top can take a working address off the list,
+  if it passes two other links. Listing all that enter no folder twice can be factorially many.
+- Are loops that share a folder one loop? If www/art and www/physics each have `home -> ..`, one finding
+  names both links, and only one of the two departments gets it. Telling each of its own links would
+  report a loop that runs through two departments twice.
+- Can a mapping of the very folder that a shorter prefix would have reached hide a page? We take the
+  folder to be handed over, so nothing is reported, even if the longer mapping denies more, or has
+  other index pages or extensions. Each address that's lost could be a finding instead.
+- Is a mapped folder with a backup's name, as in `map /archive site.old`, an open backup? We take it to
+  be meant. Nor is `site.old -> .` one, since it shows only live pages. It's reported as a loop.
 
 ## Rules that must always hold
 1. Every listed address leads to exactly the file shown beside it.
 2. The longest matching prefix wins, and a prefix matches only whole names: /art never takes /arts.
 3. Nothing that the public can fetch is missing from the list, and no open backup or raw listing is
    missing from the reports.
-4. A page is called hidden only if another mapping really takes its address.
+4. A page is called hidden only if another mapping really takes its address. One that loses them all is
+   reported, unless its folder was handed over.
 5. A link loop is reported once, and never makes the list endless.
 6. Each finding is in the report of the department that it concerns, beside the responsible rule.
 7. The survey changes nothing in the web folders, and says so when it couldn't see all of them.
@@ -45,7 +55,6 @@
 - A page that loses one address is reported as hidden there, with an address that still works, if any.
   A department is also told when it hides another's pages, or its own. An address that goes further
   round a loop is named only for a page that the mapping's ordinary addresses don't serve.
-- A mapping of the very folder that a shorter prefix would have reached hides nothing.
 - `--out` is refused if a report would be in a mapped folder, or at or below what a link there leads to,
   even one that doesn't exist yet or couldn't be surveyed. A link that `deny` refuses doesn't count.
   A second mount of a surveyed folder counts as that folder.

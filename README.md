@@ -31,7 +31,7 @@ A finding looks like this, with the path shortened here:
 
 The exit code is 0 if all is well, 1 if `report` found something or `resolve`'s address isn't served,
 2 if the command or the rules were refused, and 3 if something couldn't be read or written. A million
-files with two million addresses take about 10 seconds and 1.4 GB.
+files with two million addresses take 10 to 20 seconds and 1.4 GB.
 
 ## The rules file
 
@@ -51,7 +51,8 @@ given at the top. A pattern may use `*` and `?`, and a backslash makes the next 
 a word with spaces in double quotes, which go around the whole word. A comment is a line that begins
 with `#`, or follows a `#` that stands alone.
 
-Run the survey as an account that can read all the web folders. What it can't read is reported.
+Run the survey as an account that can read all the web folders. With `user`, it has to read the
+folders above them too, to see their access control lists. What it can't read is reported.
 
 ## What's proved, and what isn't
 
@@ -63,8 +64,8 @@ Proved:
 - The address in each line that `list` prints, read back as a request, leads to the path that ends
   that line. How a path is spelled, and the two fields in between, are only tested.
 - Every page or listing that any address shows is in the list, at an address of the same mapping,
-  whatever the loops and however near Linux's limits. That it has all of its other addresses is only
-  tested.
+  whatever the loops and however near Linux's limits. That it has its other addresses, but for those
+  in a loop that NOTES.md leaves out, is only tested.
 - Each of those listings has a finding, and so does each backup that was recognized on the way to
   a listed address. It names that mapping's department and `map` line. Recognizing backups is only
   tested.
@@ -78,7 +79,7 @@ Proved:
 - Only `report --out` writes files, and only after its check for web folders has passed. That the
   check is right, and is about the files that are then written, is only tested.
 
-Checked on every run: each name in a printed address is one that a request can spell.
+Checked on every run: each name in an address that `list` prints is one that a request can spell.
 
 Only tested, besides those:
 - That the picture and `resolve` match the real disk. test/model.py compares the list and the reports
@@ -87,6 +88,7 @@ Only tested, besides those:
   its links. test/kernel.py tries Linux's limits.
 - That each loop is reported once, and that its list ends.
 - That each department is told of what couldn't be surveyed.
-- Keeping reports out of the web folders, which test/out.py tries with real links.
+- Keeping reports off the rules file and out of the web folders, which test/out.py tries with real
+  links. No test makes a second mount of a folder, so a link stands in for one.
 - Reading the rules, matching patterns and permissions. Those are compared with the rules of acl(5),
   and no test runs as another user or asks a real web server.
