@@ -1,25 +1,16 @@
 # Notes
 
 ## Open questions
-- SPEC.md names no web server and no format for its rules. The program has a small format of its own,
-  and doesn't read Apache's or nginx's.
 - Should the list have a limit? Links that form no loop are all followed, so 18 folders in a row, each
   with two links to the next, really serve 262,144 addresses, which take 760 MB. Each further folder
   doubles that, so one editor can leave every department without a report. SPEC.md asks for the full
   list, so there's no limit. The survey could instead stop at some number of ways into one folder, and
   say that it's incomplete.
-- Which of a loop's endless addresses belong in "the full list"? We list the ordinary ones, which enter
-  no folder twice and follow at most one of the loop's links, and one more for any page or listing that
-  a mapping serves but these miss. So a link back to the top can take a working address off the list,
-  if it passes two other links. Listing all that enter no folder twice can be factorially many.
 - Are loops that share a folder one loop? If www/art and www/physics each have `home -> ..`, one finding
   names both links, and only one of the two departments gets it. Telling each of its own links would
   report a loop that runs through two departments twice.
-- Can a mapping of the very folder that a shorter prefix would have reached hide a page? We take the
-  folder to be handed over, so nothing is reported, even if the longer mapping denies more, or has
-  other index pages or extensions. Each address that's lost could be a finding instead.
 - Is a mapped folder with a backup's name, as in `map /archive site.old`, an open backup? We take it to
-  be meant. Nor is `site.old -> .` one, since it shows only live pages. It's reported as a loop.
+  be meant.
 
 ## Rules that must always hold
 1. Every listed address leads to exactly the file shown beside it.
@@ -33,6 +24,7 @@
 7. The survey changes nothing in the web folders, and says so when it couldn't see all of them.
 
 ## Other rules that a user would notice
+- The rules file has a format of its own. The program doesn't read Apache's or nginx's.
 - The mapping with the longest prefix answers alone. A shorter one is never a fallback.
 - An exact file comes first, then a folder, which redirects to its address with a slash, and then the
   extensions. Redirects aren't listed. Names are case-sensitive.
@@ -45,16 +37,22 @@
 - `deny` looks at names as the address spells them, so a link with another name gets past it. A backup
   counts by a link's name, its target's, or that of a folder above the target which doesn't hold the
   mapping's own. A whole folder such as .git is one finding.
+- `site.old -> .` is a loop, and not a backup, since it shows only live pages.
 - Each department that serves a backup or a listing is told of it.
 - Folders that can all reach each other are one loop, whose finding names all of its links. So are
   links that only lead to each other. A link that leads into such a ring is a broken link. A loop or a
   broken link goes only to the nearest mapping, or the first in the rules if several are as near. A ring
   outside the web folders goes to the nearest that leads into it.
+- Of a loop's addresses, the list has the ordinary ones, which enter no folder twice and follow at most
+  one of the loop's links, and one more for any page or listing that a mapping serves but these miss.
+  That leaves out some that work.
 - A loop that `deny` cuts takes no address off that mapping's list. It's still reported, unless all of
   its links are out of reach.
 - A page that loses one address is reported as hidden there, with an address that still works, if any.
   A department is also told when it hides another's pages, or its own. An address that goes further
   round a loop is named only for a page that the mapping's ordinary addresses don't serve.
+- A mapping of the very folder that a shorter prefix would have reached hides nothing, whatever its
+  settings. The folder is handed over.
 - `--out` is refused if a report would be in a mapped folder, or at or below what a link there leads to,
   even one that doesn't exist yet or couldn't be surveyed. A link that `deny` refuses doesn't count.
   A second mount of a surveyed folder counts as that folder.

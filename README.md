@@ -33,6 +33,14 @@ The exit code is 0 if all is well, 1 if `report` found something or `resolve`'s 
 2 if the command or the rules were refused, and 3 if something couldn't be read or written. A million
 files with two million addresses take 10 to 20 seconds and 1.4 GB.
 
+## What the list leaves out
+
+Every page and listing that a mapping serves is listed at least once, but not always at every address.
+
+**In a loop,** an address is left out if it enters a folder twice, or follows more than one of the
+links among folders that can all reach each other, even though it works. A page or a listing that has
+no other address in its mapping gets one of those.
+
 ## The rules file
 
 | Line | Meaning | Default |
@@ -65,7 +73,7 @@ Proved:
   that line. How a path is spelled, and the two fields in between, are only tested.
 - Every page or listing that any address shows is in the list, at an address of the same mapping,
   whatever the loops and however near Linux's limits. That it has its other addresses, but for those
-  in a loop that NOTES.md leaves out, is only tested.
+  that are left out as above, is only tested.
 - Each of those listings has a finding, and so does each backup that was recognized on the way to
   a listed address. It names that mapping's department and `map` line. Recognizing backups is only
   tested.

@@ -83,6 +83,24 @@ test "a subfolder that's mapped at its own address hides nothing" {
   expect found(["listing off", "map / x d", "map /a x/a e"], ["x/a/f"]) == []
 }
 
+test "nor does it hide anything with stricter settings" {
+  expect found(
+    [
+      "extensions .html",
+      "map / www central",
+      "map /art www/art art",
+      " deny *.php",
+      " extensions .htm",
+    ],
+    ["www/index.html", "www/art/index.html", "www/art/fees.html", "www/art/apply.php"],
+  ) == []
+}
+
+test "a link to its own folder is a loop, and not a backup, whatever its name" {
+  expect found(["map / x d"], ["x/index.html", "x/site.old -> ."])
+    == ["d link_loop /w/x/site.old | leads to /w/x | line 1: map / x d"]
+}
+
 test "a folder with no index page is reported where listings are on" {
   expect found(["map /a x d", "map /b x e", " listing off"], ["x/index.html", "x/s/", "x/t -> s"])
     == [
