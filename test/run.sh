@@ -30,5 +30,9 @@ for command in 'list rules' 'report rules' 'report rules --out reports' 'resolve
   expect_text err 'the disk is full'
 done
 
-expect_exit 0 "$PROGRAM" --help
-expect_text out usage
+for request in --help -h help 'help list' 'report --help'; do
+  expect_exit 0 "$PROGRAM" $request
+  expect_text out usage
+  expect_exit 3 to_full_disk $request
+  expect_text err 'the disk is full'
+done
