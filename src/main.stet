@@ -144,8 +144,14 @@ fn resolve(file: cli.File, text: Str) -> Outcome {
   }
 }
 
-fn run(command: Command) -> Outcome {
-  match command {
+fn run() -> Outcome {
+  options = cli.read<Options>("survey", prints_help: false) catch e {
+    if e.reason is not :help { fail e }
+    print_rows(e.help.map(line => "{line}\n"))
+    return :fine
+  }
+
+  match options.command {
     :list(file) => list(file)
     :report(file, saving) => write_reports(file, saving.out)
     :resolve(file, text) => resolve(file, text)
@@ -158,9 +164,9 @@ fn complain(message: Str, outcome: Outcome) -> Outcome {
 }
 
 fn main() -> u8 {
-  options = cli.read<Options>("survey") catch e { return cli.report(e) }
-  outcome = run(options.command) catch e {
+  outcome = run() catch e {
     match e {
+      cli.Error(mistake) => return cli.report(mistake)
       Refusal(refusal) => complain(refusal.message, :refused)
       io.Error(failure) => complain(failure.unquoted(), :incomplete)
     }
