@@ -58,6 +58,27 @@ test "a folder that holds the mapping's own doesn't make its links backups" {
   ) == []
 }
 
+test "a mapped backup counts all of its mapping's addresses, and those inside it stay findings" {
+  expect found(["map /a now d"], ["s.old/index.html", "s.old/f~", "now -> s.old"]) == [
+    "d backup /w/s.old | at /a/ and 2 other addresses | line 1: map /a now d | built in: backups *.old",
+    "d backup /w/s.old/f~ | at /a/f~ | line 1: map /a now d | built in: backups *~",
+  ]
+}
+
+test "only a mapped folder's real name makes it a backup" {
+  expect found(["map /a s.old d"], ["s/index.html", "s.old -> s"]) == []
+}
+
+test "a link back to a mapped backup doesn't cover up a backup inside it" {
+  expect found(
+    ["listing off", "map / s.old d", "map /a y d"],
+    ["s.old/f", "s.old/a/g~", "s.old/s -> .", "y/"],
+  )
+      .filter(finding => finding.starts_with("d backup"))
+      .map(finding => copy finding.cut_text(" | line").0)
+    == ["d backup /w/s.old | at /f and 1 other address", "d backup /w/s.old/a/g~ | at /s/a/g~"]
+}
+
 test "each department that exposes a backup is told" {
   expect found(["listing off", "map /a x d", "map /b x e"], ["x/f~"]) == [
     "d backup /w/x/f~ | at /a/f~ | line 2: map /a x d | built in: backups *~",

@@ -146,3 +146,55 @@ test "a site with no findings exits with 0" with scenarios {
     expect run_command("report tidy").exit_code == 0
   })
 }
+
+fn expect_totals(rules_text: Str, paths: [Str], exit_code: u8, totals: Str) {
+  scenarios.write_file("rules", rules_text)
+  for path in paths { scenarios.write_file(path, "x\n") }
+  expect run_command("report rules --out reports") == CommandResult { exit_code, stdout: totals }
+}
+
+test "a mapped folder with a backup's name is reported" with scenarios {
+  scenarios.run(main, autostart: false, () => {
+    expect_totals(
+      "listing off\ndeny .git\nmap /g repo/.git art\n",
+      ["repo/.git/config", "repo/.git/HEAD"],
+      1,
+      "art: 2 addresses served, 1 finding\n",
+    )
+    expect_totals(
+      "map /archive Site.OLD/ art\n",
+      ["Site.OLD/index.html", "Site.OLD/index.html~"],
+      1,
+      "art: 3 addresses served, 2 findings\n",
+    )
+    expect_totals(
+      "map /art fees-draft art\n  backups *-draft\nmap /law fees-draft law\n",
+      ["fees-draft/index.html"],
+      1,
+      "art: 2 addresses served, 1 finding\nlaw: 2 addresses served, 0 findings\n",
+    )
+    expect_totals(
+      "map / www central\nmap /archive www/site.old art\n",
+      ["www/index.html", "www/site.old/fees.html"],
+      1,
+      "central: 4 addresses served, 2 findings\nart: 2 addresses served, 2 findings\n",
+    )
+  })
+}
+
+test "a mapping is no backup if it's only inside one, or serves nothing" with scenarios {
+  scenarios.run(main, autostart: false, () => {
+    expect_totals(
+      "map /art site.old/htdocs art\n",
+      ["site.old/htdocs/index.html"],
+      0,
+      "art: 2 addresses served, 0 findings\n",
+    )
+    expect_totals(
+      "map /archive site.old art\n  listing off\n  deny *\n",
+      ["site.old/index.html"],
+      0,
+      "art: 0 addresses served, 0 findings\n",
+    )
+  })
+}
