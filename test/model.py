@@ -3,7 +3,7 @@
 import collections, os, random, re, shlex, subprocess, sys, tempfile, urllib.parse
 
 sys.dont_write_bytecode = True
-from server import LAST_NAMES, Ring, Server, is_denied
+from server import LAST_NAMES, Ring, Server, is_backup, is_denied, realpath
 from sites import make_site, spell
 
 Finding = collections.namedtuple("Finding", "department subject details")
@@ -107,7 +107,7 @@ def check_list(server, expected, output):
     return listed
 
 
-def check_exposures(expected, listed, findings):
+def check_exposures(server, expected, listed, findings):
     same([f[:2] for f in findings["Folders"]],
          [(a.department, a.path) for a in expected.served.values() if a.way == "listing"])
 
@@ -116,7 +116,10 @@ def check_exposures(expected, listed, findings):
     same({thing(a) for a in expected.served.values() if not a.backup or (a.department, a.backup) in backups},
          map(thing, expected.served.values()))
     # Which of them it is depends on the way round a loop that the list took.
-    same(backups, [(a.department, a.backup) for a in listed.values() if a.backup])
+    inside = [(a.department, a.backup) for a in listed.values() if a.backup]
+    serving = {a.department for a in expected.served.values()}
+    mapped = [(m.department, realpath(m.folder)) for m in server.mappings if m.department in serving]
+    same(backups, inside + [(department, folder) for department, folder in mapped if is_backup(folder)])
 
 
 def check_hidden(server, expected, findings):
@@ -199,7 +202,7 @@ def check(rng, top, totals):
     code, output = run("report", top + "/rules")
     findings = read_findings(output)
     assert code == (1 if findings else 0)
-    check_exposures(expected, listed, findings)
+    check_exposures(server, expected, listed, findings)
     hidden = check_hidden(server, expected, findings)
     check_links(server, expected, findings)
     check_rules(server, hidden, findings, top + "/rules")
@@ -212,6 +215,7 @@ def check(rng, top, totals):
     totals.update({heading: len(found) for heading, found in findings.items()})
     totals["spares"] += len(listed) - len(expected.ordinary)
     totals["hidden in loops"] += len(hidden) - len(expected.hidden)
+    totals["mapped backups"] += sum(is_backup(realpath(m.folder)) for m in server.mappings)
     totals["rings"] += sum(not os.path.exists(f.subject) for f in findings["Link"])
     totals["shut folders"] += sum(not server.may(os.X_OK, f) for f in server.below(m.folder for m in server.mappings))
 
@@ -228,5 +232,6 @@ for seed in range(int(sys.argv[1]) if len(sys.argv) > 1 else 1000):
         print("failed on site", seed)
         raise
 print(dict(totals))
-for kind in ["Backups", "Pages", "Folders", "Link", "Broken", "spares", "hidden in loops", "rings", "shut folders"]:
+for kind in ["Backups", "Pages", "Folders", "Link", "Broken", "spares", "hidden in loops", "rings", "shut folders",
+             "mapped backups"]:
     assert totals[kind] > 20, f"the sites have too few of: {kind}"

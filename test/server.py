@@ -29,15 +29,19 @@ def is_denied(m, name):
     return any(fnmatch.fnmatchcase(name, pattern) for pattern in m.deny)
 
 
+def is_backup(path):
+    return path.lower().endswith(("~", ".bak"))
+
+
 def backup_on(m, names):
-    """The first backup that these names pass or get inside, but for those that hold the mapping's folder."""
+    """The first backup that these names pass or get inside, but for the mapping's folder and those that hold it."""
     folder, passed = realpath(m.folder), []
     for name in names:
         entry = f"{folder}/{name}"
         folder = realpath(entry)
         around = [folder[:end] for end, c in enumerate(folder) if c == "/"]
         passed += [entry, *(f for f in around if not f"{realpath(m.folder)}/".startswith(f + "/")), folder]
-    return next((path for path in passed if path.lower().endswith(("~", ".bak"))), None)
+    return next((path for path in passed if is_backup(path) and path != realpath(m.folder)), None)
 
 
 class Server:
