@@ -9,8 +9,6 @@
 - Are loops that share a folder one loop? If www/art and www/physics each have `home -> ..`, one finding
   names both links, and only one of the two departments gets it. Telling each of its own links would
   report a loop that runs through two departments twice.
-- Is a mapped folder with a backup's name, as in `map /archive site.old`, an open backup? We take it to
-  be meant.
 
 ## Rules that must always hold
 1. Every listed address leads to exactly the file shown beside it.
@@ -37,6 +35,9 @@
 - `deny` looks at names as the address spells them, so a link with another name gets past it. A backup
   counts by a link's name, its target's, or that of a folder above the target which doesn't hold the
   mapping's own. A whole folder such as .git is one finding.
+- A mapped folder whose own real name matches one of its mapping's backup patterns is an open backup,
+  at all of the mapping's addresses, if it has any. Backups inside it keep their own findings, and the
+  folders above it don't count.
 - `site.old -> .` is a loop, and not a backup, since it shows only live pages.
 - Each department that serves a backup or a listing is told of it.
 - Folders that can all reach each other are one loop, whose finding names all of its links. So are

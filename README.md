@@ -75,8 +75,8 @@ Proved:
   whatever the loops and however near Linux's limits. That it has its other addresses, but for those
   that are left out as above, is only tested.
 - Each of those listings has a finding, and so does each backup that was recognized on the way to
-  a listed address. It names that mapping's department and `map` line. Recognizing backups is only
-  tested.
+  a listed address, the mapped folder included. It names that mapping's department and `map` line.
+  Recognizing backups is only tested.
 - The survey counts a page as hidden only at an address where its own mapping would serve it, a longer
   prefix matches, and the answer isn't that page. Finding every hidden page, and turning them into
   findings, are only tested.

@@ -5,7 +5,7 @@ import ./address { Names }
 import ./loops
 import ./routes { Route }
 import ./rules { Mapping, Pattern, Rule }
-import ./site { Site }
+import ./site { Mount, Site }
 import ./snapshot { Id, Snapshot }
 import ./survey { Offer, Survey }
 import ./wording
@@ -35,10 +35,14 @@ pub fn find(survey: Survey) -> List<Finding> {
   // Each raw listing and each backup in the list is put to its department, beside its `map` line.
   claim every offer in survey.served { tells_of_listing(result, survey.site, offer) }
   claim every offer in survey.served { tells_of_backup(result, survey.site, offer) }
+  claim every offer in survey.served {
+    tells_of_mapped_backup(result, survey.site, prefix_of(offer))
+  }
 
-  (open_backups, raw_listings) = (backups(survey), listings(survey))
-  spec exposed = (open_backups, raw_listings)
+  (mapped, open_backups, raw_listings) = (mapped_backups(survey), backups(survey), listings(survey))
+  spec exposed = (mapped, open_backups, raw_listings)
   found = unsurveyed(survey)
+    + mapped
     + open_backups
     + hidden_pages(survey)
     + hiding_mappings(survey)
@@ -46,9 +50,10 @@ pub fn find(survey: Survey) -> List<Finding> {
     + bad_links(survey)
     + missing_folders(survey.site)
 
-  // The join loses neither kind.
+  // The join loses none of them.
   prove every finding in exposed.0 { found.has(finding) }
   prove every finding in exposed.1 { found.has(finding) }
+  prove every finding in exposed.2 { found.has(finding) }
   found
 }
 
@@ -59,6 +64,12 @@ pub spec fn tells_of_listing(found: [Finding], site: Site, offer: Offer) -> Bool
 pub spec fn tells_of_backup(found: [Finding], site: Site, offer: Offer) -> Bool {
   if backup_behind(site, offer) is some((node, _)) {
     tells(found, site, prefix_of(offer), :backup, node)
+  }
+}
+
+pub spec fn tells_of_mapped_backup(found: [Finding], site: Site, prefix: [Text]) -> Bool {
+  if site.mounts.get(prefix) is some(mount) and mapped_backup(site, mount) is some((node, _)) {
+    tells(found, site, prefix, :backup, node)
   }
 }
 
@@ -116,6 +127,42 @@ fn Exposure.finding(
   Finding(site.mounts[prefix].mapping, topic, wording.path(site, node), [@text()], why)
 }
 
+// All of a mapping's addresses expose its own folder.
+fn mapped_backups(survey: Survey) -> List<Finding> {
+  claim every offer in survey.served {
+    tells_of_mapped_backup(result, survey.site, prefix_of(offer))
+  }
+
+  site = survey.site
+  var serving = Map<Names, Exposure>()
+  for i, offer in survey.served {
+    invariant every done in survey.served[..i] {
+      any prefix, _ in serving { prefix == prefix_of(done) }
+    }
+
+    prefix = offer.address.names[..offer.prefix_size]
+    serving.get_or_insert_by(prefix, () => Exposure { first: offer }).count += 1
+  }
+
+  var findings = List<Finding>()
+  for prefix, exposure in serving {
+    invariant every key, _ in serving {
+      _rest.has(key) or tells_of_mapped_backup(findings, site, key)
+    }
+
+    (node, rule) = mapped_backup(site, site.mounts[prefix]) else continue
+    findings.push(exposure.finding(site, prefix, :backup, node, [rule]))
+  }
+
+  findings
+}
+
+// Returns the mapping's own folder, if its real name is a backup's.
+fn mapped_backup(site: Site, mount: Mount) -> (Id, Rule)? {
+  root = (try site.root(mount)).node
+  (root, try backup_rule(mount.mapping.settings.backups, site.disk.nodes[root].name))
+}
+
 fn backups(survey: Survey) -> List<Finding> {
   claim every offer in survey.served { tells_of_backup(result, survey.site, offer) }
 
@@ -165,6 +212,7 @@ fn backup_behind(site: Site, offer: Offer) -> (Id, Rule)? {
 // Returns the outermost backup among a link's target and the folders above it. Those that hold the
 // mapping's own folder don't count, since all of its pages are in them.
 fn backup_around(disk: Snapshot, patterns: [Pattern], target: Id, root: Id) -> (Id, Rule)? {
+  if target == root { return none }  // That has its own finding, and mustn't cover up others.
   var outermost: (Id, Rule)? = none, at = target
   loop {
     if backup_rule(patterns, disk.nodes[at].name) is some(rule) { outermost = (at, rule) }

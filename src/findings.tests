@@ -52,10 +52,11 @@ test "a link into a backup folder opens that backup" {
 }
 
 test "a folder that holds the mapping's own doesn't make its links backups" {
-  expect found(
-    ["listing off", "map / {each("s.old", "s.old/x")} d"],
-    ["s.old/f", "s.old/x/l -> ../f"],
-  ) == []
+  helpers.plant(["s.old/f", "s.old/x/l -> ../f"])
+  expect found(["listing off", "map / s.old/x d"], []) == []
+  expect found(["listing off", "map / s.old d"], []) == [
+    "d backup /w/s.old | at /f and 1 other address | line 2: map / s.old d | built in: backups *.old",
+  ]
 }
 
 test "a mapped backup counts all of its mapping's addresses, and those inside it stay findings" {
