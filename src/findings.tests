@@ -140,6 +140,23 @@ test "a loop is reported once, to the nearest mapping, however many lead to it" 
     ]
 }
 
+test "each department is told of its own link back to the top" {
+  if each(false, true) { helpers.plant(["www/physics/gallery -> ../art"]) }
+  expect found(
+    [
+      "listing off",
+      "map / www central",
+      "map /art www/art art",
+      "map /physics www/physics physics",
+    ],
+    ["www/art/home -> ..", "www/physics/home -> .."],
+  )
+    == [
+      "art link_loop /w/www/art/home | leads to /w/www | line 3: map /art www/art art",
+      "physics link_loop /w/www/physics/home | leads to /w/www | line 4: map /physics www/physics physics",
+    ]
+}
+
 test "a ring of links is one loop, and a link to nothing is broken" {
   endless = "leads only to links, without end"
   expect found(["listing off", "map / x d", "map /2 x d"], ["x/a -> b", "x/b -> a", "x/c -> gone"])
