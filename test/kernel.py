@@ -68,7 +68,7 @@ for a in range(60):
     for b in range(60):
         os.symlink(f"../{b}", f"web/{a}/{b}" + "n" * ((a * 31 + b * 57) % 240))
 assert len(addresses("map / web/0 d")) == 60
-assert "1 finding\n" in survey("report", "listing off\nmap / web/0 d")[1]
+assert " 61 findings\n" in survey("report", "listing off\nmap / web/0 d")[1]  # Each also links to itself.
 
 # Nor do they multiply the work, when the longest comes first.
 for a in range(38):

@@ -27,6 +27,6 @@ code, output = run("resolve", "rules", "/d0/teaching/course0/home/teaching/cours
 assert code == 0 and output.splitlines()[0].endswith("/d0/teaching/course1/week1.html")
 code, output = run("report", "rules", "--out", "reports")
 assert code == 1 and len(os.listdir("reports")) == departments
-assert output == "".join(f"d{d}: 202 addresses served, 13 findings\n" for d in range(departments))
+assert output == "".join(f"d{d}: 202 addresses served, 22 findings\n" for d in range(departments))
 code, output = run("list", "rules")
 assert code == 0 and output.count("\n") == 202 * departments

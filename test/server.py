@@ -84,29 +84,34 @@ class Server:
         names = os.listdir(folder) if self.may(os.X_OK, folder) else []
         return [f"{realpath(folder)}/{name}" for name in sorted(names)]
 
-    def below(self, folders, m=None):
-        """The real folders that can be reached from these, and these too, by names that `m` allows."""
+    def below(self, folders, m=None, aside=()):
+        """The real folders that can be reached from these, and these too, by names that `m` allows, and
+        without the links in `aside`."""
         found = {realpath(folder) for folder in folders if self.is_folder(folder)}
         more = found | {realpath(e) for folder in found for e in self.entries(folder)
-                        if self.is_folder(e) and not (m and is_denied(m, os.path.basename(e)))}
-        return found if more == found else self.below(more, m)
+                        if self.is_folder(e) and e not in aside and not (m and is_denied(m, os.path.basename(e)))}
+        return found if more == found else self.below(more, m, aside)
 
     @functools.cache
-    def loop_through(self, link, m=None):
+    def loop_through(self, link, m=None, aside=()):
         """Names the loop of folders that a link is in, if any. Folders reach each other just when they
         reach the same folders."""
-        reached = self.below([link], m) if os.path.islink(link) else ()
+        reached = self.below([link], m, aside) if os.path.islink(link) else ()
         return frozenset(reached) if os.path.dirname(link) in reached else None
 
     def find_loops(self):
         """Maps each link of a loop to all of that loop's links."""
+        folders = self.below(m.folder for m in self.mappings)
+        links = [e for folder in folders for e in self.entries(folder) if os.path.islink(e)]
+        upward = tuple(link for link in links if self.loop_through(link) and link.startswith(realpath(link) + "/"))
         loops = collections.defaultdict(set)
-        for folder in self.below(m.folder for m in self.mappings):
-            for link in filter(os.path.islink, self.entries(folder)):
-                if isinstance(ring := self.fault(link), Ring):
-                    loops[ring.cycle].update(ring.cycle)
-                elif loop := self.loop_through(link):
-                    loops[loop].add(link)
+        for link in links:
+            if isinstance(ring := self.fault(link), Ring):
+                loops[ring.cycle].update(ring.cycle)
+            elif link in upward:
+                loops[link].add(link)
+            elif loop := self.loop_through(link, aside=upward):
+                loops[loop].add(link)
         return {link: tuple(sorted(links)) for links in loops.values() for link in links}
 
     def matching(self, address):
