@@ -6,9 +6,6 @@
   doubles that, so one editor can leave every department without a report. SPEC.md asks for the full
   list, so there's no limit. The survey could instead stop at some number of ways into one folder, and
   say that it's incomplete.
-- Are loops that share a folder one loop? If www/art and www/physics each have `home -> ..`, one finding
-  names both links, and only one of the two departments gets it. Telling each of its own links would
-  report a loop that runs through two departments twice.
 
 ## Rules that must always hold
 1. Every listed address leads to exactly the file shown beside it.
@@ -17,7 +14,7 @@
    missing from the reports.
 4. A page is called hidden only if another mapping really takes its address. One that loses them all is
    reported, unless its folder was handed over.
-5. A link loop is reported once, and never makes the list endless.
+5. A link loop is reported once, and never makes the list endless. No link is named in two loops.
 6. Each finding is in the report of the department that it concerns, beside the responsible rule.
 7. The survey changes nothing in the web folders, and says so when it couldn't see all of them.
 
@@ -40,13 +37,15 @@
   folders above it don't count.
 - `site.old -> .` is a loop, and not a backup, since it shows only live pages.
 - Each department that serves a backup or a listing is told of it.
-- Folders that can all reach each other are one loop, whose finding names all of its links. So are
-  links that only lead to each other. A link that leads into such a ring is a broken link. A loop or a
-  broken link goes only to the nearest mapping, or the first in the rules if several are as near. A ring
-  outside the web folders goes to the nearest that leads into it.
+- A loop's link that leads to the folder that really holds it, or to one above that, is a loop by
+  itself. With those links set aside, folders that can all reach each other are one loop, whose finding
+  names all of its links. So are links that only lead to each other. A link that leads into such a ring
+  is a broken link.
+- A loop or a broken link goes only to the nearest mapping, or the first in the rules if several are as
+  near. A ring outside the web folders goes to the nearest that leads into it.
 - Of a loop's addresses, the list has the ordinary ones, which enter no folder twice and follow at most
   one of the loop's links, and one more for any page or listing that a mapping serves but these miss.
-  That leaves out some that work.
+  That leaves out some that work. For the list, no link is set aside as a loop by itself.
 - A loop that `deny` cuts takes no address off that mapping's list. It's still reported, unless all of
   its links are out of reach.
 - A page that loses one address is reported as hidden there, with an address that still works, if any.

@@ -94,7 +94,7 @@ Only tested, besides those:
   with a plain model on 1,000 random sites, which have links, odd names, wildcards and a `user`. The
   model works out the addresses, listings, hidden pages and loops by itself, and the kernel follows
   its links. test/kernel.py tries Linux's limits.
-- That each loop is reported once, and that its list ends.
+- That each loop is reported once, that no link is named in two, and that a loop's list ends.
 - That each department is told of what couldn't be surveyed.
 - Keeping reports off the rules file and out of the web folders, which test/out.py tries with real
   links. No test makes a second mount of a folder, so a link stands in for one.

@@ -16,27 +16,38 @@ fn Loops.new(take links: List<List<Id>>) -> Loops {
   Loops { links, loop_of }
 }
 
+// The loops to report. A link back to a folder that holds it is a loop by itself, and is no part of
+// any other.
 pub fn find(disk: Snapshot) -> Loops {
   var folders = List<Id>()
   for id: Id, node in disk.nodes {
     if node.kind is :folder { folders.push(id) }
   }
 
-  Loops(folder_loops(disk, folders, _ => true) + rings(disk))
+  var upward = Set<Id>(), other_targets = Set<Id>()
+  for links in folder_loops(disk, folders, _ => true) {
+    for link in links {
+      (target, _) = disk.follow(link) else panic("a loop's link leads to a folder")
+      if disk.is_within(link, target) { upward.add(link) } else { other_targets.add(target) }
+    }
+  }
+
+  remaining = folder_loops(disk, other_targets.keys(), entry => not upward.has(entry))
+  Loops(upward.map(link => List.filled(1, link)) + remaining + rings(disk))
 }
 
 // The loops that the addresses of a mapping of `root` can go round. A denied name cuts a loop.
 pub fn served_from(disk: Snapshot, root: Id, settings: Settings) -> Loops {
-  Loops(folder_loops(disk, [root], name => settings.denial(name) is none))
+  Loops(folder_loops(disk, [root], entry => settings.denial(disk.nodes[entry].name) is none))
 }
 
 // The loops in and below these folders.
-fn folder_loops(disk: Snapshot, folders: [Id], is_followed: fn(Str) -> Bool) -> List<List<Id>> {
+fn folder_loops(disk: Snapshot, folders: [Id], is_followed: fn(Id) -> Bool) -> List<List<Id>> {
   var waiting = copy folders, nodes = Set.of(folders), edges = List<(Id, Id)>()
   while waiting.pop() is some(folder) {
-    for name, entry in disk.nodes[folder].entries {
+    for _, entry in disk.nodes[folder].entries {
       (target, _) = disk.follow(entry) else continue
-      if disk.nodes[target].kind is not :folder or not is_followed(name) { continue }
+      if disk.nodes[target].kind is not :folder or not is_followed(entry) { continue }
       if not nodes.has(target) { waiting.push(target) }
       nodes.extend([entry, target])
       edges.push((folder, entry))

@@ -1,3 +1,4 @@
+import file_details
 import system { FakeDisk }
 import ./helpers { site_of }
 
@@ -20,6 +21,18 @@ test "separate loops stay separate, and a link into one isn't part of it" {
 test "folders that lead to each other are one loop" {
   expect loops_in(["a/ab -> ../b", "b/bc -> ../c", "c/ca -> ../a", "c/cb -> ../b"])
     == ["ab bc ca cb"]
+}
+
+test "a link that leads upward is a loop by itself, and the rest are grouped without it" {
+  expect loops_in([
+    "a/ab -> ../b", "b/ba -> ../a", "a/here -> .", "b/s/top -> ../..", "c/ca -> ../a",
+  ]) == ["ab ba", "here", "top"]
+}
+
+test "a link up to a folder that couldn't be listed isn't known to be a loop" {
+  helpers.plant(["shut/in/up -> ..", "way -> shut/in"])
+  file_details.chmod("/w/shut", 0o300)
+  expect loops_in([]) == []
 }
 
 test "a ring of links is one loop, however long" {
