@@ -250,3 +250,35 @@ test "a department is told of each unreadable folder that one of its answers dep
     }
   }
 }
+
+type Width = Int where 0 <= it <= 6
+
+test "a folder keeps the 1,000 ways with the fewest names, and says so if it had more" (
+  widths: [[Width; 5]; 5],
+) {
+  set_time_limit(120s)
+
+  // For each folder, the number of names in each way that it keeps. Every name is a link's.
+  var kept: List<List<Int>> = [[0]], crowded = List<Text>()
+  for to in 1..5 {
+    var ways = List<Int>()
+    for from in 0..to {
+      for n in 0..widths[from][to] + if from + 1 == to { 4 } else { 0 } {
+        helpers.plant(["{from}/{"a".repeat(n)}b{to} -> ../{to}"])
+        ways.append(kept[from].map(size => size + 1))
+      }
+    }
+
+    room = ways.count(size => size == 1) + 1000
+    if ways.size > room { crowded.push("/w/{to}") }
+    kept.push(copy ways.sorted().first_items(room))
+  }
+
+  survey = Survey(site_of(["map / 0 d"], ["4/"]))
+  listed = survey.served.group_by(offer => survey.site.disk.path(offer.node()))
+  for folder, sizes in kept {
+    expect listed["/w/{folder}"].map(offer => Int(offer.address.names.size)).sorted() == sizes
+  }
+
+  expect unsurveyed(survey).map(finding => finding.subject).sorted() == crowded
+}
