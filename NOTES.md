@@ -1,17 +1,19 @@
 # Notes
 
 ## Open questions
-- Should the list have a limit? Links that form no loop are all followed, so 18 folders in a row, each
-  with two links to the next, really serve 262,144 addresses, which take 760 MB. Each further folder
-  doubles that, so one editor can leave every department without a report. SPEC.md asks for the full
-  list, so there's no limit. The survey could instead stop at some number of ways into one folder, and
-  say that it's incomplete.
+- Does a link to a link count as one link or two, for the limit on ways into a folder? We count the
+  names in the address that are links, so it's one, which lists more. Counting as Linux does would turn
+  away the 1,001st link to `current -> v2`.
+- Is a folder below one that turned a way away a finding too? We report only where the way was stopped,
+  so its subfolders lose the same addresses with no finding of their own. Reporting them all could
+  bury the folder that needs mending.
 
 ## Rules that must always hold
 1. Every listed address leads to exactly the file shown beside it.
 2. The longest matching prefix wins, and a prefix matches only whole names: /art never takes /arts.
 3. Nothing that the public can fetch is missing from the list, and no open backup or raw listing is
-   missing from the reports.
+   missing from the reports. However links fan out, each mapping lists every page and listing that it
+   serves at least once, no finding is lost, and a list that the limit cut says so.
 4. A page is called hidden only if another mapping really takes its address. One that loses them all is
    reported, unless its folder was handed over.
 5. A link loop is reported once, and never makes the list endless. No link is named in two loops.
@@ -48,6 +50,11 @@
   That leaves out some that work. For the list, no link is set aside as a loop by itself.
 - A loop that `deny` cuts takes no address off that mapping's list. It's still reported, unless all of
   its links are out of reach.
+- Ways that another mapping hides count toward README.md's limit of 1,000. Those round a loop that
+  aren't ordinary don't, since they only ever supply what's missing. Among ways with as many names,
+  the first by name are kept.
+- A way past the limit counts as turned away, even if an address on it is listed so that nothing is
+  lost. A finding's addresses, and its count of others, leave out those that were turned away.
 - A page that loses one address is reported as hidden there, with an address that still works, if any.
   A department is also told when it hides another's pages, or its own. An address that goes further
   round a loop is named only for a page that the mapping's ordinary addresses don't serve.

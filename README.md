@@ -30,8 +30,8 @@ A finding looks like this, with the path shortened here:
         rule, line 5: map /physics physics physics
 
 The exit code is 0 if all is well, 1 if `report` found something or `resolve`'s address isn't served,
-2 if the command or the rules were refused, and 3 if something couldn't be read or written. A million
-files with two million addresses take 10 to 20 seconds and 1.4 GB.
+2 if the command or the rules were refused, and 3 if something couldn't be read or written, or the
+limit below cut the list. A million files with two million addresses take 10 to 20 seconds and 1.4 GB.
 
 ## What the list leaves out
 
@@ -40,6 +40,14 @@ Every page and listing that a mapping serves is listed at least once, but not al
 **In a loop,** an address is left out if it enters a folder twice, or follows more than one of the
 links among folders that can all reach each other, even though it works. A page or a listing that has
 no other address in its mapping gets one of those.
+
+**Where links fan out,** there's a limit on the ways into a folder, which are its addresses. Ways that
+pass at most one link after the prefix are all kept. Of the others, each mapping keeps 1,000 into any
+one folder, those with the fewest names first, and the same ones on every run. It goes past that only
+for a page, a listing or a finding that would be lost. Each folder where a way was turned away is
+reported as not surveyed, `list` says so on standard error, and both commands exit with 3.
+
+`resolve` answers every address, listed or not.
 
 ## The rules file
 

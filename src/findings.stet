@@ -3,7 +3,7 @@ import glob
 import unicode
 import ./address { Names }
 import ./loops
-import ./routes { Route }
+import ./routes { Route, max_ways }
 import ./rules { Mapping, Pattern, Rule }
 import ./site { Mount, Site }
 import ./snapshot { Id, Snapshot }
@@ -306,7 +306,8 @@ fn hiding_mappings(survey: Survey) -> List<Finding> {
   })
 }
 
-// Every mapping that leads to something unknown is told, since each one's list is incomplete.
+// Every mapping that leads to something unknown, or had a route turned away, is told, since each
+// one's list is incomplete.
 pub fn unsurveyed(survey: Survey) -> List<Finding> {
   site = survey.site
   var reached = Set<(Names, Id)>()
@@ -324,9 +325,14 @@ pub fn unsurveyed(survey: Survey) -> List<Finding> {
     }
   }
 
-  reached.filter_map(((prefix, node)) => {
+  unknown = reached.filter_map(((prefix, node)) => {
     :unknown(reason) = site.disk.nodes[node].kind else return none
     Finding(site.mounts[prefix].mapping, :unsurveyed, wording.path(site, node), [reason])
+  })
+
+  detail = "has more than {max_ways} ways in, so some addresses aren't listed"
+  unknown + survey.crowded.map(((prefix, folder)) => {
+    Finding(site.mounts[prefix].mapping, :unsurveyed, wording.path(site, folder), [detail])
   })
 }
 

@@ -6,12 +6,18 @@
 // followed into a folder that lacks a clear route with as much room left under Linux's limits, so
 // that nothing public is overlooked. A route is clear if no other mapping takes anything below it.
 // A hidden spare only serves to find hidden pages, so any route with as much room will do for it.
+//
+// Links that fan out multiply the ordinary routes too, so there's a limit on those that pass
+// several links. If it turns any away, the mapping is walked again with every route as a spare.
 part proofs/routes
 
 import ./address { Names }
 import ./loops { Loops }
 import ./site { Mount, Site, better_goes_on, folder_at, is_longest_match, one_name_more }
 import ./snapshot { Id, Position }
+
+// How many routes that pass more than one link a mapping keeps into each folder.
+pub const max_ways = 1000
 
 pub data Route {
   names: Names,  // the folder's address, which begins with the mapping's prefix
@@ -23,8 +29,27 @@ pub data Route {
 
 pub fn Route.mount(self, site: Site) -> read Mount { site.mounts[@names[..@prefix_size]] }
 
-// A route, with what decides whether it may go on.
-type Trail { route: Route, folders: List<Id>, loops_used: List<Size> }
+// `crowded` has each folder where a route was turned away, with the prefix of that route's mapping.
+pub data Walk { routes: List<Route> = [], crowded: List<(Names, Id)> = [] }
+
+// A route, with what decides whether it may go on. `links_passed` counts its names that are links.
+type Trail { route: Route, folders: List<Id>, loops_used: List<Size> = [], links_passed: Int = 0 }
+
+// What one mapping has used of the limit in each folder. Ordinary routes arrive shortest first.
+type Quota { limit: Size?, used: Map<Id, Int> = Map(), crowded: Set<Id> = Set() }
+
+fn Quota.admits(edit self, trail: Trail) -> Bool {
+  if trail.route.is_spare { return @crowded.is_empty() }  // Else the second walk will find them.
+  if trail.links_passed <= 1 { return true }
+  edit used = @used.get_or_insert(trail.route.position.node, 0)
+  if used == @limit {
+    @crowded.add(trail.route.position.node)
+    return false
+  }
+
+  used += 1
+  true
+}
 
 // The trails that are yet to be followed.
 type Agenda { waiting: Deque<Trail> = Deque(), spares: Heap<Trail> = Heap() }
@@ -43,12 +68,27 @@ fn Agenda.add(edit self, take trail: Trail) {
   if trail.route.is_spare { @spares.push(trail, has_more_room) } else { @waiting.push_back(trail) }
 }
 
-fn Agenda.add_all(edit self, take trails: List<Trail>) {
+fn Agenda.add_within(edit self, edit quota: Quota, take trails: List<Trail>) {
   claim every route: Route {
-    @has(route) == ((old self).has(route) or any trail in old trails { trail.route == route })
+    if @has(route) {
+      (old self).has(route) or any trail in old trails { trail.route == route }
+    }
   }
 
-  for trail in take trails { @add(trail) }
+  claim every route: Route {
+    if quota.crowded.is_empty()
+        and ((old self).has(route) or any trail in old trails { trail.route == route }) {
+      @has(route)
+    }
+  }
+
+  claim if quota.crowded.is_empty() { (old quota).crowded.is_empty() }
+  claim quota.limit == (old quota).limit
+  claim if quota.limit is none and (old quota).crowded.is_empty() { quota.crowded.is_empty() }
+
+  for trail in take trails {
+    if quota.admits(trail) { @add(trail) }
+  }
 }
 
 fn Agenda.next(edit self) -> Trail? {
@@ -131,19 +171,21 @@ pub spec fn reaches_all(routes: [Route], site: Site, prefix: [Text], mount: Moun
 }
 
 // Returns every mapping's routes. A mapping's shorter routes come first, and its spares come last.
-pub fn find(site: Site) -> List<Route> {
-  claim every route in result { route.is_in(site) }
+pub fn find(site: Site, limit: Size = max_ways) -> Walk {
+  claim every route in result.routes { route.is_in(site) }
 
   // The walk reaches every folder that a mapping answers from, by a route of that mapping.
-  claim every prefix, mount in site.mounts { reaches_all(result, site, prefix, mount) }
+  claim every prefix, mount in site.mounts { reaches_all(result.routes, site, prefix, mount) }
 
   above_a_prefix = above_prefixes(site)
-  var routes = List<Route>()
+  var routes = List<Route>(), crowded = List<(Names, Id)>()
   for prefix, mount in site.mounts {
-    routes.append(routes_of(site, prefix, mount, above_a_prefix))
+    own = routes_of(site, prefix, mount, above_a_prefix, limit)
+    routes.append(own.routes)
+    crowded.append(own.crowded)
   }
 
-  routes
+  Walk { routes, crowded }
 }
 
 fn above_prefixes(site: Site) -> Set<Names> {
@@ -159,21 +201,46 @@ fn above_prefixes(site: Site) -> Set<Names> {
   above
 }
 
-fn routes_of(site: Site, prefix: Names, mount: Mount, above_a_prefix: Set<Names>) -> List<Route> {
+fn routes_of(
+  site: Site,
+  prefix: Names,
+  mount: Mount,
+  above_a_prefix: Set<Names>,
+  limit: Size,
+) -> Walk {
   proved require site.mounts.has(prefix)
   proved require every names: Names { above_a_prefix.has(names) or is_clear(site, names) }
 
-  claim every route in result { route.is_real(site, prefix, mount) }
-  claim reaches_all(result, site, prefix, mount)
+  claim every route in result.routes { route.is_real(site, prefix, mount) }
+  claim reaches_all(result.routes, site, prefix, mount)
 
-  position = site.root(mount) else return []
-  if site.disk.nodes[position.node].kind is not :folder { return [] }
+  first = walk(site, prefix, mount, above_a_prefix, limit)
+  if first.crowded.is_empty() { return first }
+  second = walk(site, prefix, mount, above_a_prefix, limit: none)
+  Walk {
+    routes: first.routes.filter(route => not route.is_spare) + second.routes,
+    crowded: first.crowded,
+  }
+}
+
+// With no limit, every route is a spare.
+fn walk(site: Site, prefix: Names, mount: Mount, above_a_prefix: Set<Names>, limit: Size?) -> Walk {
+  proved require site.mounts.has(prefix)
+  proved require every names: Names { above_a_prefix.has(names) or is_clear(site, names) }
+
+  claim every route in result.routes { route.is_real(site, prefix, mount) }
+  claim if result.crowded.is_empty() { reaches_all(result.routes, site, prefix, mount) }
+  claim if limit is none { result.crowded.is_empty() }
+
+  position = site.root(mount) else return Walk {}
+  if site.disk.nodes[position.node].kind is not :folder { return Walk {} }
   own_loops = loops.served_from(site.disk, position.node, mount.mapping.settings)
-  first = Route { names: prefix, prefix_size: prefix.size, position }
+  first = Route { names: prefix, prefix_size: prefix.size, position, is_spare: limit is none }
+  var quota = Quota { limit }
   var routes = List<Route>(), agenda = Agenda {}, reached = Reached {}, clear = Reached {}
   spec start = first
   spec var met: List<Route> = [first]
-  agenda.add(Trail { route: first, folders: [position.node], loops_used: [] })
+  agenda.add(Trail { route: first, folders: [position.node] })
   while agenda.next() is some(trail) {
     invariant met.has(start)
     invariant every route: Route {
@@ -182,9 +249,12 @@ fn routes_of(site: Site, prefix: Names, mount: Mount, above_a_prefix: Set<Names>
 
     invariant every route in routes { has_next(route, site, mount, met) }
     invariant every route in met {
-      route.is_hidden or agenda.has(route) or covers(routes, site, route.names, route.position)
+      if quota.crowded.is_empty() {
+        route.is_hidden or agenda.has(route) or covers(routes, site, route.names, route.position)
+      }
     }
 
+    invariant if limit is none { quota.limit is none and quota.crowded.is_empty() }
     invariant every _, known in clear.by_folder {
       every at in known { is_cleared(routes, site, at) }
     }
@@ -203,16 +273,18 @@ fn routes_of(site: Site, prefix: Names, mount: Mount, above_a_prefix: Set<Names>
     }
 
     spec met = met + onward.map(next => next.route)
-    agenda.add_all(onward.filter(next => not next.route.is_needless(reached, clear)))
+    agenda.add_within(edit quota, onward.filter(next => not next.route.is_needless(reached, clear)))
   }
 
   prove every names: Names {
-    if served_folder(site, prefix, mount, names) is some(at) { covers(routes, site, names, at) }
+    if quota.crowded.is_empty() and served_folder(site, prefix, mount, names) is some(at) {
+      covers(routes, site, names, at)
+    }
   } by {
     walk_is_complete(routes, site, prefix, mount, names)
   }
 
-  routes
+  Walk { routes, crowded: quota.crowded.keys().map(folder => (prefix, folder)) }
 }
 
 fn Trail.onward(self, site: Site, prefix: Names, mount: Mount, own_loops: Loops) -> List<Trail> {
@@ -258,5 +330,6 @@ fn Trail.enter(self, site: Site, mount: Mount, name: Text, on_loop: Size?) -> Tr
   if on_loop is some(number) { loops_used.push_unique(number) }
   is_spare = @route.is_spare or is_second_link or @folders.has(position.node)
   route = Route { names, prefix_size: @route.prefix_size, position, is_spare, is_hidden }
-  Trail { route, folders: @folders + [position.node], loops_used }
+  links_passed = @links_passed + if position.links > @route.position.links { 1 } else { 0 }
+  Trail { route, folders: @folders + [position.node], loops_used, links_passed }
 }

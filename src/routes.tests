@@ -5,7 +5,7 @@ with Fs, Disk, FileInfo, FileControl = FakeDisk.new()
 
 fn routes_in(rule_lines: [Str], entries: [Str]) -> Text {
   site = site_of(rule_lines, entries)
-  find(site)
+  find(site).routes
     .map(route => {
       hidden = if route.is_hidden { " (hidden)" } else { "" }
       spare = if route.is_spare { " (spare)" } else { "" }
@@ -62,7 +62,7 @@ test "a spare is never followed where another has as much room" (
     helpers.plant(["{from}/{"a".repeat(size)}b{to} -> ../{to}"])
   }
 
-  spares = find(site_of(["map / 0 d"], [])).filter(route => route.is_spare)
+  spares = find(site_of(["map / 0 d"], [])).routes.filter(route => route.is_spare)
   for spare in spares {
     expect spares.count(other => other.position.is_as_good_as(spare.position)) == 1
   }

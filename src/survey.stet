@@ -2,7 +2,7 @@
 part proofs/survey
 
 import ./address { Address, Names }
-import ./routes { Route, is_clear, reaches_all, served_folder }
+import ./routes { Route, Walk, is_clear, reaches_all, served_folder }
 import ./rules { Mapping, Settings }
 import ./site { Answer, Page, Site, is_longest_match }
 import ./snapshot { Id, Position }
@@ -40,6 +40,7 @@ pub fn shown_by(answer: Answer) -> Id? {
 pub type Survey {
   pub readonly site: Site,
   pub readonly routes: List<Route>,
+  pub readonly crowded: List<(Names, Id)>,  // as in a Walk
   pub readonly served: List<Offer>,
   pub readonly hidden: List<Offer>,
 }
@@ -98,8 +99,9 @@ pub spec fn Offer.is_taken(self, site: Site) -> Bool {
   any size in @prefix_size + 1..=@address.names.size { site.mounts.has(@address.names[..size]) }
 }
 
-pub fn Survey.new(take site: Site) -> Survey {
-  all_routes = routes.find(site)
+pub fn Survey.new(take site: Site, limit: Size = routes.max_ways) -> Survey {
+  walk = routes.find(site, limit)
+  Walk { routes: all_routes, crowded } = take walk
   var lists = Lists {}
 
   // Spare routes come last, since they only supply what their mapping's other routes have missed.
@@ -119,7 +121,7 @@ pub fn Survey.new(take site: Site) -> Survey {
     routes_suffice(lists.served, site, all_routes, wanted)
   }
 
-  Survey { site, routes: all_routes, served: take lists.served, hidden: take lists.hidden }
+  Survey { site, routes: all_routes, crowded, served: take lists.served, hidden: take lists.hidden }
 }
 
 // `entries` has, for each prefix, the entries that its mapping has an address for in `served`.

@@ -60,6 +60,17 @@ test "a page that Linux's limits cut off is listed by a shorter way round a loop
   expect served(["listing off", "map / a d"], ["a/far -> ../39"]) == ["/b/c/l /w/f"]
 }
 
+test "a page is listed past the limit if the ways within it are hidden, and only once" {
+  survey = Survey(
+    site_of(
+      ["listing off", "map / 0 d", "map /a y e"],
+      ["0/a -> ../1", "0/b -> ../1", "1/c -> ../2", "1/longer -> ../2", "2/f", "y/"],
+    ),
+    limit: 2,
+  )
+  expect lines(survey.site, survey.served) == ["/b/c/f /w/2/f"]
+}
+
 test "a loop that deny cuts costs the list no address" {
   expect served(
     ["listing off", "deny .*", "map / x d"],
