@@ -1,12 +1,11 @@
 // What a department should know about its part of the survey.
-import glob
-import unicode
 import ./address { Names }
+import ./backups
 import ./loops
 import ./routes { Route, max_ways }
-import ./rules { Mapping, Pattern, Rule }
-import ./site { Mount, Site }
-import ./snapshot { Id, Snapshot }
+import ./rules { Mapping, Rule }
+import ./site { Site }
+import ./snapshot { Id }
 import ./survey { Offer, Survey }
 import ./wording
 
@@ -39,11 +38,11 @@ pub fn find(survey: Survey) -> List<Finding> {
     tells_of_mapped_backup(result, survey.site, prefix_of(offer))
   }
 
-  (mapped, open_backups, raw_listings) = (mapped_backups(survey), backups(survey), listings(survey))
-  spec exposed = (mapped, open_backups, raw_listings)
+  (mapped, inner, raw_listings) = (mapped_backups(survey), inner_backups(survey), listings(survey))
+  spec exposed = (mapped, inner, raw_listings)
   found = unsurveyed(survey)
     + mapped
-    + open_backups
+    + inner
     + hidden_pages(survey)
     + hiding_mappings(survey)
     + raw_listings
@@ -62,13 +61,11 @@ pub spec fn tells_of_listing(found: [Finding], site: Site, offer: Offer) -> Bool
 }
 
 pub spec fn tells_of_backup(found: [Finding], site: Site, offer: Offer) -> Bool {
-  if backup_behind(site, offer) is some((node, _)) {
-    tells(found, site, prefix_of(offer), :backup, node)
-  }
+  if offer.backup(site) is some((node, _)) { tells(found, site, prefix_of(offer), :backup, node) }
 }
 
 pub spec fn tells_of_mapped_backup(found: [Finding], site: Site, prefix: [Text]) -> Bool {
-  if site.mounts.get(prefix) is some(mount) and mapped_backup(site, mount) is some((node, _)) {
+  if site.mounts.get(prefix) is some(mount) and backups.mapped(site, mount) is some((node, _)) {
     tells(found, site, prefix, :backup, node)
   }
 }
@@ -150,32 +147,26 @@ fn mapped_backups(survey: Survey) -> List<Finding> {
       _rest.has(key) or tells_of_mapped_backup(findings, site, key)
     }
 
-    (node, rule) = mapped_backup(site, site.mounts[prefix]) else continue
+    (node, rule) = backups.mapped(site, site.mounts[prefix]) else continue
     findings.push(exposure.finding(site, prefix, :backup, node, [rule]))
   }
 
   findings
 }
 
-// Returns the mapping's own folder, if its real name is a backup's.
-fn mapped_backup(site: Site, mount: Mount) -> (Id, Rule)? {
-  root = (try site.root(mount)).node
-  (root, try backup_rule(mount.mapping.settings.backups, site.disk.nodes[root].name))
-}
-
-fn backups(survey: Survey) -> List<Finding> {
+fn inner_backups(survey: Survey) -> List<Finding> {
   claim every offer in survey.served { tells_of_backup(result, survey.site, offer) }
 
   site = survey.site
   var found = Map<(Names, Id), (Exposure, Rule)>()
   for i, offer in survey.served {
     invariant every done in survey.served[..i] {
-      if backup_behind(site, done) is some((backup, _)) {
+      if done.backup(site) is some((backup, _)) {
         any key, _ in found { key.0 == prefix_of(done) and key.1 == backup }
       }
     }
 
-    (node, rule) = backup_behind(site, offer) else continue
+    (node, rule) = offer.backup(site) else continue
     key = (offer.prefix(), node)
     found.get_or_insert_by(key, () => (Exposure { first: offer }, rule)).0.count += 1
   }
@@ -190,40 +181,6 @@ fn backups(survey: Survey) -> List<Finding> {
   }
 
   findings
-}
-
-// Returns the outermost backup on the way to what's offered, so that all of a folder such as .git
-// is one finding. A link counts by its own name, and by where it leads.
-fn backup_behind(site: Site, offer: Offer) -> (Id, Rule)? {
-  mount = site.mounts[offer.address.names[..offer.prefix_size]]
-  patterns = mount.mapping.settings.backups
-  root = (site.root(mount) else panic("a mapping that serves has a folder")).node
-  var at = root
-  for name in offer.names_on_disk() {
-    entry = site.disk.nodes[at].entries[name]
-    at = (site.disk.follow(entry) else panic("a served link leads somewhere")).0
-    if backup_rule(patterns, name) is some(rule) { return (entry, rule) }
-    if at != entry and backup_around(site.disk, patterns, at, root) is some(found) { return found }
-  }
-
-  none
-}
-
-// Returns the outermost backup among a link's target and the folders above it. Those that hold the
-// mapping's own folder don't count, since all of its pages are in them.
-fn backup_around(disk: Snapshot, patterns: [Pattern], target: Id, root: Id) -> (Id, Rule)? {
-  if target == root { return none }  // That has its own finding, and mustn't cover up others.
-  var outermost: (Id, Rule)? = none, at = target
-  loop {
-    if backup_rule(patterns, disk.nodes[at].name) is some(rule) { outermost = (at, rule) }
-    at = disk.nodes[at].parent else return outermost
-    if disk.is_within(root, at) { return outermost }
-  }
-}
-
-fn backup_rule(patterns: [Pattern], name: Str) -> Rule? {
-  folded = unicode.fold_simple(name)
-  patterns.first_where(pattern => glob.matches_wildcard(pattern.wildcard, folded))?.rule
 }
 
 fn listings(survey: Survey) -> List<Finding> {

@@ -2,8 +2,9 @@
 part proofs/survey
 
 import ./address { Address, Names }
+import ./backups
 import ./routes { Route, Walk, is_clear, reaches_all, served_folder }
-import ./rules { Mapping, Settings }
+import ./rules { Mapping, Rule, Settings }
 import ./site { Answer, Page, Site, is_longest_match }
 import ./snapshot { Id, Position }
 
@@ -17,11 +18,18 @@ pub fn Offer.mapping(self, site: Site) -> read Mapping {
 }
 
 // The path that the server opens, below the mapping's folder.
-pub fn Offer.names_on_disk(self) -> Names {
+fn Offer.names_on_disk(self) -> Names {
   var names = copy @address.names[@prefix_size..]
   if not @address.ends_in_slash { _ = names.pop() }
   if @answer is :page(page) { names.push(page.name) }
   names
+}
+
+// The outermost backup between the mapping's folder and what's offered.
+pub fn Offer.backup(self, site: Site) -> (Id, Rule)? {
+  mount = site.mounts[@address.names[..@prefix_size]]
+  root = site.root(mount) else panic("a mapping that serves has a folder")
+  backups.along(site, mount, root.node, @names_on_disk())
 }
 
 // The file or folder that the offer shows.
