@@ -5,15 +5,19 @@ import ./rules { Settings }
 import ./snapshot { Id, Snapshot }
 
 // `links` has each loop's links, and `loop_of` has each such link's position in `links`.
-pub data Loops { links: List<List<Id>>, loop_of: Map<Id, Size> }
+// `loop_around` has the same for each folder that's in a loop.
+pub data Loops { links: List<List<Id>>, loop_of: Map<Id, Size>, loop_around: Map<Id, Size> }
 
-fn Loops.new(take links: List<List<Id>>) -> Loops {
-  var loop_of = Map<Id, Size>()
-  for number, members in links {
-    for link in members { loop_of[link] = number }
+// Each group has one loop's links and folders.
+fn Loops.new(disk: Snapshot, groups: [List<Id>]) -> Loops {
+  var loop_of = Map<Id, Size>(), loop_around = Map<Id, Size>()
+  for number, group in groups {
+    for id in group {
+      if disk.nodes[id].kind is :link(_) { loop_of[id] = number } else { loop_around[id] = number }
+    }
   }
 
-  Loops { links, loop_of }
+  Loops { links: groups.map(group => group.filter(id => loop_of.has(id))), loop_of, loop_around }
 }
 
 // The loops to report. A link back to a folder that holds it is a loop by itself, and is no part of
@@ -25,23 +29,21 @@ pub fn find(disk: Snapshot) -> Loops {
   }
 
   var upward = Set<Id>(), other_targets = Set<Id>()
-  for links in folder_loops(disk, folders, _ => true) {
-    for link in links {
-      (target, _) = disk.follow(link) else panic("a loop's link leads to a folder")
-      if disk.is_within(link, target) { upward.add(link) } else { other_targets.add(target) }
-    }
+  for link, _ in Loops(disk, folder_loops(disk, folders, _ => true)).loop_of {
+    (target, _) = disk.follow(link) else panic("a loop's link leads to a folder")
+    if disk.is_within(link, target) { upward.add(link) } else { other_targets.add(target) }
   }
 
   remaining = folder_loops(disk, other_targets.keys(), entry => not upward.has(entry))
-  Loops(upward.map(link => List.filled(1, link)) + remaining + rings(disk))
+  Loops(disk, upward.map(link => List.filled(1, link)) + remaining + rings(disk))
 }
 
 // The loops that the addresses of a mapping of `root` can go round. A denied name cuts a loop.
 pub fn served_from(disk: Snapshot, root: Id, settings: Settings) -> Loops {
-  Loops(folder_loops(disk, [root], entry => settings.denial(disk.nodes[entry].name) is none))
+  Loops(disk, folder_loops(disk, [root], entry => settings.denial(disk.nodes[entry].name) is none))
 }
 
-// The loops in and below these folders.
+// The links and folders of each loop in and below these folders.
 fn folder_loops(disk: Snapshot, folders: [Id], is_followed: fn(Id) -> Bool) -> List<List<Id>> {
   var waiting = copy folders, nodes = Set.of(folders), edges = List<(Id, Id)>()
   while waiting.pop() is some(folder) {
@@ -55,9 +57,7 @@ fn folder_loops(disk: Snapshot, folders: [Id], is_followed: fn(Id) -> Bool) -> L
     }
   }
 
-  graph.strongly_connected_components(nodes.keys(), edges)
-    .filter(group => group.size > 1)
-    .map(group => group.filter(id => disk.nodes[id].kind is :link(_)))
+  graph.strongly_connected_components(nodes.keys(), edges).filter(group => group.size > 1)
 }
 
 fn rings(disk: Snapshot) -> List<List<Id>> {

@@ -9,10 +9,14 @@
 //
 // Links that fan out multiply the ordinary routes too, so there's a limit on those that pass
 // several links. If it turns any away, the mapping is walked again with every route as a spare.
+// Those that would have been ordinary are scouts. A scout is followed unless one with the same
+// outlook had as much room, so that no finding is overlooked either.
 part proofs/routes
 
 import ./address { Names }
+import ./backups
 import ./loops { Loops }
+import ./outlook { Outlook, Standing }
 import ./site { Mount, Site, better_goes_on, folder_at, is_longest_match, one_name_more }
 import ./snapshot { Id, Position }
 
@@ -24,6 +28,7 @@ pub data Route {
   prefix_size: Size,
   position: Position,
   is_spare: Bool = false,
+  is_scout: Bool = false,   // a spare of the second walk that breaks neither rule about loops
   is_hidden: Bool = false,  // a longer prefix takes this route's addresses
 }
 
@@ -32,8 +37,28 @@ pub fn Route.mount(self, site: Site) -> read Mount { site.mounts[@names[..@prefi
 // `crowded` has each folder where a route was turned away, with the prefix of that route's mapping.
 pub data Walk { routes: List<Route> = [], crowded: List<(Names, Id)> = [] }
 
-// A route, with what decides whether it may go on. `links_passed` counts its names that are links.
-type Trail { route: Route, folders: List<Id>, loops_used: List<Size> = [], links_passed: Int = 0 }
+// A route, with what decides whether it may go on.
+type Trail {
+  route: Route,
+  folders: List<Id>,
+  loops_used: List<Size> = [],
+  links_passed: Int = 0,  // how many of its names after the prefix are links
+  backup: Id? = none,     // the outermost that it has passed, if it's a scout and isn't hidden
+}
+
+// Returns none unless the trail is a scout's.
+fn Trail.outlook(self, site: Site, own_loops: Loops, above_a_prefix: Set<Names>) -> Outlook? {
+  if not @route.is_scout { return none }
+  standing: Standing = if above_a_prefix.has(@route.names) {
+    :above_prefix(@route.names)
+  } else if @route.is_hidden {
+    outlook.hidden_at(site, @route.names)
+  } else {
+    :clear(@backup)
+  }
+
+  Outlook { standing, progress: outlook.loop_progress(site.disk, own_loops, @folders, @loops_used) }
+}
 
 // What one mapping has used of the limit in each folder. Ordinary routes arrive shortest first.
 type Quota { limit: Size?, used: Map<Id, Int> = Map(), crowded: Set<Id> = Set() }
@@ -55,9 +80,14 @@ fn Quota.admits(edit self, trail: Trail) -> Bool {
 type Agenda { waiting: Deque<Trail> = Deque(), spares: Heap<Trail> = Heap() }
 
 // Spares are taken in this order, so that none is followed only to be outdone by a later one.
-fn has_more_room(a: Trail, b: Trail) -> Bool {
-  (a.route.position.links, a.route.position.path_bytes)
-    < (b.route.position.links, b.route.position.path_bytes)
+// Scouts come first, with the fewest names first, and one backup's at a time so that few are
+// waiting.
+fn goes_first(a: Trail, b: Trail) -> Bool { a.rank() < b.rank() }
+
+fn Trail.rank(self) -> (Bool, Int, Int, Int, Int) {
+  backup = if @backup is some(id) { Int(id) } else { -1 }
+  name_count = if @route.is_scout { @route.names.size } else { 0 }
+  (not @route.is_scout, backup, name_count, @route.position.links, @route.position.path_bytes)
 }
 
 fn Agenda.add(edit self, take trail: Trail) {
@@ -65,7 +95,7 @@ fn Agenda.add(edit self, take trail: Trail) {
     @has(route) == ((old self).has(route) or route == old trail.route)
   }
 
-  if trail.route.is_spare { @spares.push(trail, has_more_room) } else { @waiting.push_back(trail) }
+  if trail.route.is_spare { @spares.push(trail, goes_first) } else { @waiting.push_back(trail) }
 }
 
 fn Agenda.add_within(edit self, edit quota: Quota, take trails: List<Trail>) {
@@ -100,7 +130,7 @@ fn Agenda.next(edit self) -> Trail? {
     every route: Route { not @has(route) }
   }
 
-  @waiting.pop_front() else @spares.pop(has_more_room)
+  @waiting.pop_front() else @spares.pop(goes_first)
 }
 
 // The positions at which routes have arrived in each folder.
@@ -114,10 +144,18 @@ fn Reached.add(edit self, position: Position) {
   if not @has_as_good_as(position) { @by_folder.get_or_insert(position.node, []).push(position) }
 }
 
-// `reached` has all the routes that were followed, and `clear` has the clear ones.
-fn Route.is_needless(self, reached: Reached, clear: Reached) -> Bool {
-  rivals = if @is_hidden { reached } else { clear }
-  @is_spare and rivals.has_as_good_as(@position)
+// Where the routes that were followed have been: all of them, the clear ones, and the scouts.
+type Rivals {
+  all: Reached = Reached {},
+  clear: Reached = Reached {},
+  scouts: Map<Outlook, Reached> = Map(),
+}
+
+fn Route.is_needless(self, rivals: Rivals, its_outlook: Outlook?) -> Bool {
+  reached = if @is_hidden { rivals.all } else { rivals.clear }
+  if not @is_spare or not reached.has_as_good_as(@position) { return false }
+  own = its_outlook else return true
+  rivals.scouts.get(own) is some(alike) and alike.has_as_good_as(@position)
 }
 
 // The route's names really lead from the folder of this prefix's mapping to the route's own, and
@@ -223,7 +261,7 @@ fn routes_of(
   }
 }
 
-// With no limit, every route is a spare.
+// The second walk has no limit, and begins with a scout.
 fn walk(site: Site, prefix: Names, mount: Mount, above_a_prefix: Set<Names>, limit: Size?) -> Walk {
   proved require site.mounts.has(prefix)
   proved require every names: Names { above_a_prefix.has(names) or is_clear(site, names) }
@@ -235,9 +273,10 @@ fn walk(site: Site, prefix: Names, mount: Mount, above_a_prefix: Set<Names>, lim
   position = site.root(mount) else return Walk {}
   if site.disk.nodes[position.node].kind is not :folder { return Walk {} }
   own_loops = loops.served_from(site.disk, position.node, mount.mapping.settings)
-  first = Route { names: prefix, prefix_size: prefix.size, position, is_spare: limit is none }
+  is_scout = limit is none
+  first = Route { names: prefix, prefix_size: prefix.size, position, is_spare: is_scout, is_scout }
   var quota = Quota { limit }
-  var routes = List<Route>(), agenda = Agenda {}, reached = Reached {}, clear = Reached {}
+  var routes = List<Route>(), agenda = Agenda {}, rivals = Rivals {}
   spec start = first
   spec var met: List<Route> = [first]
   agenda.add(Trail { route: first, folders: [position.node] })
@@ -255,25 +294,35 @@ fn walk(site: Site, prefix: Names, mount: Mount, above_a_prefix: Set<Names>, lim
     }
 
     invariant if limit is none { quota.limit is none and quota.crowded.is_empty() }
-    invariant every _, known in clear.by_folder {
+    invariant every _, known in rivals.clear.by_folder {
       every at in known { is_cleared(routes, site, at) }
     }
 
     route = trail.route
-    if route.is_needless(reached, clear) { continue }
-    reached.add(route.position)
-    if not route.is_hidden and not above_a_prefix.has(route.names) { clear.add(route.position) }
+    its_outlook = trail.outlook(site, own_loops, above_a_prefix)
+    if route.is_needless(rivals, its_outlook) { continue }
+    rivals.all.add(route.position)
+    if not route.is_hidden and not above_a_prefix.has(route.names) {
+      rivals.clear.add(route.position)
+    }
+
+    if its_outlook is some(own) {
+      rivals.scouts.get_or_insert(own, Reached {}).add(route.position)
+    }
 
     onward = trail.onward(site, prefix, mount, own_loops)
     routes.push(route)
     prove every next in onward {
-      if not next.route.is_hidden and next.route.is_needless(reached, clear) {
+      if rivals.clear.has_as_good_as(next.route.position) {
         covers(routes, site, next.route.names, next.route.position)
       }
     }
 
     spec met = met + onward.map(next => next.route)
-    agenda.add_within(edit quota, onward.filter(next => not next.route.is_needless(reached, clear)))
+    needed = onward.filter(
+      next => not next.route.is_needless(rivals, next.outlook(site, own_loops, above_a_prefix))
+    )
+    agenda.add_within(edit quota, needed)
   }
 
   prove every names: Names {
@@ -328,8 +377,14 @@ fn Trail.enter(self, site: Site, mount: Mount, name: Text, on_loop: Size?) -> Tr
 
   is_second_link = on_loop is some(number) and @loops_used.has(number)
   if on_loop is some(number) { loops_used.push_unique(number) }
-  is_spare = @route.is_spare or is_second_link or @folders.has(position.node)
-  route = Route { names, prefix_size: @route.prefix_size, position, is_spare, is_hidden }
+  goes_round = is_second_link or @folders.has(position.node)
+  (is_spare, is_scout) = (@route.is_spare or goes_round, @route.is_scout and not goes_round)
+  route = Route { names, prefix_size: @route.prefix_size, position, is_spare, is_scout, is_hidden }
   links_passed = @links_passed + if position.links > @route.position.links { 1 } else { 0 }
-  Trail { route, folders: @folders + [position.node], loops_used, links_passed }
+  var backup: Id? = none
+  if is_scout and not is_hidden {
+    backup = @backup else backups.along(site, mount, @route.position.node, [name])?.0
+  }
+
+  Trail { route, folders: @folders + [position.node], loops_used, links_passed, backup }
 }

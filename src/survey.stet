@@ -133,10 +133,44 @@ pub fn Survey.new(take site: Site, limit: Size = routes.max_ways) -> Survey {
 }
 
 // `entries` has, for each prefix, the entries that its mapping has an address for in `served`.
+// `subjects` has those of its offers in either list, from when one of its scouts first needs them.
 type Lists {
   served: List<Offer> = [],
   hidden: List<Offer> = [],
   entries: Map<Names, Set<Id>> = Map(),
+  subjects: Map<Names, Set<Subject>> = Map(),
+}
+
+// What an offer leads to a finding about, where another offer of the same page might not.
+type Subject = backup(Id) | hidden(page: Id, hiding_prefix: Names)
+
+fn Offer.subject(self, site: Site) -> Subject? {
+  answering = (site.mount_for(@address.names) else panic("its own prefix matches")).mapping.prefix
+  if answering.size == @prefix_size {
+    :backup((try @backup(site)).0)
+  } else {
+    :hidden(@node(), answering)
+  }
+}
+
+// Records the subject of a scout's offer, and returns whether it has one that's new to its mapping.
+fn Lists.note_subject(edit self, site: Site, offer: Offer) -> Bool {
+  claim identical(self, Lists { ..old self, subjects: @subjects })
+
+  subject = offer.subject(site) else return false
+  prefix = offer.prefix()
+  if not @subjects.has(prefix) {
+    @subjects[prefix] =
+      Set.of(subjects_of(@served, site, prefix) + subjects_of(@hidden, site, prefix))
+  }
+
+  @subjects[prefix].add(subject)
+}
+
+fn subjects_of(listed: [Offer], site: Site, prefix: Names) -> List<Subject> {
+  listed.filter_map(offer => {
+    if offer.address.names[..offer.prefix_size] == prefix { offer.subject(site) } else { none }
+  })
 }
 
 fn Lists.add_route(edit self, site: Site, route: Route) {
@@ -149,26 +183,29 @@ fn Lists.add_route(edit self, site: Site, route: Route) {
   for i, (entry, offer) in take found {
     invariant every pair in all[..i] { is_kept(@served, site, pair.1) }
 
-    @add(site, entry, offer, is_spare: route.is_spare)
+    @add(site, entry, offer, route)
   }
 }
 
-fn Lists.add(edit self, site: Site, entry: Id, take offer: Offer, is_spare: Bool) {
+fn Lists.add(edit self, site: Site, entry: Id, take offer: Offer, route: Route) {
   proved require @is_right(site) and offer.is_real(site) and offer.is_of(site, entry)
   claim @is_right(site) and keeps(old @served, @served)
   claim is_kept(@served, site, old offer)
 
-  edit listed = @entries.get_or_insert(offer.address.names[..offer.prefix_size], Set())
-  if is_spare and listed.has(entry) { return }
+  prefix = offer.address.names[..offer.prefix_size]
+  is_repeat = route.is_spare and @entries.get(prefix) is some(listed) and listed.has(entry)
+  if is_repeat and not route.is_scout { return }
   actual = site.resolve(offer.address)
   if address.longest_prefix(site.mounts, offer.address.names) == offer.prefix_size {
     // So the next line never panics.
     prove actual == offer.answer
     if actual != offer.answer { panic("an address doesn't lead back to its own file") }
-    listed.add(entry)
+    is_new = route.is_scout and @note_subject(site, offer)
+    if is_repeat and not is_new { return }
+    @entries.get_or_insert(prefix, Set()).add(entry)
     @served.push(offer)
   } else if offer.answer is :page(_) and shown_by(actual) != shown_by(offer.answer) {
-    @hidden.push(offer)
+    if not route.is_scout or @note_subject(site, offer) { @hidden.push(offer) }
   }
 }
 

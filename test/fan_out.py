@@ -68,3 +68,17 @@ for n in range(999):
 expect_cut(rules, 2 * (1 + 1 + 1001), [])
 os.symlink("../f2", "edge/f1/one-more")
 expect_cut(rules, 2 * (1 + 1 + 1001), ["edge/f2"])
+
+# The last of f11's ways passes a backup, and the first 1,024 are another mapping's.
+rules = fan("lost", 12, ["a", "b"]) + "\nmap /art/a lost/other law"
+folder("lost/other")
+os.symlink("../f11", "lost/f10/z.old")
+report = survey("report", rules).stdout
+assert f"Backups and leftovers open to the public (1)\n  {HERE}/lost/f10/z.old\n" in report
+assert "Pages hidden by another mapping (11)" in report and "no address leads to it" not in report
+
+# Only a way with short names has room for the deepest page under Linux's limit on a path.
+rules = fan("long", 12, ["a" * 200, "b"])
+deepest = "long/f11" + ("/" + "d" * 100) * ((4000 - len(HERE)) // 101)
+folder(deepest)
+assert f"\t{HERE}/{deepest}/index.html\n" in survey("list", rules).stdout
