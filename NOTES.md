@@ -7,6 +7,8 @@
 - Is a folder below one that turned a way away a finding too? We report only where the way was stopped,
   so its subfolders lose the same addresses with no finding of their own. Reporting them all could
   bury the folder that needs mending.
+- Should a mapping's whole list have a limit too? It has none, so 1,000 links to one large tree still
+  list that tree 1,000 times, and the survey holds all of it in memory.
 
 ## Rules that must always hold
 1. Every listed address leads to exactly the file shown beside it.

@@ -32,6 +32,7 @@ A finding looks like this, with the path shortened here:
 The exit code is 0 if all is well, 1 if `report` found something or `resolve`'s address isn't served,
 2 if the command or the rules were refused, and 3 if something couldn't be read or written, or the
 limit below cut the list. A million files with two million addresses take 10 to 20 seconds and 1.4 GB.
+Forty folders in a row, each with two links to the next, take 3 seconds and 130 MB.
 
 ## What the list leaves out
 
@@ -80,8 +81,8 @@ Proved:
 - The address in each line that `list` prints, read back as a request, leads to the path that ends
   that line. How a path is spelled, and the two fields in between, are only tested.
 - Every page or listing that any address shows is in the list, at an address of the same mapping,
-  whatever the loops and however near Linux's limits. That it has its other addresses, but for those
-  that are left out as above, is only tested.
+  whatever the loops, however links fan out and however near Linux's limits. That it has its other
+  addresses, but for those that are left out as above, is only tested.
 - Each of those listings has a finding, and so does each backup that was recognized on the way to
   a listed address, the mapped folder included. It names that mapping's department and `map` line.
   Recognizing backups is only tested.
@@ -103,6 +104,8 @@ Only tested, besides those:
   model works out the addresses, listings, hidden pages and loops by itself, and the kernel follows
   its links. test/kernel.py tries Linux's limits.
 - That each loop is reported once, that no link is named in two, and that a loop's list ends.
+- That the limit keeps the right ways, says so when it cuts the list, and loses no finding. Drawn sites
+  are surveyed with a small limit and with none, and test/fan_out.py tries real links.
 - That each department is told of what couldn't be surveyed.
 - Keeping reports off the rules file and out of the web folders, which test/out.py tries with real
   links. No test makes a second mount of a folder, so a link stands in for one.
