@@ -105,7 +105,9 @@ Only tested, besides those:
   its links. test/kernel.py tries Linux's limits.
 - That each loop is reported once, that no link is named in two, and that a loop's list ends.
 - That the limit keeps the right ways, says so when it cuts the list, and loses no finding. Drawn sites
-  are surveyed with a small limit and with none, and test/fan_out.py tries real links.
+  are surveyed with a small limit and with none, and test/fan_out.py tries real links. The drawn test
+  leaves out a backup or a hidden page that shows only at an address that a loop leaves out. If two such
+  addresses are equally long, either may be taken, with or without the limit.
 - That each department is told of what couldn't be surveyed.
 - Keeping reports off the rules file and out of the web folders, which test/out.py tries with real
   links. No test makes a second mount of a folder, so a link stands in for one.
