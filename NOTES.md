@@ -1,14 +1,9 @@
 # Notes
 
 ## Open questions
-- Does a link to a link count as one link or two, for the limit on ways into a folder? We count the
-  names in the address that are links, so it's one, which lists more. Counting as Linux does would turn
-  away the 1,001st link to `current -> v2`.
-- Is a folder below one that turned a way away a finding too? We report only where the way was stopped,
-  so its subfolders lose the same addresses with no finding of their own. Reporting them all could
-  bury the folder that needs mending.
-- Should a mapping's whole list have a limit too? It has none, so 1,000 links to one large tree still
-  list that tree 1,000 times, and the survey holds all of it in memory.
+- Should the record keep an address that still leads to a page, but is no longer listed? That's one
+  which now redirects to its slash, or which a loop or the limit leaves out. We save today's list, so
+  it's dropped, and isn't called lost if it breaks later. The page's listed addresses are.
 
 ## Rules that must always hold
 1. Every listed address leads to exactly the file shown beside it.
@@ -21,6 +16,10 @@
 5. A link loop is reported once, and never makes the list endless. No link is named in two loops.
 6. Each finding is in the report of the department that it concerns, beside the responsible rule.
 7. The survey changes nothing in the web folders, and says so when it couldn't see all of them.
+8. An address is called lost only if it really leads to no page now, however loops or the limit shape
+   the list.
+9. No change goes untold: each new finding and lost address reaches its department before the record
+   forgets it. Surveying an unchanged site again tells of nothing new, gone or lost.
 
 ## Other rules that a user would notice
 - The rules file has a format of its own. The program doesn't read Apache's or nginx's.
@@ -57,6 +56,8 @@
   the first by name are kept.
 - A way past the limit counts as turned away, even if an address on it is listed so that nothing is
   lost. A finding's addresses, and its count of others, leave out those that were turned away.
+- For the limit, a link to a link counts as one link. Only the folder where a way was stopped is a
+  finding, and not those below it. A mapping's whole list has no limit.
 - A page that loses one address is reported as hidden there, with an address that still works, if any.
   A department is also told when it hides another's pages, or its own. An address that goes further
   round a loop is named only for a page that the mapping's ordinary addresses don't serve.
@@ -66,5 +67,16 @@
   even one that doesn't exist yet or couldn't be surveyed. A link that `deny` refuses doesn't count.
   A second mount of a surveyed folder counts as that folder.
 - `--out` is created if its parent exists. Each report is replaced whole, never through a link, and that
-  of a department which has left the rules stays. `--out` is refused if a report would replace the rules.
+  of a department which has left the rules stays, unless `--record` gives it a last one. `--out` is
+  refused if a report would replace the rules.
 - The survey isn't atomic: a file that changes while it runs may be seen either way.
+- The record leaves out just the addresses at which a backup is open, as above, and those of listings.
+- The number in the heading of lost addresses counts addresses, as the totals do, and not pages. Where
+  no prefix matches a lost address, no rule is shown for it.
+- A mapping is known by its prefix from one survey to the next, even if its folder or department changes.
+  One whose list the limit cut has a "Couldn't be surveyed" finding, so none of its findings is gone.
+- A survey that couldn't see everything exits with 3, and still saves its record.
+- A link, a folder, a pipe or a device is "not a record". A trial refuses whatever a real run would.
+- The record may be in the `--out` folder. No other folder is created for it.
+- Runs that share a record don't take turns. Each compares with the record that it read, and the last to
+  finish leaves its own.
