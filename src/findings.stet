@@ -21,13 +21,22 @@ pub table Topic  | heading: Str {
   missing_folder | "Mappings with no folder"
 }
 
-// `subject` is usually a path. `rules` begins with the department's own mapping.
+// `subject` is usually a path. `rules` begins with the department's own mapping, and `prefixes` are
+// those of the `map` lines among them.
 pub data Finding {
   department: Text,
   topic: Topic,
   subject: Text,
   details: List<Text>,
   rules: List<Rule>,
+  prefixes: List<Names>,
+}
+
+// What makes a finding the same from one survey to the next.
+pub data FindingKey { department: Text, topic: Topic, subject: Text, prefixes: List<Names> }
+
+pub fn Finding.key(self) -> FindingKey {
+  FindingKey { department: @department, topic: @topic, subject: @subject, prefixes: @prefixes }
 }
 
 pub fn find(survey: Survey) -> List<Finding> {
@@ -100,7 +109,14 @@ fn Finding.new(
     subject,
     details: copy details,
     rules: [mapping.rule] + others,
+    prefixes: [mapping.prefix],
   }
+}
+
+fn Finding.beside(take self, other: Mapping) -> Finding {
+  @rules.push(other.rule)
+  @prefixes.push(other.prefix)
+  self
 }
 
 // The offers of one mapping that expose the same thing.
@@ -239,9 +255,8 @@ fn hidden_pages(survey: Survey) -> List<Finding> {
       "no address leads to it"
     }
 
-    Finding(site.mounts[prefix].mapping, :hidden, wording.path(site, node), taken + [remedy], [
-      site.mounts[hiding_prefix].mapping.rule,
-    ])
+    Finding(site.mounts[prefix].mapping, :hidden, wording.path(site, node), taken + [remedy])
+      .beside(site.mounts[hiding_prefix].mapping)
   })
 }
 
@@ -259,7 +274,7 @@ fn hiding_mappings(survey: Survey) -> List<Finding> {
     loser = site.mounts[losing].mapping
     subject = address.Address { names: winning, ends_in_slash: true }.text()
     detail = "hides {nodes.size.with_noun("page", "pages")} of {loser.department}"
-    Finding(site.mounts[winning].mapping, :hiding, subject, [detail], [loser.rule])
+    Finding(site.mounts[winning].mapping, :hiding, subject, [detail]).beside(loser)
   })
 }
 

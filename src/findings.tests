@@ -223,6 +223,22 @@ test "a hidden page is found though it's two links into a loop" {
     ]
 }
 
+fn keys(rule_lines: [Str]) -> Set<FindingKey> {
+  Set.of(find(Survey(site_of(rule_lines, []))).map(finding => finding.key()))
+}
+
+test "a finding's key has its mappings' prefixes, but not their lines or its details" {
+  helpers.plant(["x/a/b/f", "x/old.bak/f", "y/"])
+  before = keys(["listing off", "map / x d", "map /a y d"])
+  expect before.map(key => key.topic) == [:backup, :hidden]
+
+  helpers.plant(["x/old.bak/g", "y/b/f"])
+  expect keys(["# Moved", "listing off", "map /%61/ ./y d", "map / x d"]) == before
+  expect keys(["listing off", "map / x d", "map /a/b y d"]).map(key => before.has(key))
+    == [true, false]
+  expect not keys(["listing off", each("map / x e", "map /new x d")]).has_any(before)
+}
+
 type Place = a | b | c | d
 type Links = List<(Place, Place)> where it.size <= 8
 
