@@ -1,0 +1,46 @@
+// What one survey leaves for the next to compare with, and the file that holds it.
+import bytes { Bytes }
+import crc
+import ./address { Address }
+import ./backups
+import ./findings { Finding, FindingKey }
+import ./survey { Survey }
+
+// An address, with the department that served it and the real path of its page.
+pub data PageAddress { department: Text, path: Text, address: Address }
+
+pub data Record { findings: List<FindingKey> = [], addresses: List<PageAddress> = [] }
+
+Record is Bytes { is_saved = true }
+
+pub fn Record.of(survey: Survey, found: [Finding]) -> Record {
+  Record { findings: found.map(finding => finding.key()), addresses: page_addresses(survey) }
+}
+
+// Backups are left out, so that closing one loses no address.
+fn page_addresses(survey: Survey) -> List<PageAddress> {
+  site = survey.site
+  survey.served.filter_map(offer => {
+    :page(page) = offer.answer else return none
+    mount = site.mounts[offer.prefix()]
+    if backups.mapped(site, mount) is not none or offer.backup(site) is not none { return none }
+    department = mount.mapping.department
+    PageAddress { department, path: site.disk.path(page.node), address: offer.address }
+  })
+}
+
+// A file has this line, a checksum of the rest, and then the record.
+const first_line = "survey record 1\n"
+
+pub fn Record.encode(self) -> List<u8> {
+  body = bytes.encode(self)
+  concat([first_line, crc.crc32(0, body).be_bytes(), body])
+}
+
+// Returns none unless the contents are a whole record.
+pub fn decode(contents: [u8]) -> Record? {
+  rest = try contents.strip_prefix(first_line)
+  checksum = try rest.be32(0)
+  body = rest[4..]
+  if crc.crc32(0, body) == checksum { bytes.try_decode<Record>(body) } else { none }
+}
