@@ -249,12 +249,7 @@ fn hidden_pages(survey: Survey) -> List<Finding> {
   }
 
   found.map(((prefix, hiding_prefix, node), taken) => {
-    remedy: Text = if elsewhere[node] is some(other) {
-      "still served at {other}"
-    } else {
-      "no address leads to it"
-    }
-
+    remedy = wording.remedy(elsewhere[node])
     Finding(site.mounts[prefix].mapping, :hidden, wording.path(site, node), taken + [remedy])
       .beside(site.mounts[hiding_prefix].mapping)
   })

@@ -1,13 +1,16 @@
 // Each department's report.
+import ./changes { Changes, Loss }
 import ./findings { Finding, Topic }
 import ./rules { Rule }
 import ./survey { Survey }
+import ./wording
 
 pub data Report {
   department: Text,
   mappings: List<Rule> = [],
   address_count: Int = 0,
   findings: List<Finding> = [],
+  changes: Changes? = none,  // if the survey was compared with a record
 }
 
 // Every department gets a report, even with nothing found, in the order of the rules file.
@@ -53,26 +56,77 @@ spec fn Report.is_only_for(self, department: Text) -> Bool {
   @department == department and every finding in @findings { finding.department == department }
 }
 
+// Gives each department its own changes. Those that have left the rules follow the others, by name.
+pub fn with_changes(reports: [Report], all: Changes) -> List<Report> {
+  new = all.new.group_by(key => key.department)
+  gone = all.gone.group_by(key => key.department)
+  lost = all.lost.group_by(loss => loss.recorded.department)
+  present = Set.of(reports.map(report => report.department))
+  departed = Set.of(gone.keys() + lost.keys()).difference(present).keys().sorted()
+  (copy reports + departed.map(department => Report { department })).map(report => {
+    name = report.department
+    own = Changes { new: share(new, name), gone: share(gone, name), lost: share(lost, name) }
+    Report { ..report, changes: own }
+  })
+}
+
+fn share<T: Copy>(groups: Map<Text, List<T>>, department: Text) -> List<T> {
+  groups.get(department) else []
+}
+
 pub fn Report.file_name(self) -> Text { "{@department}.txt" }
 
 pub fn Report.summary(self) -> Text {
   addresses = @address_count.with_noun("address", "addresses")
-  "{@department}: {addresses} served, {@findings.size.with_noun("finding", "findings")}"
+  totals = "{@department}: {addresses} served, {@findings.size.with_noun("finding", "findings")}"
+  Changes { new, gone, lost } = @changes else return totals
+  losses = lost.size.with_noun("address", "addresses")
+  "{totals} ({new.size.with_commas()} new, {gone.size.with_commas()} gone), {losses} lost"
 }
 
 pub fn Report.text(self) -> Text {
+  Changes { new, gone, lost } = (@changes else Changes {})
+  new_keys = Set.of(new)
   var text = "== {@summary()}\n"
   for rule in @mappings { text.add("{rule.text()}\n") }
   for topic in Topic.all {
-    count = @findings.count(finding => finding.topic == topic)
-    if count > 0 { text.add("\n{topic.heading} ({count})\n") }
-    for finding in @findings {
-      if finding.topic != topic { continue }
-      text.add("  {finding.subject}\n")
-      for detail in finding.details { text.add("    {detail}\n") }
-      for rule in finding.rules { text.add("    rule, {rule.text()}\n") }
+    section = @findings.filter(finding => finding.topic == topic)
+    text.add(heading(topic.heading, section.size))
+    for is_new in [true, false] {
+      for finding in section {
+        if new_keys.has(finding.key()) != is_new { continue }
+        mark: List<Text> = if is_new { ["new since the last survey"] } else { [] }
+        text.add(entry(finding.subject, mark + finding.details, finding.rules))
+      }
     }
   }
 
+  text.add(heading("Addresses that no longer lead to a page", lost.size))
+  by_page = lost.group_by(loss => wording.printable(loss.recorded.path))
+  for path in by_page.keys().sorted() { text.add(lost_entry(path, by_page[path])) }
+
+  text.add(heading("Findings that are gone", gone.size))
+  for key in gone.sorted_by(each => each.subject[..]) {
+    text.add(entry(key.subject, [key.topic.heading], []))
+  }
+
   text
+}
+
+fn heading(title: Str, count: Size) -> Text {
+  if count > 0 { "\n{title} ({count})\n" } else { "" }
+}
+
+fn entry(subject: Str, details: [Text], responsible: [Rule]) -> Text {
+  var text = "  {subject}\n"
+  for detail in details { text.add("    {detail}\n") }
+  for rule in responsible { text.add("    rule, {rule.text()}\n") }
+  text
+}
+
+// The losses are all those of the page at this path.
+fn lost_entry(path: Str, losses: [Loss]) -> Text {
+  answers = losses.map(loss => "{loss.recorded.address.text()} {loss.answer}")
+  answering = Set.of(losses.flat_map(loss => copy loss.rules)).keys()
+  entry(path, answers + [wording.remedy(losses[0].elsewhere)], answering)
 }

@@ -47,6 +47,11 @@ pub fn lead(site: Site, found: Lead) -> Text {
   }
 }
 
+// What's left to a page that has lost an address.
+pub fn remedy(other_address: Text?) -> Text {
+  if other_address is some(other) { "still served at {other}" } else { "no address leads to it" }
+}
+
 // The rules that made a mapping give this answer.
 pub fn reasons(mapping: Mapping, answer: Answer) -> List<Rule> {
   settings = mapping.settings
