@@ -4,5 +4,5 @@ stet 55 sha384:26ddffcae810c9e652173bd82c143449b901fbec22662ef3d37be99e9c436ea6b
 limits src/main.stet
   // The rules name the folders, and a link in one may lead anywhere.
   may read anything
-  may edit $--out
+  may edit $--out, $--record
   only src/main, src/scan may use files

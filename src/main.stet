@@ -1,8 +1,12 @@
 // The command line. README.md describes the commands and their exit codes.
 import cli
+import file_details
 import io
+import system { Setting }
 import ./address
-import ./findings
+import ./changes { Changes }
+import ./findings { Finding }
+import ./record { Record }
 import ./report { Report }
 import ./rules
 import ./scan
@@ -21,10 +25,12 @@ type Command =
   | resolve(rules: cli.File, address: Text)  // show what one address leads to
 
 data Saving {
-  out: cli.File?,  // save each report as FOLDER/DEPARTMENT.txt, and print only totals
-}
+  out: cli.File?,          // save each report as FOLDER/DEPARTMENT.txt, and print only totals
+  record_file: cli.File?,  // tell what has changed since the record in FILE, and save today's there
+  trial: Bool,             // compare with the record, but leave it alone
+} where not trial or record_file is not none, "--trial needs --record"
 
-Saving is cli.Cli { out as "--out FOLDER" }
+Saving is cli.Cli { out as "--out FOLDER", record_file as "--record FILE" }
 Options is cli.Cli { command as "COMMAND" }
 
 table Outcome     | exit_code: u8 {
@@ -37,8 +43,8 @@ table Outcome     | exit_code: u8 {
 // The command can't be carried out as it was given.
 type Refusal { message: Text }
 
-// Nothing is written but reports, and those only once their place has been found not to be public.
-claim never uses files except [files.read, save_reports]
+// Nothing is written but reports and the record, once their place has been found not to be public.
+claim never uses files except [files.read, save_reports, save_record]
 
 fn load(file: cli.File) -> Site {
   (text, base) = {
@@ -82,22 +88,50 @@ fn print_rows(rows: [Text]) {
   })
 }
 
-fn write_reports(file: cli.File, out: cli.File?) -> Outcome {
-  claim never uses files except [files.read, save_reports]
-  claim if out is none { save_reports never called }
+fn write_reports(file: cli.File, saving: Saving) -> Outcome {
+  claim never uses files except [files.read, save_reports, save_record]
+  claim if saving.out is none { save_reports never called }
+  claim if saving.record_file is none or saving.trial { save_record never called }
 
   survey = Survey(load(file))
   found = findings.find(survey)
-  reports = report.by_department(survey, found)
+  is_fine = if saving.record_file is some(record_file) {
+    changed = report_changes(survey, found, record_file, saving, file)
+    changed.new.is_empty() and changed.lost.is_empty()
+  } else {
+    deliver(survey, report.by_department(survey, found), saving.out, file)
+    found.is_empty()
+  }
+
+  if found.any(finding => finding.topic is :unsurveyed) { return :incomplete }
+  if is_fine { :fine } else { :needs_attention }
+}
+
+fn report_changes(
+  survey: Survey,
+  found: [Finding],
+  record_file: cli.File,
+  saving: Saving,
+  rules_file: cli.File,
+) -> Changes {
+  plain = report.by_department(survey, found)
+  check_record_place(survey, record_file, rules_file)
+  check_apart(record_file, plain, saving.out)
+  comparison = changes.compare(read_record(record_file), survey, found)
+  reports = report.with_changes(plain, comparison.changes)
+  check_apart(record_file, reports, saving.out)  // Only the record knows who has left the rules.
+  deliver(survey, reports, saving.out, rules_file)
+  if not saving.trial { save_record(record_file, comparison.next) }
+  comparison.changes
+}
+
+fn deliver(survey: Survey, reports: [Report], out: cli.File?, rules_file: cli.File) {
   if out is some(folder) {
-    save_reports(survey, reports, folder, file)
+    save_reports(survey, reports, folder, rules_file)
     print_rows(reports.map(each => "{each.summary()}\n"))
   } else {
     io.with_stdout(add => add(reports.map(each => each.text()).join("\n")))
   }
-
-  if found.any(finding => finding.topic is :unsurveyed) { return :incomplete }
-  if found.is_empty() { :fine } else { :needs_attention }
 }
 
 fn save_reports(survey: Survey, reports: [Report], out: cli.File, rules_file: cli.File) {
@@ -119,15 +153,72 @@ fn save_reports(survey: Survey, reports: [Report], out: cli.File, rules_file: cl
 }
 
 fn would_publish(survey: Survey, reports: [Report], out: cli.File) -> Bool {
-  folder = if io.exists(out.path()) {
-    io.real_path(out.path())
-  } else {
-    (first, last) = out.text().trim_chars("/").cut_last('/')
-    path_in(io.real_path("{out.setting().parent_folder()}"), last else first)
-  }
-
+  // This fails if the folder above is missing too.
+  if not io.exists(out.path()) { _ = io.real_path("{out.setting().parent_folder()}") }
+  folder = real_place(out.setting())
   places = WebPlaces(survey)
   reports.any(each => places.covers(path_in(folder, each.file_name())))
+}
+
+// The real path that a folder has, or would have once it was created.
+fn real_place(folder: Setting) -> Text {
+  name = last_name(folder.trim_chars("/"))
+  if name is "" | "." | ".." or io.exists("{folder}") { return io.real_path("{folder}") }
+  path_in(real_place(folder.parent_folder()), name)
+}
+
+fn last_name(path: Str) -> Str {
+  (first, last) = path.cut_last('/')
+  last else first
+}
+
+fn check_record_place(survey: Survey, file: cli.File, rules_file: cli.File) {
+  name = last_name(file.text())
+  if name is "" | "." | ".." { fail not_a_record(file) }
+  if WebPlaces(survey).covers(path_in(real_place(file.setting().parent_folder()), name)) {
+    fail Refusal { message: "{file.text()} is in a web folder, so the record can't go there" }
+  }
+
+  kind = file_details.metadata(file.path(), follow: false)?.kind else return
+  if kind is :link {
+    fail Refusal { message: "{file.text()} is a link, and not a record" }
+  }
+
+  if kind is not :file { fail not_a_record(file) }
+  if io.is_same_file(file.path(), rules_file.path()) {
+    fail Refusal { message: "the record would replace {rules_file.text()}" }
+  }
+}
+
+// Refuses a record that would be a report, or the reports' folder. None of them need exist yet.
+fn check_apart(file: cli.File, reports: [Report], out: cli.File?) {
+  folder = out else return
+  if is_same_place(file.setting(), folder.setting()) {
+    fail Refusal { message: "{file.text()} is the reports' folder, so the record can't go there" }
+  }
+
+  if is_same_place(file.setting().parent_folder(), folder.setting())
+      and reports.any(each => each.file_name() == last_name(file.text())) {
+    fail Refusal { message: "the record would replace the report {file.text()}" }
+  }
+}
+
+fn is_same_place(first: Setting, second: Setting) -> Bool {
+  io.is_same_file("{first}", "{second}") or real_place(first) == real_place(second)
+}
+
+fn not_a_record(file: cli.File) -> Refusal { Refusal { message: "{file.text()} is not a record" } }
+
+fn read_record(file: cli.File) -> Record {
+  contents = io.read(file.path()) catch io.Error { reason: :missing, .. } { return Record {} }
+  record.decode(contents) else fail not_a_record(file)
+}
+
+// With its last name given as data, the save refuses a link that was made since the check, which
+// `file.path()` would follow. `stet check` warns that it can't trace this path, but it's the same
+// file.
+fn save_record(file: cli.File, next: Record) {
+  io.save("{file.setting().parent_folder()}/{last_name(file.text())}", next.encode())
 }
 
 fn resolve(file: cli.File, text: Str) -> Outcome {
@@ -153,7 +244,7 @@ fn run() -> Outcome {
 
   match options.command {
     :list(file) => list(file)
-    :report(file, saving) => write_reports(file, saving.out)
+    :report(file, saving) => write_reports(file, saving)
     :resolve(file, text) => resolve(file, text)
   }
 }

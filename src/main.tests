@@ -147,10 +147,11 @@ test "a site with no findings exits with 0" with scenarios {
   })
 }
 
-fn expect_totals(rules_text: Str, paths: [Str], exit_code: u8, totals: Str) {
+fn expect_totals(rules_text: Str, paths: [Str], exit_code: u8, totals: Str, options: Str = "") {
   scenarios.write_file("rules", rules_text)
   for path in paths { scenarios.write_file(path, "x\n") }
-  expect run_command("report rules --out reports") == CommandResult { exit_code, stdout: totals }
+  expect run_command("report rules --out reports {options}")
+    == CommandResult { exit_code, stdout: totals }
 }
 
 test "a mapped folder with a backup's name is reported" with scenarios {
@@ -196,5 +197,125 @@ test "a mapping is no backup if it's only inside one, or serves nothing" with sc
       0,
       "art: 0 addresses served, 0 findings\n",
     )
+  })
+}
+
+test "each survey tells what changed since the last that wasn't a trial" with scenarios {
+  scenarios.run(main, autostart: false, () => {
+    expect_totals(
+      "extensions .html\nmap / www central\nmap /art art art\n",
+      [
+        "www/index.html", "www/physics/index.html", "www/physics/open-day.html", "art/index.html",
+        "art/index.html~", "art/fees.html", "art/pics/a.png", "phys/index.html",
+      ],
+      1,
+      "central: 8 addresses served, 0 findings (0 new, 0 gone), 0 addresses lost\n"
+        + "art: 8 addresses served, 2 findings (2 new, 0 gone), 0 addresses lost\n",
+      "--record last",
+    )
+    expect_totals(
+      "# The campus\nextensions .html\nmap /art/ art art\nmap / www central\n",
+      ["art/pics/b.png"],
+      0,
+      "art: 9 addresses served, 2 findings (0 new, 0 gone), 0 addresses lost\n"
+        + "central: 8 addresses served, 0 findings (0 new, 0 gone), 0 addresses lost\n",
+      "--record last",
+    )
+    expect_totals(
+      "extensions .html\nmap / www central\nmap /art art art\nmap /physics phys physics\n",
+      [],
+      1,
+      "central: 3 addresses served, 2 findings (2 new, 0 gone), 2 addresses lost\n"
+        + "art: 9 addresses served, 2 findings (0 new, 0 gone), 0 addresses lost\n"
+        + "physics: 3 addresses served, 1 finding (1 new, 0 gone), 0 addresses lost\n",
+      "--record last --trial",
+    )
+    expect_totals(
+      "extensions .html\nmap / www central\nmap /art art art\n  deny *~\n  listing off\n",
+      [],
+      0,
+      "central: 8 addresses served, 0 findings (0 new, 0 gone), 0 addresses lost\n"
+        + "art: 7 addresses served, 0 findings (0 new, 2 gone), 0 addresses lost\n",
+      "--record last",
+    )
+    expect_totals(
+      "extensions .html\nmap / www central\nmap /design art design\n",
+      [],
+      1,
+      "central: 8 addresses served, 0 findings (0 new, 0 gone), 0 addresses lost\n"
+        + "design: 9 addresses served, 2 findings (2 new, 0 gone), 0 addresses lost\n"
+        + "art: 0 addresses served, 0 findings (0 new, 0 gone), 7 addresses lost\n",
+      "--record last",
+    )
+    expect scenarios.read_file("reports/art.txt") is some(last_report)
+      and last_report.contains("/art/fees is not found\n    still served at /design/fees.html\n")
+    expect_totals(
+      "map / www central\nmap /design art design\n  extensions .html\n  index home.html\n",
+      ["www/physics/open-day/index.html"],
+      1,
+      "central: 7 addresses served, 0 findings (0 new, 0 gone), 2 addresses lost\n"
+        + "design: 9 addresses served, 3 findings (1 new, 0 gone), 1 address lost\n",
+      "--record last",
+    )
+  })
+}
+
+test "a trial needs a record, and doesn't create it" with scenarios {
+  scenarios.run(main, autostart: false, files: campus, () => {
+    expect run_command("report rules --trial") == refused("--trial needs --record (see --help)")
+    expect run_command("report rules --record last --trial").exit_code == 1
+    expect scenarios.read_file_bytes("last") is none
+  })
+}
+
+test "a record that would be public or replace something else is refused" with scenarios {
+  scenarios.run(main, autostart: false, files: campus, () => {
+    scenarios.write_file("notes.txt", "Ask about the physics pages.\n")
+    scenarios.write_file("empty", "")
+    (file, message) = each(
+      ("www/last", "www/last is in a web folder, so the record can't go there"),
+      ("rules", "the record would replace rules"),
+      ("out/law.txt", "the record would replace the report out/law.txt"),
+      ("out", "out is the reports' folder, so the record can't go there"),
+      ("notes.txt", "notes.txt is not a record"),
+      ("notes.txt/", "notes.txt/ is not a record"),
+      ("empty", "empty is not a record"),
+    )
+    expect run_command("report rules --out out --record {file} {each("", "--trial")}")
+      == refused(message)
+    expect scenarios.read_file("out/central.txt") is none
+  })
+}
+
+test "the last report of a department that has left doesn't replace the record" with scenarios {
+  scenarios.run(main, autostart: false, files: campus, () => {
+    expect run_command("report rules --record art.txt").exit_code == 1
+    scenarios.write_file("rules", "map / law law")
+    expect run_command("report rules --record art.txt --out .")
+      == refused("the record would replace the report art.txt")
+  })
+}
+
+test "a survey that couldn't see everything exits with 3, and is still recorded" with scenarios {
+  scenarios.run(main, autostart: false, files: campus, () => {
+    scenarios.main_host().edit_disk(disk => { disk.denied = ["www/art"] })
+    for new in [1, 0] {
+      totals = "d: 0 addresses served, 1 finding ({new} new, 0 gone), 0 addresses lost\n"
+      expect_totals("listing off\nmap / www d", [], 3, totals, "--record last")
+    }
+  })
+}
+
+test "whatever stops a run, its changes are in the reports or are told next time" with scenarios {
+  scenarios.run(main, autostart: false, files: campus, () => {
+    expect run_command("report rules --record last").exit_code == 1
+    scenarios.write_file("rules", "map /art art design")
+    simulate(() => { _ = run_command("report rules --record last --out first") })
+    expect run_command("report rules --record last --out second").stderr == ""
+    for (name, news) in [("design", "new since the last survey"), ("law", "/law/ is not found")] {
+      expect ["first", "second"].any(folder => {
+        scenarios.read_file("{folder}/{name}.txt") is some(text) and text.contains(news)
+      })
+    }
   })
 }

@@ -1,5 +1,5 @@
 #!/usr/bin/env python3
-"""Tries to save reports where the public could fetch them, or over a page, by way of real links."""
+"""Tries to save reports and records where the public could fetch them, or over a page, by way of real links."""
 import os, subprocess, sys, tempfile
 
 SAVED, REFUSED, FAILED = 1, 2, 3
@@ -38,6 +38,39 @@ CASES = [
     (SAVED, "out", " deny l", ["out/", "www/l -> ../out"]),
 ]
 
+# These have `--out out`.
+RECORD_CASES = [
+    # exit code, --record, entries
+    (REFUSED, "www/page", []),
+    (REFUSED, "www/new/deeper/last", []),
+    (REFUSED, "in/last", ["in -> www"]),
+    (REFUSED, "in/../last", ["www/a/", "in -> www/a"]),
+    (REFUSED, "/proc/self/cwd/www/last", []),
+    (REFUSED, "last", ["www/l -> ../last"]),
+    (REFUSED, "kept/last", ["kept/", "www/l -> ../kept"]),
+    (REFUSED, "out/last", ["www/l -> ../out/last"]),
+    (REFUSED, "last", ["www/l -> ../out"]),
+    (REFUSED, "here/rules", ["here -> ."]),
+    (REFUSED, "out/d.txt", ["out/d.txt"]),
+    (REFUSED, "www/../out/d.txt", []),
+    (REFUSED, "alias/d.txt", ["out/", "alias -> out"]),
+    (REFUSED, "last", ["last -> www/page"]),
+    (REFUSED, "last", ["last -> www/new"]),
+    (REFUSED, "last", ["last -> out/d.txt"]),
+    (REFUSED, "last", ["last -> last"]),
+    (REFUSED, "last", ["last/"]),
+    (REFUSED, "/dev/zero", []),
+    # Where these lead can't be known until `out` has been created.
+    (FAILED, "out/../www/last", []),
+    (FAILED, "alias/d.txt", ["alias -> out"]),
+    (FAILED, "last", ["out/d.txt -> ../last"]),
+    (SAVED, "last", []),
+    (SAVED, "d.txt", []),
+    (SAVED, "out/last", []),
+    (SAVED, "alias/last", ["kept/", "alias -> kept"]),
+    (SAVED, os.fsdecode(b"a \n\xff"), []),
+]
+
 
 def plant(entry):
     name, _, target = entry.partition(" -> ")
@@ -53,7 +86,7 @@ def state():
     return {(path, (stat := os.lstat(path)).st_ino, stat.st_size, stat.st_mode) for path in paths}
 
 
-def attempt(out, rules, entries):
+def attempt(out, rules, entries, *options):
     """Returns the exit code, and the paths that were added, changed or removed."""
     os.chdir(tempfile.mkdtemp(dir=home))
     for entry in ["www/page", *entries]:
@@ -61,7 +94,8 @@ def attempt(out, rules, entries):
     with open("rules", "w") as file:
         file.write(rules)
     before = state()
-    done = subprocess.run([os.environ["PROGRAM"], "report", "rules", "--out", out], capture_output=True, timeout=60)
+    command = [os.environ["PROGRAM"], "report", "rules", "--out", out, *options]
+    done = subprocess.run(command, capture_output=True, timeout=60)
     return done.returncode, {path for path, *_ in before ^ state()}
 
 
@@ -73,7 +107,24 @@ for expected, out, more, entries in CASES:
     if code != expected or not is_tidy:
         wrong.append(f"--out {out} with {more!r} and {entries}: exit code {code}, changed {changed}")
 
+for expected, record, entries in RECORD_CASES:
+    code, changed = attempt("out", "map / www d", entries, "--record", record)
+    written = {os.path.realpath(path) for path in ["out", "out/d.txt", record] if expected == SAVED}
+    if (code, changed) != (expected, written):
+        wrong.append(f"--record {record!r} with {entries}: exit code {code}, changed {changed}")
+
 # The temporary folder keeps this account out for now, but www is still a web folder.
 if attempt("www", f"user {os.getuid() + 1} 54321\nmap / www d", []) != (REFUSED, set()):
     wrong.append("a mapped folder that the server can't get to wasn't refused")
+
+# The report is more than a pipe holds, so the link is made between the check and the save.
+attempt("out", "map / www d", [f"www/{n:0200}~" for n in range(3000)])
+command = [os.environ["PROGRAM"], "report", "rules", "--record", "last"]
+with subprocess.Popen(command, stdout=subprocess.PIPE, stderr=subprocess.DEVNULL) as run:
+    run.stdout.read(1)
+    plant("last -> www/page")
+    before = state()
+    run.stdout.read()
+if (run.returncode, state()) != (FAILED, before):
+    wrong.append("the record was saved through a link that was made during the run")
 sys.exit("\n".join(wrong) or None)

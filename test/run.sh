@@ -30,6 +30,12 @@ for command in 'list rules' 'report rules' 'report rules --out reports' 'resolve
   expect_text err 'the disk is full'
 done
 
+# The record waits for the reports and for the totals.
+for options in '' '--out reports'; do
+  expect_exit 3 to_full_disk report rules --record last $options
+  [ ! -e last ] || { echo "the record was saved, though the output was lost"; exit 1; }
+done
+
 for request in --help -h help 'help list' 'report --help'; do
   expect_exit 0 "$PROGRAM" $request
   expect_text out usage
