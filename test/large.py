@@ -1,6 +1,6 @@
 #!/usr/bin/env python3
 """Surveys a large campus. The argument is the number of departments, each with 100 files."""
-import os, resource, subprocess, sys, time
+import concurrent.futures, os, resource, subprocess, sys, time
 
 departments = int(sys.argv[1]) if len(sys.argv) > 1 else 500
 with open("rules", "w") as rules:
@@ -30,3 +30,19 @@ assert code == 1 and len(os.listdir("reports")) == departments
 assert output == "".join(f"d{d}: 202 addresses served, 22 findings\n" for d in range(departments))
 code, output = run("list", "rules")
 assert code == 0 and output.count("\n") == 202 * departments
+
+
+def totals(changes):
+    return "".join(f"d{d}: 202 addresses served, 22 findings {changes} addresses lost\n" for d in range(departments))
+
+
+weekly = "report", "rules", "--out", "reports", "--record", "last"
+first, unchanged = (1, totals("(22 new, 0 gone), 0")), (0, totals("(0 new, 0 gone), 0"))
+
+# Runs at the same time each see a whole record or none, and leave a whole one.
+with concurrent.futures.ThreadPoolExecutor() as pool:
+    assert set(pool.map(lambda _: run(*weekly), range(3))) - {unchanged} == {first}
+assert run(*weekly) == unchanged
+for d in range(departments):
+    os.rename(f"d{d}/teaching", f"d{d}/courses")
+assert run(*weekly) == (1, totals("(21 new, 21 gone), 190"))

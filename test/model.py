@@ -220,18 +220,19 @@ def check(rng, top, totals):
     totals["shut folders"] += sum(not server.may(os.X_OK, f) for f in server.below(m.folder for m in server.mappings))
 
 
-os.umask(0o022)
-totals = collections.Counter()
-for seed in range(int(sys.argv[1]) if len(sys.argv) > 1 else 1000):
-    try:
-        # This uses /tmp, since the server's account has to be allowed to enter every folder above.
-        with tempfile.TemporaryDirectory(dir="/tmp") as top:
-            os.chmod(top, 0o755)
-            check(random.Random(seed), os.path.realpath(top), totals)
-    except AssertionError:
-        print("failed on site", seed)
-        raise
-print(dict(totals))
-for kind in ["Backups", "Pages", "Folders", "Link", "Broken", "spares", "hidden in loops", "rings", "shut folders",
-             "mapped backups"]:
-    assert totals[kind] > 20, f"the sites have too few of: {kind}"
+if __name__ == "__main__":
+    os.umask(0o022)
+    totals = collections.Counter()
+    for seed in range(int(sys.argv[1]) if len(sys.argv) > 1 else 1000):
+        try:
+            # This uses /tmp, since the server's account has to be allowed to enter every folder above.
+            with tempfile.TemporaryDirectory(dir="/tmp") as top:
+                os.chmod(top, 0o755)
+                check(random.Random(seed), os.path.realpath(top), totals)
+        except AssertionError:
+            print("failed on site", seed)
+            raise
+    print(dict(totals))
+    for kind in ["Backups", "Pages", "Folders", "Link", "Broken", "spares", "hidden in loops", "rings", "shut folders",
+                 "mapped backups"]:
+        assert totals[kind] > 20, f"the sites have too few of: {kind}"

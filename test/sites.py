@@ -85,6 +85,11 @@ def make_site(rng, top):
                 rng.choice(["on", "off"]), denied_to_all + (rng.choice(PATTERNS),))
         for i, prefix in enumerate(rng.sample(PREFIXES, rng.randint(1, 4)))
     ]
+    write_rules(top, mappings, account, denied_to_all)
+    return mappings, account
+
+
+def write_rules(top, mappings, account, denied_to_all):
     with open(top + "/rules", "w", encoding="utf-8") as rules:
         if account:
             print("user", account.user, *account.groups, file=rules)
@@ -93,4 +98,3 @@ def make_site(rng, top):
         for m in mappings:
             print(f'map {spell(m.prefix)} "{m.folder}" {m.department}\n index {quoted(m.index)}\n'
                   f' extensions {" ".join(m.extensions)}\n listing {m.listing}\n deny "{m.deny[-1]}"', file=rules)
-    return mappings, account
