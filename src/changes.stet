@@ -12,6 +12,26 @@ pub data Loss { recorded: PageAddress, answer: Text, rules: List<Rule>, elsewher
 
 pub data Changes { new: List<FindingKey> = [], gone: List<FindingKey> = [], lost: List<Loss> = [] }
 
+pub fn Changes.needs_attention(self) -> Bool { not @new.is_empty() or not @lost.is_empty() }
+
+pub fn Changes.by_department(take self) -> Map<Text, Changes> {
+  Changes { new, gone, lost } = take self
+  var shares = Map<Text, Changes>()
+  for key in take new {
+    shares.get_or_insert(key.department, Changes {}).new.push(key)
+  }
+
+  for key in take gone {
+    shares.get_or_insert(key.department, Changes {}).gone.push(key)
+  }
+
+  for loss in take lost {
+    shares.get_or_insert(loss.recorded.department, Changes {}).lost.push(loss)
+  }
+
+  shares
+}
+
 // `next` is today's record, with whatever in the earlier one today's survey can't tell about.
 pub data Comparison { changes: Changes, next: Record }
 

@@ -4,7 +4,7 @@ import file_details
 import io
 import system { Setting }
 import ./address
-import ./changes { Changes }
+import ./changes
 import ./findings { Finding }
 import ./record { Record }
 import ./report { Report }
@@ -95,16 +95,14 @@ fn write_reports(file: cli.File, saving: Saving) -> Outcome {
 
   survey = Survey(load(file))
   found = findings.find(survey)
-  is_fine = if saving.record_file is some(record_file) {
-    changed = report_changes(survey, found, record_file, saving, file)
-    changed.new.is_empty() and changed.lost.is_empty()
+  outcome = if saving.record_file is some(record_file) {
+    report_changes(survey, found, record_file, saving, file)
   } else {
     deliver(survey, report.by_department(survey, found), saving.out, file)
-    found.is_empty()
+    if found.is_empty() { :fine } else { :needs_attention }
   }
 
-  if found.any(finding => finding.topic is :unsurveyed) { return :incomplete }
-  if is_fine { :fine } else { :needs_attention }
+  if found.any(finding => finding.topic is :unsurveyed) { :incomplete } else { outcome }
 }
 
 fn report_changes(
@@ -113,16 +111,17 @@ fn report_changes(
   record_file: cli.File,
   saving: Saving,
   rules_file: cli.File,
-) -> Changes {
+) -> Outcome {
   plain = report.by_department(survey, found)
   check_record_place(survey, record_file, rules_file)
   check_apart(record_file, plain, saving.out)
   comparison = changes.compare(read_record(record_file), survey, found)
-  reports = report.with_changes(plain, comparison.changes)
+  needs_attention = comparison.changes.needs_attention()
+  reports = report.with_changes(plain, take comparison.changes)
   check_apart(record_file, reports, saving.out)  // Only the record knows who has left the rules.
   deliver(survey, reports, saving.out, rules_file)
   if not saving.trial { save_record(record_file, comparison.next) }
-  comparison.changes
+  if needs_attention { :needs_attention } else { :fine }
 }
 
 fn deliver(survey: Survey, reports: [Report], out: cli.File?, rules_file: cli.File) {

@@ -57,21 +57,16 @@ spec fn Report.is_only_for(self, department: Text) -> Bool {
 }
 
 // Gives each department its own changes. Those that have left the rules follow the others, by name.
-pub fn with_changes(reports: [Report], all: Changes) -> List<Report> {
-  new = all.new.group_by(key => key.department)
-  gone = all.gone.group_by(key => key.department)
-  lost = all.lost.group_by(loss => loss.recorded.department)
+pub fn with_changes(take reports: List<Report>, take all: Changes) -> List<Report> {
+  var shares = all.by_department()
   present = Set.of(reports.map(report => report.department))
-  departed = Set.of(gone.keys() + lost.keys()).difference(present).keys().sorted()
-  (copy reports + departed.map(department => Report { department })).map(report => {
-    name = report.department
-    own = Changes { new: share(new, name), gone: share(gone, name), lost: share(lost, name) }
-    Report { ..report, changes: own }
-  })
-}
+  departed = shares.keys().filter(name => not present.has(name)).sorted()
+  reports.append(departed.map(department => Report { department }))
+  for edit report in reports {
+    report.changes = shares.swap_remove(report.department) else Changes {}
+  }
 
-fn share<T: Copy>(groups: Map<Text, List<T>>, department: Text) -> List<T> {
-  groups.get(department) else []
+  reports
 }
 
 pub fn Report.file_name(self) -> Text { "{@department}.txt" }
