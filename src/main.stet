@@ -112,6 +112,23 @@ fn report_changes(
   saving: Saving,
   rules_file: cli.File,
 ) -> Outcome {
+  claim if saving.trial { save_record never called }
+
+  // The record is replaced last, after the reports that have this comparison's changes.
+  claim before save_record(saved, next) {
+    check_record_place(file: saved) returned _ and any changes.compare(_, _, _) returned compared {
+      compared.next == next and any report.with_changes(_, changed) returned told {
+        changed == compared.changes and deliver(reports: told) returned _
+      }
+    }
+  }
+
+  claim before deliver(_, told, _, _) {
+    check_record_place returned _
+      and read_record returned _
+      and check_apart(reports: told) returned _
+  }
+
   plain = report.by_department(survey, found)
   check_record_place(survey, record_file, rules_file)
   check_apart(record_file, plain, saving.out)
@@ -125,6 +142,8 @@ fn report_changes(
 }
 
 fn deliver(survey: Survey, reports: [Report], out: cli.File?, rules_file: cli.File) {
+  claim if succeeds { io.save never failed and io.with_stdout returned _ }
+
   if out is some(folder) {
     save_reports(survey, reports, folder, rules_file)
     print_rows(reports.map(each => "{each.summary()}\n"))

@@ -4,7 +4,8 @@ import crc
 import ./address { Address }
 import ./backups
 import ./findings { Finding, FindingKey }
-import ./survey { Survey }
+import ./site { Site }
+import ./survey { Offer, Survey }
 
 // An address, with the department that served it and the real path of its page.
 pub data PageAddress { department: Text, path: Text, address: Address }
@@ -14,7 +15,36 @@ pub data Record { findings: List<FindingKey> = [], addresses: List<PageAddress> 
 Record is Bytes { is_saved = true }
 
 pub fn Record.of(survey: Survey, found: [Finding]) -> Record {
+  claim every key: FindingKey { result.findings.has(key) == is_found(found, key) }
+  claim every recorded in result.addresses { is_listed_page(survey, recorded.address) }
+  claim every offer in survey.served { keeps(result.addresses, survey.site, offer) }
+
   Record { findings: found.map(finding => finding.key()), addresses: page_addresses(survey) }
+}
+
+pub spec fn is_found(found: [Finding], key: FindingKey) -> Bool {
+  any finding in found {
+    finding.department == key.department
+      and finding.topic == key.topic
+      and finding.subject == key.subject
+      and finding.prefixes == key.prefixes
+  }
+}
+
+pub spec fn is_listed_page(survey: Survey, wanted: Address) -> Bool {
+  any offer in survey.served { offer.address == wanted and offer.answer is :page(_) }
+}
+
+// Unless it's at a backup, a page's address is there, under the department that serves it.
+spec fn keeps(addresses: [PageAddress], site: Site, offer: Offer) -> Bool {
+  if offer.answer is :page(_)
+      and site.mounts.get(offer.prefix()) is some(mount)
+      and backups.mapped(site, mount) is none
+      and offer.backup(site) is none {
+    any recorded in addresses {
+      recorded.address == offer.address and recorded.department == mount.mapping.department
+    }
+  }
 }
 
 // Backups are left out, so that closing one loses no address.
@@ -44,3 +74,6 @@ pub fn decode(contents: [u8]) -> Record? {
   body = rest[4..]
   if crc.crc32(0, body) == checksum { bytes.try_decode<Record>(body) } else { none }
 }
+
+// A record reads back as it was written, whatever names are in it.
+pub proof fn reads_back(saved: Record) { claim decode(saved.encode()) == saved }

@@ -58,15 +58,50 @@ spec fn Report.is_only_for(self, department: Text) -> Bool {
 
 // Gives each department its own changes. Those that have left the rules follow the others, by name.
 pub fn with_changes(take reports: List<Report>, take all: Changes) -> List<Report> {
-  var shares = all.by_department()
-  present = Set.of(reports.map(report => report.department))
-  departed = shares.keys().filter(name => not present.has(name)).sorted()
-  reports.append(departed.map(department => Report { department }))
-  for edit report in reports {
-    report.changes = shares.swap_remove(report.department) else Changes {}
+  // Each new finding and each lost address is put to its department.
+  claim every key in (old all).new {
+    any report in result {
+      report.department == key.department and report.changes is some(own) and own.new.has(key)
+    }
   }
 
-  reports
+  claim every loss in (old all).lost {
+    any report in result {
+      report.department == loss.recorded.department
+        and report.changes is some(own)
+        and own.lost.has(loss)
+    }
+  }
+
+  shares = all.by_department()
+  present = Set.of(reports.map(report => report.department))
+  departed = shares.keys().filter(name => not present.has(name)).sorted()
+  hand_out(reports + departed.map(department => Report { department }), shares)
+}
+
+fn hand_out(take reports: List<Report>, take shares: Map<Text, Changes>) -> List<Report> {
+  claim every report in old reports {
+    if (old shares).get(report.department) is some(own) { is_given(result, report.department, own) }
+  }
+
+  var given = List<Report>()
+  for i, report in take reports {
+    invariant every done in (old reports)[..i] { not shares.has(done.department) }
+    invariant every name: Text {
+      if (old shares).get(name) is some(own) {
+        shares.get(name) == own or is_given(given, name, own)
+      }
+    }
+
+    share = shares.swap_remove(report.department) else Changes {}
+    given.push(Report { ..report, changes: share })
+  }
+
+  given
+}
+
+spec fn is_given(reports: [Report], department: Text, own: Changes) -> Bool {
+  any report in reports { report.department == department and report.changes == own }
 }
 
 pub fn Report.file_name(self) -> Text { "{@department}.txt" }
