@@ -16,7 +16,8 @@ with the responsible rule beside each. It runs on Linux, and only reads the web 
 
 - `list` prints a sorted line for each address, with tabs between the address, how it's reached
   (`name`, `extension`, `index` or `listing`), the department and the real path.
-- `report` prints every department's report. With `--out` it saves each as DEPARTMENT.txt.
+- `report` prints every department's report. With `--out` it saves each as DEPARTMENT.txt. With
+  `--record` it tells what has changed, as below.
 - `resolve` shows what one address leads to, and by which rules.
 
 A finding looks like this, with the path shortened here:
@@ -33,6 +34,42 @@ The exit code is 0 if all is well, 1 if `report` found something or `resolve`'s 
 2 if the command or the rules were refused, and 3 if something couldn't be read or written, or the
 limit below cut the list. A million files with two million addresses take 10 to 20 seconds and 1.4 GB.
 Forty folders in a row, each with two links to the next, take 3 seconds and 130 MB.
+
+## What changed since the last survey
+
+A weekly run compares today's survey with the record in a file, and then saves today's there. The
+first time, the file is missing, and every finding is new.
+
+    tmp/main report example/campus.rules --out tmp/reports --record tmp/last
+
+A trial shows what new rules would change, and leaves the record alone. It still writes reports, so
+give it another `--out`, or none.
+
+    tmp/main report new.rules --out tmp/trial --record tmp/last --trial
+
+Each change is told once, so send the reports on before the next run replaces them. The totals read:
+
+    art: 9 addresses served, 3 findings (1 new, 2 gone), 1 address lost
+
+- **New findings** come first in their section, marked `new since the last survey`. A finding is the
+  same as before if its department, its section, its subject and the prefixes of its `map` lines are.
+  So one whose real path changes, as when a folder is renamed, counts as gone and new.
+- **Lost addresses** were listed for a page that wasn't a backup or within one, and now lead to no
+  page, directly or by the redirect to their slash. Any page will do, but a listing won't. The
+  department that served them is told, with today's answers and rules, and where the page is now.
+- **Gone findings** come last, and aren't counted among the findings.
+- **What couldn't be seen** stays recorded until a survey can tell. An address isn't lost while its
+  answer depends on something unsurveyed, and a finding isn't gone while a mapping that was beside it
+  has a "Couldn't be surveyed" finding.
+
+A department that has left the rules gets a last report if it has anything lost or gone. With
+`--record`, the exit code is 1 only for a new finding or a lost address, and 3 still comes first.
+
+The record names open backups, so it's refused in a web folder, as a report is. It's also refused if
+it would be the rules or a report, or if the file is a link or isn't a whole record. A refusal writes
+nothing. The record is replaced whole, once all the reports and totals are written. With 300,000
+files, a run takes about 8 seconds and 750 MB, and the record has 50 MB. If all of their addresses are
+lost at once, it takes 12 seconds and 1.2 GB.
 
 ## What the list leaves out
 
@@ -93,8 +130,21 @@ Proved:
   is only tested.
 - In any one folder, a name leads only to the file of that name, or of that name and a listed
   extension. The file's name is never one that a `deny` line was found to match.
-- Only `report --out` writes files, and only after its check for web folders has passed. That the
-  check is right, and is about the files that are then written, is only tested.
+- Each listed address of a page is recorded under the department that serves it, unless a backup was
+  recognized there. Its recorded path is only tested. A record reads back just as it was written.
+- An address is counted as lost only if it was recorded, and today's answer, after any redirect, is
+  neither a page nor unknown. Every other recorded address leads to a page, or is unknown and stays
+  recorded.
+- A finding is counted as new just if it's found and wasn't recorded. A recorded one that isn't found
+  is gone, or else has the prefix of a "Couldn't be surveyed" finding and stays recorded. That a
+  finding's prefixes are those of its `map` lines is only tested.
+- The same survey, compared with the record that it left, has nothing new, gone or lost. That an
+  unchanged disk gives the same survey is only tested.
+- Each new finding and lost address is given to its department's report, and the record is saved only
+  after the step that writes those reports and the totals has succeeded. A trial never saves it. The
+  text, and who is told of a gone finding, are only tested.
+- Only `report --out` and `report --record` write files, and only after their checks for web folders
+  have passed. That the checks are right, and are about the files that are then written, is only tested.
 
 Checked on every run: each name in an address that `list` prints is one that a request can spell.
 
@@ -109,7 +159,10 @@ Only tested, besides those:
   leaves out a backup or a hidden page that shows only at an address that a loop leaves out. If two such
   addresses are equally long, either may be taken, with or without the limit.
 - That each department is told of what couldn't be surveyed.
-- Keeping reports off the rules file and out of the web folders, which test/out.py tries with real
-  links. No test makes a second mount of a folder, so a link stands in for one.
+- What the reports say of changes, and the exit code. test/weeks.py changes 300 random sites and their
+  rules over four weeks, and compares each report with a plain model of the record.
+- That a record which is cut short or damaged is refused, and that a failing disk leaves a whole one.
+- Keeping reports and the record off the rules file and each other, and out of the web folders, which
+  test/out.py tries with real links. No test makes a second mount of a folder, so a link stands in for one.
 - Reading the rules, matching patterns and permissions. Those are compared with the rules of acl(5),
   and no test runs as another user or asks a real web server.
