@@ -236,6 +236,8 @@ fn read_record(file: cli.File) -> Record {
 // `file.path()` would follow. `stet check` warns that it can't trace this path, but it's the same
 // file.
 fn save_record(file: cli.File, next: Record) {
+  claim never uses files except [io.save]
+
   io.save("{file.setting().parent_folder()}/{last_name(file.text())}", next.encode())
 }
 
