@@ -77,6 +77,7 @@
   One whose list the limit cut has a "Couldn't be surveyed" finding, so none of its findings is gone.
 - A survey that couldn't see everything exits with 3, and still saves its record.
 - A link, a folder, a pipe or a device is "not a record". A trial refuses whatever a real run would.
-- The record may be in the `--out` folder. No other folder is created for it.
+- The record may be in the `--out` folder, but saving it fails if a link there leads it out. No other
+  folder is created for it.
 - Runs that share a record don't take turns. Each compares with the record that it read, and the last to
   finish leaves its own.

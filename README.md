@@ -68,8 +68,8 @@ A department that has left the rules gets a last report if it has anything lost 
 The record names open backups, so it's refused in a web folder, as a report is. It's also refused if
 it would be the rules or a report, or if the file is a link or isn't a whole record. A refusal writes
 nothing. The record is replaced whole, once all the reports and totals are written. With 300,000
-files, a run takes about 8 seconds and 750 MB, and the record has 50 MB. If all of their addresses are
-lost at once, it takes 12 seconds and 1.2 GB.
+files, a run takes about 10 seconds and 750 MB, and the record has 50 MB. If all of their addresses are
+lost at once, it takes 13 seconds and 1.3 GB.
 
 ## What the list leaves out
 
