@@ -1,9 +1,9 @@
 # Notes
 
 ## Open questions
-- Should the record keep an address that still leads to a page, but is no longer listed? That's one
-  which now redirects to its slash, or which a loop or the limit leaves out. We save today's list, so
-  it's dropped, and isn't called lost if it breaks later. The page's listed addresses are.
+- Who should be told of an address that passes from one department to another, and then breaks, when
+  only one of the two has had a report in between? We tell the new department, and the old one too if
+  it's the one that has had no report.
 
 ## Rules that must always hold
 1. Every listed address leads to exactly the file shown beside it.
@@ -20,6 +20,8 @@
    the list.
 9. No change goes untold: each new finding and lost address reaches its department before the record
    forgets it. Surveying an unchanged site again tells of nothing new, gone or lost.
+10. The report that `--department` gives is, word for word, what the same run without it would have
+    given that department. Other departments' report files are neither created nor changed.
 
 ## Other rules that a user would notice
 - The rules file has a format of its own. The program doesn't read Apache's or nginx's.
@@ -71,6 +73,8 @@
   refused if a report would replace the rules.
 - The survey isn't atomic: a file that changes while it runs may be seen either way.
 - The record leaves out just the addresses at which a backup is open, as above, and those of listings.
+- The record drops an address that still leads to a page but is no longer listed, so it isn't called
+  lost if it breaks later.
 - The number in the heading of lost addresses counts addresses, as the totals do, and not pages. Where
   no prefix matches a lost address, no rule is shown for it.
 - A mapping is known by its prefix from one survey to the next, even if its folder or department changes.
@@ -81,3 +85,8 @@
   folder is created for it.
 - Runs that share a record don't take turns. Each compares with the record that it read, and the last to
   finish leaves its own.
+- `--department` brings only that department's part of the record up to date, so the others are still
+  told of their changes. An address of its own that another now lists is recorded under that one.
+- `--department` checks the places of all the reports, even those that it doesn't save.
+- With `--department`, standard error has one line for each other department that has a "Couldn't be
+  surveyed" finding. It gives no paths, which are in that department's own report.
