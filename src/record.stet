@@ -59,6 +59,34 @@ fn page_addresses(survey: Survey) -> List<PageAddress> {
   })
 }
 
+// The record to save when only one department is told of its changes. The others keep what was
+// recorded for them, so that they're told of theirs later.
+pub fn Record.updated_for(take self, department: Text, take today: Record) -> Record {
+  @findings.retain(key => key.department != department)
+  today.findings.retain(key => key.department == department)
+  @findings.append(take today.findings)
+
+  // An address that has passed to another department goes with it, or nobody would be watching it.
+  var own = Set<Address>()
+  for each in @addresses {
+    if each.department == department { own.add(each.address) }
+  }
+
+  @addresses.retain(each => each.department != department)
+  var watched = Set<(Text, Address)>()
+  for each in @addresses {
+    if own.has(each.address) { watched.add((each.department, each.address)) }
+  }
+
+  today.addresses.retain(each => {
+    each.department == department
+      or (own.has(each.address) and not watched.has((each.department, each.address)))
+  })
+
+  @addresses.append(take today.addresses)
+  self
+}
+
 // A file has this line, a checksum of the rest, and then the record.
 const first_line = "survey record 1\n"
 

@@ -28,6 +28,26 @@ test "a record has no address of a backup, or of a page within one" {
   expect record_of(["map / x d", "map /a s.old e"], []).lines() == ["/f d /w/x/f"]
 }
 
+test "one department's update leaves what was recorded for the others" {
+  both: [Str] = ["listing off", "map /a x art", "map /l y law"]
+  earlier = record_of(both, ["x/old/f", "x/old/f~", "y/old/f", "y/old/f~"])
+  today = record_of(["deny old"] + both, ["x/new", "x/new~", "y/new", "y/new~"])
+  updated = earlier.updated_for("art", today)
+  expect updated.lines() == ["/a/new art /w/x/new", "/l/old/f law /w/y/old/f"]
+  expect updated.findings.map(key => key.subject).sorted() == ["/w/x/new~", "/w/y/old/f~"]
+  expect updated.updated_for("art", today) == updated
+}
+
+test "an address that passes to another department stays recorded, whichever is told first" {
+  earlier = record_of(["map / x law"], ["x/f"])
+  today = record_of(["map / y art"], ["y/f", "y/g"])
+  (law_first, art_first) = (earlier.updated_for("law", today), earlier.updated_for("art", today))
+  expect law_first.lines() == ["/f art /w/y/f"]
+  expect art_first.lines() == ["/f art /w/y/f", "/f law /w/x/f", "/g art /w/y/g"]
+  expect law_first.updated_for("art", today).lines() == today.lines()
+  expect art_first.updated_for("law", today).lines() == today.lines()
+}
+
 test "any file name survives in a record" {
   name = system.decode_file_name(List.filled_by(255, i => u8(i + 1)).filter(c => c != '/'))
   saved = record_of(["map / x d"], ["x/{name}", "x/{name}~"])
