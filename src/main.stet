@@ -21,16 +21,16 @@ data Options { command: Command }
 
 type Command =
   | list(rules: cli.File)                    // print every address that's served, and its file
-  | report(rules: cli.File, Saving)          // write each department's findings
+  | report(rules: cli.File, ReportOptions)   // write each department's findings
   | resolve(rules: cli.File, address: Text)  // show what one address leads to
 
-data Saving {
+data ReportOptions {
   out: cli.File?,          // save each report as FOLDER/DEPARTMENT.txt, and print only totals
   record_file: cli.File?,  // tell what has changed since the record in FILE, and save today's there
   trial: Bool,             // compare with the record, but leave it alone
 } where not trial or record_file is not none, "--trial needs --record"
 
-Saving is cli.Cli { out as "--out FOLDER", record_file as "--record FILE" }
+ReportOptions is cli.Cli { out as "--out FOLDER", record_file as "--record FILE" }
 Options is cli.Cli { command as "COMMAND" }
 
 table Outcome     | exit_code: u8 {
@@ -88,18 +88,17 @@ fn print_rows(rows: [Text]) {
   })
 }
 
-fn write_reports(file: cli.File, saving: Saving) -> Outcome {
+fn write_reports(file: cli.File, options: ReportOptions) -> Outcome {
   claim never uses files except [files.read, save_reports, save_record]
-  claim if saving.out is none { save_reports never called }
-  claim if saving.record_file is none or saving.trial { save_record never called }
+  claim if options.out is none { save_reports never called }
+  claim if options.record_file is none or options.trial { save_record never called }
 
   survey = Survey(load(file))
   found = findings.find(survey)
-  outcome = if saving.record_file is some(record_file) {
-    report_changes(survey, found, record_file, saving, file)
+  outcome = if options.record_file is some(record_file) {
+    report_changes(survey, found, record_file, options, file)
   } else {
-    deliver(survey, report.by_department(survey, found), saving.out, file)
-    if found.is_empty() { :fine } else { :needs_attention }
+    deliver(survey, report.by_department(survey, found), options, file)
   }
 
   if found.any(finding => finding.topic is :unsurveyed) { :incomplete } else { outcome }
@@ -109,10 +108,10 @@ fn report_changes(
   survey: Survey,
   found: [Finding],
   record_file: cli.File,
-  saving: Saving,
+  options: ReportOptions,
   rules_file: cli.File,
 ) -> Outcome {
-  claim if saving.trial { save_record never called }
+  claim if options.trial { save_record never called }
 
   // The record is replaced last, after the reports that have this comparison's changes.
   claim before save_record(saved, next) {
@@ -131,25 +130,31 @@ fn report_changes(
 
   plain = report.by_department(survey, found)
   check_record_place(survey, record_file, rules_file)
-  check_apart(record_file, plain, saving.out)
+  check_apart(record_file, plain, options.out)
   comparison = changes.compare(read_record(record_file), survey, found)
-  needs_attention = comparison.changes.needs_attention()
   reports = report.with_changes(plain, take comparison.changes)
-  check_apart(record_file, reports, saving.out)  // Only the record knows who has left the rules.
-  deliver(survey, reports, saving.out, rules_file)
-  if not saving.trial { save_record(record_file, comparison.next) }
-  if needs_attention { :needs_attention } else { :fine }
+  check_apart(record_file, reports, options.out)  // Only the record knows who has left the rules.
+  outcome = deliver(survey, reports, options, rules_file)
+  if not options.trial { save_record(record_file, comparison.next) }
+  outcome
 }
 
-fn deliver(survey: Survey, reports: [Report], out: cli.File?, rules_file: cli.File) {
+fn deliver(
+  survey: Survey,
+  reports: [Report],
+  options: ReportOptions,
+  rules_file: cli.File,
+) -> Outcome {
   claim if succeeds { io.save never failed and io.with_stdout returned _ }
 
-  if out is some(folder) {
+  if options.out is some(folder) {
     save_reports(survey, reports, folder, rules_file)
     print_rows(reports.map(each => "{each.summary()}\n"))
   } else {
     io.with_stdout(add => add(reports.map(each => each.text()).join("\n")))
   }
+
+  if reports.any(each => each.needs_attention()) { :needs_attention } else { :fine }
 }
 
 fn save_reports(survey: Survey, reports: [Report], out: cli.File, rules_file: cli.File) {
@@ -264,7 +269,7 @@ fn run() -> Outcome {
 
   match options.command {
     :list(file) => list(file)
-    :report(file, saving) => write_reports(file, saving)
+    :report(file, report_options) => write_reports(file, report_options)
     :resolve(file, text) => resolve(file, text)
   }
 }

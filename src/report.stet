@@ -104,6 +104,10 @@ spec fn is_given(reports: [Report], department: Text, own: Changes) -> Bool {
   any report in reports { report.department == department and report.changes == own }
 }
 
+pub fn Report.needs_attention(self) -> Bool {
+  if @changes is some(own) { own.needs_attention() } else { not @findings.is_empty() }
+}
+
 pub fn Report.file_name(self) -> Text { "{@department}.txt" }
 
 pub fn Report.summary(self) -> Text {
