@@ -21,16 +21,20 @@ data Options { command: Command }
 
 type Command =
   | list(rules: cli.File)                    // print every address that's served, and its file
-  | report(rules: cli.File, ReportOptions)   // write each department's findings
+  | report(rules: cli.File, ReportOptions)   // report to each department, or to one --department
   | resolve(rules: cli.File, address: Text)  // show what one address leads to
 
 data ReportOptions {
+  department: Text?,       // give only this department its report
   out: cli.File?,          // save each report as FOLDER/DEPARTMENT.txt, and print only totals
   record_file: cli.File?,  // tell what has changed since the record in FILE, and save today's there
   trial: Bool,             // compare with the record, but leave it alone
 } where not trial or record_file is not none, "--trial needs --record"
 
-ReportOptions is cli.Cli { out as "--out FOLDER", record_file as "--record FILE" }
+ReportOptions is cli.Cli {
+  department as "--department NAME", out as "--out FOLDER", record_file as "--record FILE"
+}
+
 Options is cli.Cli { command as "COMMAND" }
 
 table Outcome     | exit_code: u8 {
@@ -101,7 +105,14 @@ fn write_reports(file: cli.File, options: ReportOptions) -> Outcome {
     deliver(survey, report.by_department(survey, found), options, file)
   }
 
-  if found.any(finding => finding.topic is :unsurveyed) { :incomplete } else { outcome }
+  unseen = found.filter(finding => finding.topic is :unsurveyed)
+  for department in Set.of(unseen.map(finding => finding.department)) {
+    if options.department is some(asking) and department != asking {
+      io.print_error("survey: couldn't survey all the folders of {department}")
+    }
+  }
+
+  if unseen.is_empty() { outcome } else { :incomplete }
 }
 
 fn report_changes(
@@ -131,14 +142,21 @@ fn report_changes(
   plain = report.by_department(survey, found)
   check_record_place(survey, record_file, rules_file)
   check_apart(record_file, plain, options.out)
-  comparison = changes.compare(read_record(record_file), survey, found)
+  earlier = read_record(record_file)
+  comparison = changes.compare(earlier, survey, found)
+  next = record_to_save(earlier, take comparison.next, options.department)
   reports = report.with_changes(plain, take comparison.changes)
   check_apart(record_file, reports, options.out)  // Only the record knows who has left the rules.
   outcome = deliver(survey, reports, options, rules_file)
-  if not options.trial { save_record(record_file, comparison.next) }
+  if not options.trial { save_record(record_file, next) }
   outcome
 }
 
+fn record_to_save(take earlier: Record, take today: Record, department: Text?) -> Record {
+  if department is some(name) { earlier.updated_for(name, today) } else { today }
+}
+
+// `reports` has every department's, including those that weren't asked for.
 fn deliver(
   survey: Survey,
   reports: [Report],
@@ -147,17 +165,32 @@ fn deliver(
 ) -> Outcome {
   claim if succeeds { io.save never failed and io.with_stdout returned _ }
 
+  wanted = choose(reports, options.department)
   if options.out is some(folder) {
-    save_reports(survey, reports, folder, rules_file)
-    print_rows(reports.map(each => "{each.summary()}\n"))
+    save_reports(survey, reports, wanted, folder, rules_file)
+    print_rows(wanted.map(each => "{each.summary()}\n"))
   } else {
-    io.with_stdout(add => add(reports.map(each => each.text()).join("\n")))
+    io.with_stdout(add => add(wanted.map(each => each.text()).join("\n")))
   }
 
-  if reports.any(each => each.needs_attention()) { :needs_attention } else { :fine }
+  if wanted.any(each => each.needs_attention()) { :needs_attention } else { :fine }
 }
 
-fn save_reports(survey: Survey, reports: [Report], out: cli.File, rules_file: cli.File) {
+fn choose(reports: [Report], department: Text?) -> [Report] {
+  name = department else return reports
+  at = reports.find_where(each => each.department == name)
+    else fail Refusal { message: "no department named {name}" }
+  reports[at..at + 1]
+}
+
+// Saves only those that are wanted, but refuses whatever it would if they all were.
+fn save_reports(
+  survey: Survey,
+  reports: [Report],
+  wanted: [Report],
+  out: cli.File,
+  rules_file: cli.File,
+) {
   claim never uses files except [files.read, io.make_folders, io.save]
   claim before io.make_folders(_, _) { last would_publish returned false }
   claim before io.save(_, _, _) { last would_publish returned false }
@@ -172,7 +205,7 @@ fn save_reports(survey: Survey, reports: [Report], out: cli.File, rules_file: cl
   }
 
   io.make_folders(folder)
-  for each in reports { io.save("{folder}/{each.file_name()}", each.text()) }
+  for each in wanted { io.save("{folder}/{each.file_name()}", each.text()) }
 }
 
 fn would_publish(survey: Survey, reports: [Report], out: cli.File) -> Bool {

@@ -116,7 +116,7 @@ test "each department gets its own report" with scenarios {
 test "reports are never saved in a web folder" with scenarios {
   scenarios.run(main, autostart: false, files: campus, () => {
     out = each("law", "law/new", "www/art/../new/")
-    expect run_command("report rules --out {out}")
+    expect run_command("report rules --out {out} {each("", "--department art")}")
       == refused("{out} is in a web folder, so reports can't go there")
   })
 }
@@ -124,7 +124,7 @@ test "reports are never saved in a web folder" with scenarios {
 test "a report never replaces the rules file" with scenarios {
   scenarios.run(main, autostart: false, files: campus, () => {
     scenarios.write_file("law.txt", "map /art art art\nmap / law law")
-    expect run_command("report law.txt --out {each(".", "art/..")}")
+    expect run_command("report law.txt --out {each(".", "art/..")} {each("", "--department art")}")
       == refused("a report would replace law.txt")
     expect scenarios.read_file("law.txt") == "map /art art art\nmap / law law"
     expect scenarios.read_file("art.txt") is none
@@ -281,8 +281,8 @@ test "a record that would be public or replace something else is refused" with s
       ("notes.txt/", "notes.txt/ is not a record"),
       ("empty", "empty is not a record"),
     )
-    expect run_command("report rules --out out --record {file} {each("", "--trial")}")
-      == refused(message)
+    options = "{each("", "--trial")} {each("", "--department central")}"
+    expect run_command("report rules --out out --record {file} {options}") == refused(message)
     expect scenarios.read_file("out/central.txt") is none
   })
 }
@@ -291,7 +291,7 @@ test "the last report of a department that has left doesn't replace the record" 
   scenarios.run(main, autostart: false, files: campus, () => {
     expect run_command("report rules --record art.txt").exit_code == 1
     scenarios.write_file("rules", "map / law law")
-    expect run_command("report rules --record art.txt --out .")
+    expect run_command("report rules --record art.txt --out . {each("", "--department law")}")
       == refused("the record would replace the report art.txt")
   })
 }
@@ -317,5 +317,118 @@ test "whatever stops a run, its changes are in the reports or are told next time
         scenarios.read_file("{folder}/{name}.txt") is some(text) and text.contains(news)
       })
     }
+  })
+}
+
+const with_gallery: [(Str, [u8])] = [
+  ("rules", "map / www central\nmap /art art art\nmap /law law law\nmap /gallery gallery art\n"),
+  ("www/index.html", "x\n"),
+  ("www/art/old.html", "x\n"),
+  ("art/index.html", "x\n"),
+  ("art/index.html~", "x\n"),
+  ("law/index.html", "x\n"),
+  ("gallery/index.html", "x\n"),
+]
+
+test "one department's report is printed alone, and decides the exit code" with scenarios {
+  scenarios.run(main, autostart: false, files: with_gallery, () => {
+    expect run_command("report rules --department law") == CommandResult {
+      stdout: "== law: 2 addresses served, 0 findings\nline 3: map /law law law\n",
+    }
+
+    alone = ["central", "art", "law"].map(name => run_command("report rules --department {name}"))
+    expect alone.map(run => run.exit_code) == [1, 1, 0]
+    expect alone.map(run => run.stdout).join("\n") == run_command("report rules").stdout
+  })
+}
+
+test "saving one department's report neither creates nor changes another's" with scenarios {
+  scenarios.run(main, autostart: false, files: with_gallery, () => {
+    scenarios.write_file("reports/law.txt", "old")
+    expect run_command("report rules --department art --out reports")
+      == CommandResult { exit_code: 1, stdout: "art: 5 addresses served, 2 findings\n" }
+    expect scenarios.read_file("reports/art.txt")
+      == run_command("report rules --department art").stdout
+    expect scenarios.read_file("reports/law.txt") == "old"
+    expect scenarios.read_file("reports/central.txt") is none
+  })
+}
+
+test "a department's name has to match exactly, and only report takes one" with scenarios {
+  scenarios.run(main, autostart: false, files: with_gallery, () => {
+    name = each("Art", "ar", "arts", "gallery")
+    expect run_command("report rules --department {name} {each("", "--out out --record last")}")
+      == refused("no department named {name}")
+    expect scenarios.read_file_bytes("last") is none
+    expect run_command("list rules --department art").exit_code == 2
+    expect run_command("resolve rules /art/ --department art").exit_code == 2
+  })
+}
+
+test "what a department was told on request isn't told again, unless in a trial" with scenarios {
+  scenarios.run(main, autostart: false, files: with_gallery, () => {
+    central = "central: 2 addresses served, 1 finding"
+    law = "law: 2 addresses served, 0 findings (0 new, 0 gone), 0 addresses lost\n"
+    expect run_command("report rules --out reports --record last") == CommandResult {
+      exit_code: 1,
+      stdout: "{central} (1 new, 0 gone), 0 addresses lost\n"
+        + "art: 5 addresses served, 2 findings (2 new, 0 gone), 0 addresses lost\n{law}",
+    }
+
+    tidied = "map / www central\nmap /art art art\n  deny *~\n"
+    scenarios.write_file("rules", "{tidied}map /law law law\nmap /gallery gallery art\n")
+    scenarios.write_file("art/pics/a.png", "x\n")
+    for options in ["--out trial --trial", "--out reports"] {
+      expect run_command("report rules --department art --record last {options}") == CommandResult {
+        exit_code: 1,
+        stdout: "art: 6 addresses served, 2 findings (1 new, 1 gone), 0 addresses lost\n",
+      }
+    }
+
+    expect run_command("report rules --out reports --record last") == CommandResult {
+      stdout: "{central} (0 new, 0 gone), 0 addresses lost\n"
+        + "art: 6 addresses served, 2 findings (0 new, 0 gone), 0 addresses lost\n{law}",
+    }
+
+    // A department that has left the rules is due just one last report.
+    scenarios.write_file("rules", "{tidied}map /gallery gallery art\n")
+    expect run_command("report rules --department law") == refused("no department named law")
+    last_report = "report rules --department law --out reports --record last"
+    expect run_command(last_report) == CommandResult {
+      exit_code: 1,
+      stdout: "law: 0 addresses served, 0 findings (0 new, 0 gone), 2 addresses lost\n",
+    }
+
+    expect run_command(last_report) == refused("no department named law")
+  })
+}
+
+test "one department's run leaves the others' changes to be told" with scenarios {
+  scenarios.run(main, autostart: false, files: campus, () => {
+    expect run_command("report rules --record last --department law").exit_code == 0
+    scenarios.write_file("rules", "listing off\nmap / www central\nmap /art art art")
+    expect run_command("report rules --record last --department art").exit_code == 1
+    expect run_command("report rules --record last --out reports") == CommandResult {
+      exit_code: 1,
+      stdout: "central: 0 addresses served, 1 finding (1 new, 0 gone), 0 addresses lost\n"
+        + "art: 3 addresses served, 2 findings (0 new, 0 gone), 0 addresses lost\n"
+        + "law: 0 addresses served, 0 findings (0 new, 0 gone), 2 addresses lost\n",
+    }
+  })
+}
+
+test "anyone's unsurveyed folder exits with 3, and another department is named" with scenarios {
+  scenarios.run(main, autostart: false, files: campus, () => {
+    scenarios.write_file("www/shut/f", "")
+    scenarios.main_host().edit_disk(disk => { disk.denied = ["www/art", "www/shut"] })
+    expect run_command("report rules --department law") == CommandResult {
+      exit_code: 3,
+      stdout: law_report,
+      stderr: "survey: couldn't survey all the folders of central\n",
+    }
+
+    own = run_command("report rules --department central")
+    expect own.exit_code == 3 and own.stderr == ""
+    expect run_command("report rules --department Law") == refused("no department named Law")
   })
 }

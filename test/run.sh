@@ -42,3 +42,8 @@ for request in --help -h help 'help list' 'report --help'; do
   expect_exit 3 to_full_disk $request
   expect_text err 'the disk is full'
 done
+
+for request in --help 'report --help'; do
+  expect_exit 0 "$PROGRAM" $request
+  expect_text out --department
+done
