@@ -1,6 +1,6 @@
 #!/usr/bin/env python3
 """Surveys a large campus. The argument is the number of departments, each with 100 files."""
-import concurrent.futures, os, resource, subprocess, sys, time
+import concurrent.futures, os, resource, shutil, subprocess, sys, time
 
 departments = int(sys.argv[1]) if len(sys.argv) > 1 else 500
 with open("rules", "w") as rules:
@@ -45,4 +45,12 @@ with concurrent.futures.ThreadPoolExecutor() as pool:
 assert run(*weekly) == unchanged
 for d in range(departments):
     os.rename(f"d{d}/teaching", f"d{d}/courses")
-assert run(*weekly) == (1, totals("(21 new, 21 gone), 190"))
+shutil.copy("last", "earlier")
+renamed = totals("(21 new, 21 gone), 190")
+assert run(*weekly) == (1, renamed)
+
+# Had one department asked first, only the others would have been told.
+os.replace("earlier", "last")
+own, *others = renamed.splitlines(keepends=True)
+assert run(*weekly, "--department", "d0") == (1, own)
+assert run(*weekly) == (1, "".join(unchanged[1].splitlines(keepends=True)[:1] + others))

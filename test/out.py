@@ -71,6 +71,16 @@ RECORD_CASES = [
     (SAVED, os.fsdecode(b"a \n\xff"), []),
 ]
 
+# These have `--out out --department d`, and the rules have a department e too.
+DEPARTMENT_CASES = [
+    # exit code, entries
+    (REFUSED, ["out/", "www/l -> ../out/e.txt"]),
+    (FAILED, ["out/d.txt -> e.txt"]),
+    (FAILED, ["out/d.txt -> e.txt", "out/e.txt"]),
+    (SAVED, ["out/"]),
+    (SAVED, ["out/e.txt"]),
+]
+
 
 def plant(entry):
     name, _, target = entry.partition(" -> ")
@@ -112,6 +122,14 @@ for expected, record, entries in RECORD_CASES:
     written = {os.path.realpath(path) for path in ["out", "out/d.txt", record] if expected == SAVED}
     if (code, changed) != (expected, written):
         wrong.append(f"--record {record!r} with {entries}: exit code {code}, changed {changed}")
+
+for expected, entries in DEPARTMENT_CASES:
+    code, changed = attempt("out", "map / www d\nmap /e www e", entries, "--department", "d")
+    if (code, changed) != (expected, {os.path.realpath("out/d.txt")} if expected == SAVED else set()):
+        wrong.append(f"--department d with {entries}: exit code {code}, changed {changed}")
+
+if attempt("out", "map / www d", [], "--department", "D", "--record", "last") != (REFUSED, set()):
+    wrong.append("an unknown department wasn't refused before anything was written")
 
 # The temporary folder keeps this account out for now, but www is still a web folder.
 if attempt("www", f"user {os.getuid() + 1} 54321\nmap / www d", []) != (REFUSED, set()):

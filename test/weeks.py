@@ -122,16 +122,17 @@ def check(rng, top, totals):
         write_rules(top, mappings, account, mappings[0].deny[:-1])
 
 
-os.umask(0o022)
-totals = collections.Counter()
-for seed in range(int(sys.argv[1]) if len(sys.argv) > 1 else 300):
-    try:
-        with tempfile.TemporaryDirectory(dir="/tmp") as top:  # as in model.py
-            os.chmod(top, 0o755)
-            check(random.Random(seed), os.path.realpath(top), totals)
-    except AssertionError:
-        print("failed on site", seed)
-        raise
-print(dict(totals))
-for kind in ["gone", "lost", "departed", "redirected", "unlisted"]:
-    assert totals[kind] > 10, f"the sites have too few of: {kind}"
+if __name__ == "__main__":
+    os.umask(0o022)
+    totals = collections.Counter()
+    for seed in range(int(sys.argv[1]) if len(sys.argv) > 1 else 300):
+        try:
+            with tempfile.TemporaryDirectory(dir="/tmp") as top:  # as in model.py
+                os.chmod(top, 0o755)
+                check(random.Random(seed), os.path.realpath(top), totals)
+        except AssertionError:
+            print("failed on site", seed)
+            raise
+    print(dict(totals))
+    for kind in ["gone", "lost", "departed", "redirected", "unlisted"]:
+        assert totals[kind] > 10, f"the sites have too few of: {kind}"
