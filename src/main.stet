@@ -126,11 +126,15 @@ fn report_changes(
 
   // The record is replaced last, after the reports that have this comparison's changes.
   claim before save_record(saved, next) {
-    check_record_place(file: saved) returned _ and any changes.compare(_, _, _) returned compared {
-      compared.next == next and any report.with_changes(_, changed) returned told {
-        changed == compared.changes and deliver(reports: told) returned _
+    check_record_place(file: saved) returned _
+      and any changes.compare(earlier, _, _) returned compared {
+        is_next_record(next, earlier, options.department, compared.next)
+          and any report.with_changes(_, changed) returned told {
+            changed == compared.changes and any deliver(_, given, asked, _) returned _ {
+              given == told and asked.department == options.department
+            }
+          }
       }
-    }
   }
 
   claim before deliver(_, told, _, _) {
@@ -152,7 +156,17 @@ fn report_changes(
   outcome
 }
 
+spec fn is_next_record(next: Record, earlier: Record, department: Text?, today: Record) -> Bool {
+  if department is some(name) {
+    record.is_update(next, earlier, name, today)
+  } else {
+    next == today
+  }
+}
+
 fn record_to_save(take earlier: Record, take today: Record, department: Text?) -> Record {
+  claim is_next_record(result, old earlier, department, old today)
+
   if department is some(name) { earlier.updated_for(name, today) } else { today }
 }
 
@@ -163,7 +177,11 @@ fn deliver(
   options: ReportOptions,
   rules_file: cli.File,
 ) -> Outcome {
+  proved require report.are_distinct(reports)
   claim if succeeds { io.save never failed and io.with_stdout returned _ }
+  claim before save_reports(_, checked, saved, _, _) {
+    checked == reports and is_choice(saved, reports, options.department)
+  }
 
   wanted = choose(reports, options.department)
   if options.out is some(folder) {
@@ -176,7 +194,18 @@ fn deliver(
   if wanted.any(each => each.needs_attention()) { :needs_attention } else { :fine }
 }
 
+spec fn is_choice(chosen: [Report], reports: [Report], department: Text?) -> Bool {
+  every each: Report {
+    chosen.has(each)
+      == (reports.has(each) and (department is none or department == each.department))
+  }
+}
+
 fn choose(reports: [Report], department: Text?) -> [Report] {
+  proved require report.are_distinct(reports)
+  claim fails == (department is some(name) and every each in reports { each.department != name })
+  claim if succeeds { is_choice(result, reports, department) }
+
   name = department else return reports
   at = reports.find_where(each => each.department == name)
     else fail Refusal { message: "no department named {name}" }
@@ -194,6 +223,9 @@ fn save_reports(
   claim never uses files except [files.read, io.make_folders, io.save]
   claim before io.make_folders(_, _) { last would_publish returned false }
   claim before io.save(_, _, _) { last would_publish returned false }
+  claim before io.save(_, contents, _) {
+    any each in wanted { contents == each.text().bytes }
+  }
 
   if would_publish(survey, reports, out) {
     fail Refusal { message: "{out.text()} is in a web folder, so reports can't go there" }

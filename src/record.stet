@@ -62,6 +62,13 @@ fn page_addresses(survey: Survey) -> List<PageAddress> {
 // The record to save when only one department is told of its changes. The others keep what was
 // recorded for them, so that they're told of theirs later.
 pub fn Record.updated_for(take self, department: Text, take today: Record) -> Record {
+  claim is_update(result, old self, department, old today)
+
+  // No address is forgotten that a whole run would have kept, whoever serves it now.
+  claim every wanted: Address {
+    if (old self).watches(wanted) and (old today).watches(wanted) { result.watches(wanted) }
+  }
+
   @findings.retain(key => key.department != department)
   today.findings.retain(key => key.department == department)
   @findings.append(take today.findings)
@@ -85,6 +92,32 @@ pub fn Record.updated_for(take self, department: Text, take today: Record) -> Re
 
   @addresses.append(take today.addresses)
   self
+}
+
+// The department's part is today's. The others lose nothing, and can only gain today's addresses.
+pub spec fn is_update(next: Record, earlier: Record, department: Text, today: Record) -> Bool {
+  has_findings = every key: FindingKey {
+    next.findings.has(key)
+      == (if key.department == department { today } else { earlier }).findings.has(key)
+  }
+
+  has_own = every each in today.addresses {
+    each.department != department or next.addresses.has(each)
+  }
+
+  keeps_others = every each in earlier.addresses {
+    each.department == department or next.addresses.has(each)
+  }
+
+  has_no_more = every each in next.addresses {
+    today.addresses.has(each) or (each.department != department and earlier.addresses.has(each))
+  }
+
+  has_findings and has_own and keeps_others and has_no_more
+}
+
+spec fn Record.watches(self, wanted: Address) -> Bool {
+  any each in @addresses { each.address == wanted }
 }
 
 // A file has this line, a checksum of the rest, and then the record.

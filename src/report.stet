@@ -24,6 +24,8 @@ pub fn by_department(survey: Survey, found: [Finding]) -> List<Report> {
     every finding in report.findings { finding.department == report.department }
   }
 
+  claim are_distinct(result)
+
   var reports = Map<Text, Report>()
   for _, mount in survey.site.mounts {
     invariant every name, report in reports { report.is_only_for(name) }
@@ -52,6 +54,11 @@ pub fn by_department(survey: Survey, found: [Finding]) -> List<Report> {
   reports.values()
 }
 
+// No department has two.
+pub spec fn are_distinct(reports: [Report]) -> Bool {
+  reports.all_distinct(report => report.department)
+}
+
 spec fn Report.is_only_for(self, department: Text) -> Bool {
   @department == department and every finding in @findings { finding.department == department }
 }
@@ -73,9 +80,16 @@ pub fn with_changes(take reports: List<Report>, take all: Changes) -> List<Repor
     }
   }
 
+  claim if are_distinct(old reports) { are_distinct(result) }
+
   shares = all.by_department()
   present = Set.of(reports.map(report => report.department))
   departed = shares.keys().filter(name => not present.has(name)).sorted()
+  prove every i in 0..departed.size {
+    every j in 0..i { departed[i] != departed[j] }
+  }
+
+  prove every report in reports { not departed.has(report.department) }
   hand_out(reports + departed.map(department => Report { department }), shares)
 }
 
@@ -84,8 +98,12 @@ fn hand_out(take reports: List<Report>, take shares: Map<Text, Changes>) -> List
     if (old shares).get(report.department) is some(own) { is_given(result, report.department, own) }
   }
 
+  claim if are_distinct(old reports) { are_distinct(result) }
+
   var given = List<Report>()
   for i, report in take reports {
+    invariant given.size == i
+    invariant every j in 0..i { given[j].department == (old reports)[j].department }
     invariant every done in (old reports)[..i] { not shares.has(done.department) }
     invariant every name: Text {
       if (old shares).get(name) is some(own) {

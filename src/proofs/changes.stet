@@ -1,4 +1,4 @@
-// The terms that the claims about a comparison use.
+// The terms that the claims about a comparison use, and what follows from those claims.
 part of changes
 
 spec fn is_up_to_date(saved: Record, site: Site, found: [Finding]) -> Bool {
@@ -36,5 +36,30 @@ spec fn is_in_doubt(found: [Finding], key: FindingKey) -> Bool {
 spec fn is_unsurveyed(found: [Finding], prefix: Names) -> Bool {
   any finding in found {
     finding.topic is :unsurveyed and finding.prefixes.has(prefix)
+  }
+}
+
+// After one department has been told, the same survey has nothing for it, and for each of the
+// others just what it had before.
+pub proof fn only_one_was_told(
+  earlier: Record,
+  saved: Record,
+  department: Text,
+  survey: Survey,
+  found: [Finding],
+  first: Changes,
+  second: Changes,
+) {
+  require compare(earlier, survey, found).changes == first
+  require record.is_update(saved, earlier, department, compare(earlier, survey, found).next)
+  require compare(saved, survey, found).changes == second
+
+  claim every key: FindingKey {
+    second.new.has(key) == (first.new.has(key) and key.department != department)
+      and second.gone.has(key) == (first.gone.has(key) and key.department != department)
+  }
+
+  claim every recorded: PageAddress {
+    second.has_lost(recorded) == (first.has_lost(recorded) and recorded.department != department)
   }
 }
