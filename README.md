@@ -17,7 +17,7 @@ with the responsible rule beside each. It runs on Linux, and only reads the web 
 - `list` prints a sorted line for each address, with tabs between the address, how it's reached
   (`name`, `extension`, `index` or `listing`), the department and the real path.
 - `report` prints every department's report. With `--out` it saves each as DEPARTMENT.txt. With
-  `--record` it tells what has changed, as below.
+  `--record` it tells what has changed, and with `--department` it gives just one report, as below.
 - `resolve` shows what one address leads to, and by which rules.
 
 A finding looks like this, with the path shortened here:
@@ -62,6 +62,9 @@ Each change is told once, so send the reports on before the next run replaces th
   answer depends on something unsurveyed, and a finding isn't gone while a mapping that was beside it
   has a "Couldn't be surveyed" finding.
 
+The record drops an address that still works but is no longer listed, such as one that now redirects to
+its slash, or that a loop or the limit leaves out. If it breaks later, it isn't called lost.
+
 A department that has left the rules gets a last report if it has anything lost or gone. With
 `--record`, the exit code is 1 only for a new finding or a lost address, and 3 still comes first.
 
@@ -70,6 +73,24 @@ it would be the rules or a report, or if the file is a link or isn't a whole rec
 nothing. The record is replaced whole, once all the reports and totals are written. With 300,000
 files, a run takes about 10 seconds and 750 MB, and the record has 50 MB. If all of their addresses are
 lost at once, it takes 13 seconds and 1.3 GB.
+
+## One department's report
+
+A department that has tidied its folders can have a fresh report at once:
+
+    tmp/main report example/campus.rules --department physics
+    tmp/main report example/campus.rules --department physics --out tmp/reports --record tmp/last
+
+It's word for word the report that the whole run would give it. `--out` saves only physics.txt, and prints
+only its totals. `--record` brings that department's part of the record up to date, unless it's a trial,
+so the weekly run doesn't tell it the same things again, and still tells the others theirs.
+
+The name has to match exactly, case included. It's a department in the rules or, with `--record`, one
+that has left them and is due a last report. Any other is refused, as is all that the whole run refuses.
+
+That report alone decides between exit codes 0 and 1. Every folder is still surveyed, so the run takes
+about as long, and exits with 3 whoever's folder couldn't be. If it's another department's, standard
+error names that department.
 
 ## What the list leaves out
 
@@ -130,19 +151,23 @@ Proved:
   is only tested.
 - In any one folder, a name leads only to the file of that name, or of that name and a listed
   extension. The file's name is never one that a `deny` line was found to match.
-- Each listed address of a page is recorded under the department that serves it, unless a backup was
-  recognized there. Its recorded path is only tested. A record reads back just as it was written.
+- A whole run records each listed address of a page under the department that serves it, unless a backup
+  was recognized there. Its recorded path is only tested. A record reads back just as it was written.
 - An address is counted as lost only if it was recorded, and today's answer, after any redirect, is
   neither a page nor unknown. Every other recorded address leads to a page, or is unknown and stays
   recorded.
 - A finding is counted as new just if it's found and wasn't recorded. A recorded one that isn't found
   is gone, or else has the prefix of a "Couldn't be surveyed" finding and stays recorded. That a
   finding's prefixes are those of its `map` lines is only tested.
-- The same survey, compared with the record that it left, has nothing new, gone or lost. That an
-  unchanged disk gives the same survey is only tested.
+- The same survey, compared with the record that it left, has nothing new, gone or lost. After
+  `--department`, it has nothing for that department, and for the others just what it had before. That
+  an unchanged disk gives the same survey is only tested.
+- `--department` drops no address from the record that the whole run would have kept.
+- With `--department` and `--out`, no text is saved as a report but that department's. The file's name,
+  what's printed and the exit code are only tested.
 - Each new finding and lost address is given to its department's report, and the record is saved only
-  after the step that writes those reports and the totals has succeeded. A trial never saves it. The
-  text, and who is told of a gone finding, are only tested.
+  after the step that writes the reports that were asked for, and their totals, has succeeded. A trial
+  never saves it. The text, and who is told of a gone finding, are only tested.
 - Only `report --out` and `report --record` write files, and only after their checks for web folders
   have passed. That the checks are right, and are about the files that are then written, is only tested.
 
@@ -161,6 +186,8 @@ Only tested, besides those:
 - That each department is told of what couldn't be surveyed.
 - What the reports say of changes, and the exit code. test/weeks.py changes 300 random sites and their
   rules over four weeks, and compares each report with a plain model of the record.
+- That `--department` gives the whole run's report word for word, refuses what that refuses, and leaves
+  the other reports' files alone. test/departments.py compares the reports on 200 changing sites.
 - That a record which is cut short or damaged is refused, and that a failing disk leaves a whole one.
 - Keeping reports and the record off the rules file and each other, and out of the web folders, which
   test/out.py tries with real links. No test makes a second mount of a folder, so a link stands in for one.
