@@ -134,46 +134,50 @@ folders above them too, to see their access control lists. What it can't read is
 The scan makes a picture of the disk, and `resolve` defines what the server answers from it. The
 proofs are about those two, on runs that don't stop with a panic.
 
-Proved:
+Proved of the list and the findings:
 - An address is answered by the mapping with the longest prefix of whole names, and by no other.
+- In any one folder, a name leads only to the file of that name, or of that name and a listed
+  extension, and never to a file whose name is denied. Matching names with `deny` lines is only tested.
 - The address in each line that `list` prints, read back as a request, leads to the path that ends
   that line. How a path is spelled, and the two fields in between, are only tested.
-- Every page or listing that any address shows is in the list, at an address of the same mapping,
-  whatever the loops, however links fan out and however near Linux's limits. That it has its other
-  addresses, but for those that are left out as above, is only tested.
-- Each of those listings has a finding, and so does each backup that was recognized on the way to
-  a listed address, the mapped folder included. It names that mapping's department and `map` line.
-  Recognizing backups is only tested.
+- Every page or listing that a mapping serves is in the list, at one or more of that mapping's
+  addresses, whatever the links. That the list has its other addresses too is only tested.
+- Each of those listings has a finding, and so does each backup that's recognized at a listed address.
+  The finding names the mapping's department and `map` line. Recognizing backups is only tested. One
+  that shows only at an address that a loop leaves out can be missed, as REVIEWS.md describes.
 - The survey counts a page as hidden only at an address where its own mapping would serve it, a longer
   prefix matches, and the answer isn't that page. Finding every hidden page, and turning them into
   findings, are only tested.
-- Each finding goes to the report of the department that it names, and to no other. The report's text
-  is only tested.
-- In any one folder, a name leads only to the file of that name, or of that name and a listed
-  extension. The file's name is never one that a `deny` line was found to match.
-- A whole run records each listed address of a page under the department that serves it, unless a backup
-  was recognized there. Its recorded path is only tested. A record reads back just as it was written.
-- An address is counted as lost only if it was recorded, and today's answer, after any redirect, is
-  neither a page nor unknown. Every other recorded address leads to a page, or is unknown and stays
-  recorded.
-- A finding is counted as new just if it's found and wasn't recorded. A recorded one that isn't found
-  is gone, or else has the prefix of a "Couldn't be surveyed" finding and stays recorded. That a
-  finding's prefixes are those of its `map` lines is only tested.
+- Each finding goes to the report of the department that it names, and to no other. That it stays
+  there when `--record` adds the changes is only tested.
+
+Proved of the changes, for one run at a time. If two runs share a record and overlap, the last to finish
+undoes what the other recorded, so a change may be told twice, or a lost address never.
+- A record reads back just as it was written. That today's addresses get into the saved record, with
+  their departments and paths, is only tested.
+- An address is counted as lost only if it was recorded, and is now known to lead to no page, even after
+  a redirect. Every other recorded address still leads to a page, or depends on something unsurveyed and
+  stays recorded.
+- A finding is counted as new exactly when it's found today and wasn't recorded.
+- A recorded finding that isn't found today is counted as gone, unless one of its mappings has a
+  "Couldn't be surveyed" finding. Then it stays recorded. Which mappings a finding has is only tested.
+- Each new finding and lost address goes to its department's report. Who is told of a gone finding is
+  only tested.
 - The same survey, compared with the record that it left, has nothing new, gone or lost. After
   `--department`, it has nothing for that department, and for the others just what it had before. That
   an unchanged disk gives the same survey is only tested.
-- `--department` drops no address from the record that the whole run would have kept.
-- With `--department` and `--out`, no text is saved as a report but that department's. The file's name,
-  what's printed and the exit code are only tested.
-- Each new finding and lost address is given to its department's report, and the record is saved only
-  after the step that writes the reports that were asked for, and their totals, has succeeded. A trial
-  never saves it. The text, and who is told of a gone finding, are only tested.
+- Of the addresses that were already recorded, `--department` keeps all that the whole run would keep.
+
+Proved of what's written:
 - Only `report --out` and `report --record` write files, and only after their checks for web folders
   have passed. That the checks are right, and are about the files that are then written, is only tested.
+- With `--department` and `--out`, no other department's report is saved.
+- The record is saved last, and not at all if writing a report or the totals fails, or in a trial.
 
 Checked on every run: each name in an address that `list` prints is one that a request can spell.
 
 Only tested, besides those:
+- That every report that's due is printed or saved, its text, its file's name, and the exit codes.
 - That the picture and `resolve` match the real disk. test/model.py compares the list and the reports
   with a plain model on 1,000 random sites, which have links, odd names, wildcards and a `user`. The
   model works out the addresses, listings, hidden pages and loops by itself, and the kernel follows
@@ -184,8 +188,8 @@ Only tested, besides those:
   leaves out a backup or a hidden page that shows only at an address that a loop leaves out. If two such
   addresses are equally long, either may be taken, with or without the limit.
 - That each department is told of what couldn't be surveyed.
-- What the reports say of changes, and the exit code. test/weeks.py changes 300 random sites and their
-  rules over four weeks, and compares each report with a plain model of the record.
+- What the reports say of changes. test/weeks.py changes 300 random sites and their rules over four
+  weeks, and compares each report with a plain model of the record.
 - That `--department` gives the whole run's report word for word, refuses what that refuses, and leaves
   the other reports' files alone. test/departments.py compares the reports on 200 changing sites.
 - That a record which is cut short or damaged is refused, and that a failing disk leaves a whole one.
