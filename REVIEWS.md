@@ -66,3 +66,82 @@ These follow from what README.md or NOTES.md says, or leaves open, but could hur
 
 Two other gaps behave as NOTES.md says: an address that breaks after it has become a redirect isn't
 called lost, which the owner has settled, and the open question of an address that changes departments.
+
+## 2027-01-08, a second look, at 39186e0
+
+I read the code, and tried the built program where the first review didn't:
+- folders, records and reports whose permissions keep the survey out. For that I stayed root, and ran it
+  under `setpriv --bounding-set=-dac_override,-dac_read_search`. On 3,000 random sites with one or two
+  folders shut, no address was called lost, and the list never changed without exit code 3.
+- 2,409 runs with `--out` and `--record`, each with one system call failing, as on a bad disk or a stale
+  NFS mount, or with a kill. None called anything lost or gone, or gave a wrong report with code 0 or 1.
+- rules with comments, CRLF or other scripts' characters, and rules read through a link or a pipe
+- odd names for the folder of the rules, a renamed department, and the modes of files that are replaced
+- 20,000 departments with `--out` (12 seconds), and 21,000 files in folders 1,000 deep (13 seconds)
+
+I didn't try a second mount, or a disk that ignores case, and didn't check what README.md calls proved.
+
+### Two bugs
+
+**1. One department's shut folder is charged to another, whose changes then go untold.**
+
+Run the survey as an account that modes apply to.
+
+    mkdir -p www/art
+    touch www/index.html www/index.html~ www/art/index.html
+    printf 'map / www central\nmap /art www/art art\n' > rules
+    survey report rules --record last
+    chmod 0 www/art
+    rm www/index.html~
+    survey report rules --record last
+    touch www/index.html~
+    survey report rules --record last
+
+Only art should be told that www/art couldn't be surveyed. The folder is handed over, so nothing in it
+can change central's list or findings, and a finding belongs to the department that it concerns (rule 6
+in NOTES.md). Central should be told that its backup is gone, and then that there's a new one.
+
+The program also gives central a new finding, "Couldn't be surveyed, so this report is incomplete", for
+www/art. Central's second report says `0 gone`, and its third lists the open backup with `0 new`. That
+lasts for as long as any one handed-over folder is shut. With `--department art`, standard error says
+"couldn't survey all the folders of central", though the only such folder is art's own.
+
+**2. Reports and the record are saved where a link makes them public, if the link couldn't be surveyed.**
+
+    mkdir art o
+    touch art/index.html art/db.sql.bak
+    echo 'map /art art art' > rules
+    ln -s /proc/self/root$PWD/o art/r
+    survey report rules --out o --record o/last
+    ls art/r/    # art.txt  last
+
+The run should be refused with 2 and write nothing, as it is with `ln -s ../o art/r`. NOTES.md refuses a
+report at or below what a link leads to, "even one that doesn't exist yet or couldn't be surveyed".
+
+The program saves both, so the list of open backups is at /art/r/art.txt. It exits with 3, but says only
+that /proc couldn't be surveyed. The report is also saved with `art/r -> ../priv/l` and `priv/l -> ../o`,
+when the survey may not enter priv. The harm is small, since it takes an odd link. The survey can't always
+know where one leads, so the owner may prefer to narrow the promise.
+
+### For the owner to decide
+
+These follow from what README.md or NOTES.md says, or leaves open, but could hurt. The worst is first.
+
+1. **A comment with no space after its `#` can hide open backups.** `deny *.inc #include files` also denies
+   the name `files`. With art/files/db.sql.bak there, the report has `0 findings`, and exits with 0.
+2. **A trial with a mistyped record gives the all-clear.** On a site with no findings, change `map /art`
+   to `map /arts`. With `--record last --trial`, every address is lost. With `--record lsat --trial`, or
+   a record in a folder that doesn't exist, it's `0 addresses lost` and code 0. Nothing says that there
+   was no record to compare with.
+3. **A department whose whole site is shut to the server gets a clean report.** With `user 33 33` and
+   `chmod 700 art`, it's `0 addresses served, 0 findings` and code 0. Only a record would tell of it.
+4. **A department that has left keeps its last report in `--out` for good.** Whoever sends on the folder's
+   files sends the same changes every week. If it was only renamed, that report calls its backups gone,
+   while they're still open under the new name.
+5. **A second `extensions` line replaces the first without a word.** With `extensions .html` and then
+   `extensions .php` at the top, /art/a is left off the list for art/a.html.
+6. **A loop can be called gone because it couldn't be seen.** Take `art/law -> ../law`,
+   `law/private/art -> ../../art` and `deny private`. Shut the survey out of law/private, and art's loop is
+   gone, with code 0. Let it in again, and the loop is new.
+7. **Denied folders are still read in full.** With `deny .snapshot`, and 50 snapshots of 20,000 files in
+   there, a report takes 4.3 seconds and 240 MB. Without the snapshots it takes 0.1 seconds and 13 MB.
