@@ -1,4 +1,5 @@
 // These tests run the real main on a simulated machine.
+import sim
 import server/scenarios { CommandResult, run_command }
 
 fn refused(message: Str) -> CommandResult {
@@ -430,5 +431,53 @@ test "anyone's unsurveyed folder exits with 3, and another department is named" 
     own = run_command("report rules --department central")
     expect own.exit_code == 3 and own.stderr == ""
     expect run_command("report rules --department Law") == refused("no department named Law")
+  })
+}
+
+const two_departments: [(Str, [u8])] = [
+  ("rules", "map /art art art\nmap /law law law"),
+  ("art/index.html", ""),
+  ("law/index.html", ""),
+]
+
+test "runs that share a record end as if one had run wholly after the other" with scenarios {
+  set_time_limit(120s)
+  scenarios.run(main, autostart: false, files: two_departments, () => {
+    if each(false, true) {
+      expect run_command("report rules --record o/last --out o").exit_code == 0
+    }
+
+    for path in ["art/a~", "law/a~"] { scenarios.write_file(path, "") }
+    scenarios.check_concurrent(
+      "report rules --out o --record o/last {each("", "--department art")}",
+      "report rules --out o --record ./o/last {each("", "--department law")}",
+    )
+  })
+}
+
+test "a change is told once, wherever a run is when it's made and another starts" with scenarios {
+  set_time_limit(120s)
+  scenarios.run(main, autostart: false, files: two_departments, () => {
+    command = "report rules --record last"
+    if each(false, true) { expect run_command(command).exit_code == 0 }
+    operation = each(1..=80)
+    (slow, meanwhile) = sim.pause_at_file_operation(
+      operation,
+      2s,
+      () => run_command(command),
+      _ => {
+        scenarios.write_file("art/a~", "")
+        scenarios.write_file("rules", "map /art art art\nmap /law law law\nmap /new law law")
+        run_command(command)
+      },
+    )
+
+    if operation == 80 { expect meanwhile is none }  // So no operation was left out.
+    second = meanwhile else return
+    scenarios.remove_file("law/index.html")
+    runs = [slow, second, run_command(command)]
+    told = runs.map(run => run.stdout).join("")
+    expect told.count("/here/art/a~\n    new since") == 1 and not told.contains("are gone")
+    expect told.count("/new/index.html is not found") == 1
   })
 }
