@@ -19,7 +19,8 @@
 8. An address is called lost only if it really leads to no page now, however loops or the limit shape
    the list.
 9. No change goes untold: each new finding and lost address reaches its department before the record
-   forgets it. Surveying an unchanged site again tells of nothing new, gone or lost.
+   forgets it. Surveying an unchanged site again tells of nothing new, gone or lost. However runs that
+   save the same record overlap, their reports and record are as if one ran wholly after the other.
 10. The report that `--department` gives is, word for word, what the same run without it would have
     given that department. Other departments' report files are neither created nor changed.
 
@@ -83,8 +84,11 @@
 - A link, a folder, a pipe or a device is "not a record". A trial refuses whatever a real run would.
 - The record may be in the `--out` folder, but saving it fails if a link there leads it out. No other
   folder is created for it.
-- Runs that share a record don't take turns. Each compares with the record that it read, and the last to
-  finish leaves its own.
+- A run waits for its turn only once it has nothing to refuse, and waiting runs go in no set order. If
+  another has had a turn since it started, it surveys again, with the rules as they are then, unless
+  they came through a pipe.
+- A run that can't save its record, as in a folder that's missing or read-only, takes no turn. It gives
+  its reports, and then exits with 3.
 - `--department` brings only that department's part of the record up to date, so the others are still
   told of their changes. An address of its own that another now lists is recorded under that one.
 - `--department` checks the places of all the reports, even those that it doesn't save.

@@ -74,6 +74,11 @@ nothing. The record is replaced whole, once all the reports and totals are writt
 files, a run takes about 10 seconds and 750 MB, and the record has 50 MB. If all of their addresses are
 lost at once, it takes 13 seconds and 1.3 GB.
 
+Runs that save the same record take turns. One that has to wait says so on standard error, and surveys
+again when its turn comes. A run whose output is left unread, as in a pager, keeps the others waiting,
+but a killed one doesn't, and a trial never waits. During its turn, a run has a hidden file beside the
+record. If it's killed, the next run removes that.
+
 ## One department's report
 
 A department that has tidied its folders can have a fresh report at once:
@@ -151,8 +156,7 @@ Proved of the list and the findings:
 - Each finding goes to the report of the department that it names, and to no other. That it stays
   there when `--record` adds the changes is only tested.
 
-Proved of the changes, for one run at a time. If two runs share a record and overlap, the last to finish
-undoes what the other recorded, so a change may be told twice, or a lost address never.
+Proved of the changes, for one run at a time:
 - A record reads back just as it was written. That today's addresses get into the saved record, with
   their departments and paths, is only tested.
 - An address is counted as lost only if it was recorded, and is now known to lead to no page, even after
@@ -192,6 +196,8 @@ Only tested, besides those:
   weeks, and compares each report with a plain model of the record.
 - That `--department` gives the whole run's report word for word, refuses what that refuses, and leaves
   the other reports' files alone. test/departments.py compares the reports on 200 changing sites.
+- That runs take turns, so that no change is missed or told twice. A run is paused before each of its file
+  operations while another goes ahead, and test/overlap.py holds up, kills and crowds real ones.
 - That a record which is cut short or damaged is refused, and that a failing disk leaves a whole one.
 - Keeping reports and the record off the rules file and each other, and out of the web folders, which
   test/out.py tries with real links. No test makes a second mount of a folder, so a link stands in for one.

@@ -5,4 +5,4 @@ limits src/main.stet
   // The rules name the folders, and a link in one may lead anywhere.
   may read anything
   may edit $--out, $--record
-  only src/main, src/scan may use files
+  only src/main, src/scan, src/turns may use files

@@ -13,6 +13,7 @@ import ./scan
 import ./site { Site }
 import ./snapshot { path_in }
 import ./survey { Survey }
+import ./turns { Overtaken, Turn }
 import ./web_places { WebPlaces }
 import ./wording
 
@@ -48,12 +49,22 @@ table Outcome     | exit_code: u8 {
 type Refusal { message: Text }
 
 // Nothing is written but reports and the record, once their place has been found not to be public.
-claim never uses files except [files.read, save_reports, save_record]
+claim never uses files except [
+  files.read,
+  make_out_folder,
+  save_reports,
+  Turn.begin,
+  Turn.wait,
+  save_record,
+  turns.discard_draft,
+]
 
-fn load(file: cli.File) -> Site {
-  (text, base) = {
-    (io.read_text(file.path()), io.real_path("{file.setting().parent_folder()}"))
-  } catch e {
+fn read_rules(file: cli.File) -> Text {
+  io.read_text(file.path()) catch e { fail Refusal { message: e.unquoted() } }
+}
+
+fn load(file: cli.File, text: Str) -> Site {
+  base = io.real_path("{file.setting().parent_folder()}") catch e {
     fail Refusal { message: e.unquoted() }
   }
 
@@ -72,7 +83,7 @@ fn list(file: cli.File) -> Outcome {
     any wording.rows(_) returned rows { io.printed() == joined(rows) }
   }
 
-  survey = Survey(load(file))
+  survey = Survey(load(file, read_rules(file)))
   print_rows(wording.rows(survey))
   unseen = findings.unsurveyed(survey)
   for finding in unseen {
@@ -93,16 +104,44 @@ fn print_rows(rows: [Text]) {
 }
 
 fn write_reports(file: cli.File, options: ReportOptions) -> Outcome {
-  claim never uses files except [files.read, save_reports, save_record]
-  claim if options.out is none { save_reports never called }
-  claim if options.record_file is none or options.trial { save_record never called }
+  claim if options.out is none { make_out_folder never called and save_reports never called }
+  claim if options.record_file is none or options.trial {
+    Turn.begin never called and Turn.wait never called and save_record never called
+  }
 
-  survey = Survey(load(file))
+  var turn = Turn(options.record_file.map(each => each.path()))
+  var text = read_rules(file)
+  loop {
+    return survey_and_report(file, text, options, edit turn) catch Overtaken {
+      record_file = options.record_file else panic("only a run with a record takes turns")
+      if not turn.has_begun() {
+        io.print_error("survey: waiting for another run to finish with {record_file.text()}")
+        turn.wait(record_file.path())
+      }
+
+      // A pipe can't be read again.
+      if io.stat(file.path())?.kind is some(:file) { text = read_rules(file) }
+      continue
+    }
+  }
+}
+
+fn survey_and_report(
+  file: cli.File,
+  text: Str,
+  options: ReportOptions,
+  edit turn: Turn,
+) -> Outcome {
+  claim if fails Overtaken(_) { options.record_file is not none and not options.trial }
+  claim before save_reports(_, _) { last would_publish returned false }
+
+  survey = Survey(load(file, text))
   found = findings.find(survey)
   outcome = if options.record_file is some(record_file) {
-    report_changes(survey, found, record_file, options, file)
+    report_changes(survey, found, record_file, options, file, edit turn)
   } else {
-    deliver(survey, report.by_department(survey, found), options, file)
+    reports = report.by_department(survey, found)
+    deliver(prepare(survey, reports, options, file), options.out)
   }
 
   unseen = found.filter(finding => finding.topic is :unsurveyed)
@@ -121,26 +160,32 @@ fn report_changes(
   record_file: cli.File,
   options: ReportOptions,
   rules_file: cli.File,
+  edit turn: Turn,
 ) -> Outcome {
   claim if options.trial { save_record never called }
 
   // The record is replaced last, after the reports that have this comparison's changes.
-  claim before save_record(saved, next) {
+  claim before save_record(saved, next, _) {
     check_record_place(file: saved) returned _
       and any changes.compare(earlier, _, _) returned compared {
         is_next_record(next, earlier, options.department, compared.next)
           and any report.with_changes(_, changed) returned told {
-            changed == compared.changes and any deliver(_, given, asked, _) returned _ {
-              given == told and asked.department == options.department
-            }
+            changed == compared.changes
+              and any deliver(given, _) returned _ { is_choice(given, told, options.department) }
           }
       }
   }
 
-  claim before deliver(_, told, _, _) {
+  claim before prepare(_, told, _, _) {
     check_record_place returned _
       and read_record returned _
       and check_apart(reports: told) returned _
+  }
+
+  // The turn begins when there's nothing left to refuse, and before anyone is told anything.
+  claim before Turn.begin(_, _) { prepare returned _ }
+  claim before deliver(_, _) {
+    prepare returned _ and (options.trial or Turn.begin returned _)
   }
 
   plain = report.by_department(survey, found)
@@ -151,8 +196,10 @@ fn report_changes(
   next = record_to_save(earlier, take comparison.next, options.department)
   reports = report.with_changes(plain, take comparison.changes)
   check_apart(record_file, reports, options.out)  // Only the record knows who has left the rules.
-  outcome = deliver(survey, reports, options, rules_file)
-  if not options.trial { save_record(record_file, next) }
+  wanted = prepare(survey, reports, options, rules_file)
+  if not options.trial { turn.begin(record_file.path()) }
+  outcome = deliver(wanted, options.out)
+  if not options.trial { save_record(record_file, next, edit turn) }
   outcome
 }
 
@@ -170,22 +217,28 @@ fn record_to_save(take earlier: Record, take today: Record, department: Text?) -
   if department is some(name) { earlier.updated_for(name, today) } else { today }
 }
 
-// `reports` has every department's, including those that weren't asked for.
-fn deliver(
+// Returns the reports that were asked for, but refuses whatever it would if they all were.
+fn prepare(
   survey: Survey,
   reports: [Report],
   options: ReportOptions,
   rules_file: cli.File,
-) -> Outcome {
+) -> [Report] {
   proved require report.are_distinct(reports)
-  claim if succeeds { io.save never failed and io.with_stdout returned _ }
-  claim before save_reports(_, checked, saved, _, _) {
-    checked == reports and is_choice(saved, reports, options.department)
-  }
+  claim if succeeds { is_choice(result, reports, options.department) }
+  claim before make_out_folder(_, checked, _, _) { checked == reports }
 
   wanted = choose(reports, options.department)
-  if options.out is some(folder) {
-    save_reports(survey, reports, wanted, folder, rules_file)
+  if options.out is some(folder) { make_out_folder(survey, reports, folder, rules_file) }
+  wanted
+}
+
+fn deliver(wanted: [Report], out: cli.File?) -> Outcome {
+  claim if succeeds { io.save never failed and io.with_stdout returned _ }
+  claim before save_reports(saved, _) { saved == wanted }
+
+  if out is some(folder) {
+    save_reports(wanted, folder)
     print_rows(wanted.map(each => "{each.summary()}\n"))
   } else {
     io.with_stdout(add => add(wanted.map(each => each.text()).join("\n")))
@@ -212,20 +265,9 @@ fn choose(reports: [Report], department: Text?) -> [Report] {
   reports[at..at + 1]
 }
 
-// Saves only those that are wanted, but refuses whatever it would if they all were.
-fn save_reports(
-  survey: Survey,
-  reports: [Report],
-  wanted: [Report],
-  out: cli.File,
-  rules_file: cli.File,
-) {
-  claim never uses files except [files.read, io.make_folders, io.save]
+fn make_out_folder(survey: Survey, reports: [Report], out: cli.File, rules_file: cli.File) {
+  claim never uses files except [files.read, io.make_folders]
   claim before io.make_folders(_, _) { last would_publish returned false }
-  claim before io.save(_, _, _) { last would_publish returned false }
-  claim before io.save(_, contents, _) {
-    any each in wanted { contents == each.text().bytes }
-  }
 
   if would_publish(survey, reports, out) {
     fail Refusal { message: "{out.text()} is in a web folder, so reports can't go there" }
@@ -237,7 +279,15 @@ fn save_reports(
   }
 
   io.make_folders(folder)
-  for each in wanted { io.save("{folder}/{each.file_name()}", each.text()) }
+}
+
+fn save_reports(wanted: [Report], out: cli.File) {
+  claim never uses files except [io.save]
+  claim before io.save(_, contents, _) {
+    any each in wanted { contents == each.text().bytes }
+  }
+
+  for each in wanted { io.save("{out.path()}/{each.file_name()}", each.text()) }
 }
 
 fn would_publish(survey: Survey, reports: [Report], out: cli.File) -> Bool {
@@ -302,20 +352,18 @@ fn read_record(file: cli.File) -> Record {
   record.decode(contents) else fail not_a_record(file)
 }
 
-// With its last name given as data, the save refuses a link that was made since the check, which
-// `file.path()` would follow. `stet check` warns that it can't trace this path, but it's the same
-// file.
-fn save_record(file: cli.File, next: Record) {
-  claim never uses files except [io.save]
+fn save_record(file: cli.File, next: Record, edit turn: Turn) {
+  proved require turn.has_begun()
+  claim never uses files except [Turn.save]
 
-  io.save("{file.setting().parent_folder()}/{last_name(file.text())}", next.encode())
+  turn.save(file.path(), next.encode())
 }
 
 fn resolve(file: cli.File, text: Str) -> Outcome {
   claim never uses files except [files.read]
 
   wanted = address.parse(text) else fail Refusal { message: "{text} isn't a path such as /a/b" }
-  site = load(file)
+  site = load(file, read_rules(file))
   answer = site.resolve(wanted)
   print_rows(["{wording.explanation(site, wanted, answer)}\n"])
   match answer {

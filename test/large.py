@@ -39,9 +39,9 @@ def totals(changes):
 weekly = "report", "rules", "--out", "reports", "--record", "last"
 first, unchanged = (1, totals("(22 new, 0 gone), 0")), (0, totals("(0 new, 0 gone), 0"))
 
-# Runs at the same time each see a whole record or none, and leave a whole one.
+# Runs at the same time take turns.
 with concurrent.futures.ThreadPoolExecutor() as pool:
-    assert set(pool.map(lambda _: run(*weekly), range(3))) - {unchanged} == {first}
+    assert sorted(pool.map(lambda _: run(*weekly), range(3))) == [unchanged, unchanged, first]
 assert run(*weekly) == unchanged
 for d in range(departments):
     os.rename(f"d{d}/teaching", f"d{d}/courses")

@@ -138,10 +138,11 @@ if attempt("www", f"user {os.getuid() + 1} 54321\nmap / www d", []) != (REFUSED,
 # The report is more than a pipe holds, so the link is made between the check and the save.
 attempt("out", "map / www d", [f"www/{n:0200}~" for n in range(3000)])
 command = [os.environ["PROGRAM"], "report", "rules", "--record", "last"]
+before = state()
 with subprocess.Popen(command, stdout=subprocess.PIPE, stderr=subprocess.DEVNULL) as run:
     run.stdout.read(1)
     plant("last -> www/page")
-    before = state()
+    before |= {each for each in state() if each[0].endswith("/last")}
     run.stdout.read()
 if (run.returncode, state()) != (FAILED, before):
     wrong.append("the record was saved through a link that was made during the run")
