@@ -481,3 +481,33 @@ test "a change is told once, wherever a run is when it's made and another starts
     expect told.count("/new/index.html is not found") == 1
   })
 }
+
+test "a shut folder that's handed over is told only to the department that has it" with scenarios {
+  files: [(Str, [u8])] = [
+    ("rules", "map / www central\nmap /art www/art art"),
+    ("www/index.html", ""),
+    ("www/index.html~", ""),
+    ("www/art/index.html", ""),
+  ]
+  scenarios.run(main, autostart: false, files: files, () => {
+    weekly = "report rules --out reports --record last"
+    expect run_command(weekly).exit_code == 1
+    scenarios.main_host().edit_disk(disk => { disk.denied = ["www/art"] })
+    scenarios.remove_file("www/index.html~")
+    expect run_command(weekly) == CommandResult {
+      exit_code: 3,
+      stdout: "central: 2 addresses served, 0 findings (0 new, 1 gone), 0 addresses lost\n"
+        + "art: 0 addresses served, 1 finding (1 new, 0 gone), 0 addresses lost\n",
+    }
+
+    scenarios.write_file("www/index.html~", "")
+    expect run_command("{weekly} --department central") == CommandResult {
+      exit_code: 3,
+      stdout: "central: 3 addresses served, 1 finding (1 new, 0 gone), 0 addresses lost\n",
+      stderr: "survey: couldn't survey all the folders of art\n",
+    }
+
+    own = run_command("report rules --department art")
+    expect own.exit_code == 3 and own.stderr == ""
+  })
+}
