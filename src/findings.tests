@@ -388,3 +388,41 @@ test "the limit neither loses a finding nor makes one up, and says when it cut t
       == offers.size
   }
 }
+
+const nested: List<Text> = ["www", "www/a", "www/a/b", "www/c", "out"]
+const lower_prefixes: List<Text> = ["/a", "/a/b", "/c", "/0/a"]
+
+type Nested = Int where 0 <= it < 5
+type LowerPrefix = Int where 0 <= it < 4
+type NestedLinks = List<(Nested, Nested)> where it.size <= 3
+
+// Each department has a page of its own in the folder, which the other mappings deny. So whoever
+// has a way into the folder either lists that page or finds it hidden.
+test "a department is told of a shut folder just if what's in it could be in its list or findings" (
+  links: NestedLinks,
+  lower: [(LowerPrefix, Nested?); 2],
+  shut: Nested,
+) {
+  set_time_limit(120s)
+  for folder in nested { helpers.plant(["{folder}/"]) }
+  for i, (from, to) in links { helpers.plant(["{nested[from]}/{i} -> /w/{nested[to]}"]) }
+  for department in ["d", "e", "f"] { helpers.plant(["{nested[shut]}/{department}"]) }
+  var rule_lines: List<Text> = ["map / www d", " deny e f"]
+  for i, (prefix, folder) in lower {
+    if i == 1 and prefix == lower[0].0 { break }
+    mapped: Text = if folder is some(n) { nested[n] } else { "www{lower_prefixes[prefix]}" }
+    rule_lines.push(
+      "map {lower_prefixes[prefix]} {mapped} {["e", "f"][i]}\n deny d {["f", "e"][i]}"
+    )
+  }
+
+  rules_text = rule_lines.join("\n")
+  open = Survey(site_of([rules_text], []))
+  concerned = (open.served + open.hidden).filter_map(offer => {
+    if offer.answer is :page(page) { copy page.name } else { none }
+  })
+
+  file_details.chmod(system.any_path("/w/{nested[shut]}"), 0o300)
+  told = unsurveyed(Survey(site_of([rules_text], []))).map(finding => finding.department)
+  expect told.sorted() == Set.of(concerned).keys().sorted()
+}
