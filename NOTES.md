@@ -66,6 +66,9 @@
   round a loop is named only for a page that the mapping's ordinary addresses don't serve.
 - A mapping of the very folder that a shorter prefix would have reached hides nothing, whatever its
   settings. The folder is handed over.
+- A handed-over folder that couldn't be surveyed is told only to the mapping that has it, unless it could
+  change the other's list or findings: a link of that one's leads there, even at the handed-over address,
+  or it would try the folder's name as an index page or with an extension.
 - `--out` is refused if a report would be in a mapped folder, or at or below what a link there leads to,
   even one that doesn't exist yet or couldn't be surveyed. A link that `deny` refuses doesn't count.
   A second mount of a surveyed folder counts as that folder.

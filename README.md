@@ -191,7 +191,7 @@ Only tested, besides those:
   are surveyed with a small limit and with none, and test/fan_out.py tries real links. The drawn test
   leaves out a backup or a hidden page that shows only at an address that a loop leaves out. If two such
   addresses are equally long, either may be taken, with or without the limit.
-- That each department is told of what couldn't be surveyed.
+- That each department is told of what couldn't be surveyed, but not of a folder that it has handed over.
 - What the reports say of changes. test/weeks.py changes 300 random sites and their rules over four
   weeks, and compares each report with a plain model of the record.
 - That `--department` gives the whole run's report word for word, refuses what that refuses, and leaves

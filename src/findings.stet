@@ -273,6 +273,19 @@ fn hiding_mappings(survey: Survey) -> List<Finding> {
   })
 }
 
+// Whether all that's in this entry of the route's folder is another mapping's concern. A link is
+// never handed over, since it may be broken or in a loop, and nor is a name that the server would
+// try as a page for another address.
+fn is_handed_over(site: Site, route: Route, name: Text, entry: Id) -> Bool {
+  other = site.mounts.get(route.names + [name]) else return false
+  settings = route.mount(site).mapping.settings
+  site.root(other)?.node == entry
+    and other.is_exact
+    and other.place == site.disk.path(entry)
+    and not settings.index_names.has(name)
+    and not settings.extensions.any(extension => name.ends_with(extension))
+}
+
 // Every mapping that leads to something unknown, or had a route turned away, is told, since each
 // one's list is incomplete.
 pub fn unsurveyed(survey: Survey) -> List<Finding> {
@@ -284,9 +297,11 @@ pub fn unsurveyed(survey: Survey) -> List<Finding> {
 
   for route in survey.routes {
     mapping = route.mount(site).mapping
-    for name, _ in site.disk.nodes[route.position.node].entries {
+    for name, entry in site.disk.nodes[route.position.node].entries {
       at = site.disk.step(route.position, name) else continue
-      if site.disk.nodes[at.node].kind is :unknown(_) and mapping.settings.denial(name) is none {
+      if site.disk.nodes[at.node].kind is :unknown(_)
+          and mapping.settings.denial(name) is none
+          and not is_handed_over(site, route, name, entry) {
         reached.add((mapping.prefix, at.node))
       }
     }

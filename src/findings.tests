@@ -426,3 +426,35 @@ test "a department is told of a shut folder just if what's in it could be in its
   told = unsurveyed(Survey(site_of([rules_text], []))).map(finding => finding.department)
   expect told.sorted() == Set.of(concerned).keys().sorted()
 }
+
+fn told_of_shut(rule_lines: [Str]) -> List<Text> {
+  unsurveyed(Survey(site_of(rule_lines, []))).map(finding => finding.department).sorted()
+}
+
+test "a shut folder is handed over however the mapping spells it, and whatever keeps the survey out" {
+  helpers.plant(["www/art/f", "alias -> www/art"])
+  if each(false, true) { file_details.chmod("/w/www/art", 0) } else { Fs.denied = ["/w/www/art"] }
+  expect told_of_shut(["map / www d", "map /art {each("www/art/", "www/./art", "alias")} e"])
+    == ["e"]
+}
+
+test "a shut folder isn't handed over to a mapping of something inside it" {
+  helpers.plant(["www/art/art/f"])
+  if each(false, true) { file_details.chmod("/w/www/art", 0) } else { Fs.denied = ["/w/www/art"] }
+  expect told_of_shut(["map / www d", "map /art www/art/art e"]) == ["d", "e"]
+}
+
+test "a link at the handed-over address is still told of, since it may be in a loop" {
+  helpers.plant(["www/art -> ../art", "art/home -> ../www"])
+  rule_lines: [Str] = ["listing off", "map / www d", "map /art art e"]
+  expect found(rule_lines, []).any(finding => finding.starts_with("d link_loop"))
+  file_details.chmod("/w/art", 0)
+  expect told_of_shut(rule_lines) == ["d", "e"]
+}
+
+test "a handed-over folder is still told of if another address depends on it" {
+  helpers.plant(["www/art.html/f"])
+  file_details.chmod("/w/www/art.html", 0)
+  setting = each("index art.html", "extensions .html")
+  expect told_of_shut([setting, "map / www d", "map /art.html www/art.html e"]) == ["d", "e"]
+}

@@ -16,6 +16,7 @@ type Scanner {
   account: Account?,
   // The targets of the links whose Lead isn't known yet.
   unresolved: Map<Id, Text> = Map(),
+  has_stopped_short: Bool = false,  // of a path's end, at something unknown
 }
 
 // `base` is the absolute path of the folder that the rules' relative paths start from.
@@ -25,12 +26,8 @@ pub fn load_site(rules: Rules, base: Str) -> Site {
   Scanned { disk, leads } = take scanned
   var site = Site { disk, mounts: Map() }
   for i, mapping in rules.mappings {
-    site.mounts[mapping.prefix] = Mount {
-      mapping,
-      path: paths[i],
-      place: place_of(paths[i]),
-      lead: leads[i],
-    }
+    (place, is_exact) = place_of(paths[i])
+    site.mounts[mapping.prefix] = Mount { mapping, path: paths[i], place, is_exact, lead: leads[i] }
   }
 
   site
@@ -57,11 +54,11 @@ fn Scanner.new(account: Account?) -> Scanner {
   scanner
 }
 
-// Where a mapped folder is, even if the server's account can't get to it.
-fn place_of(folder: Str) -> Text? {
+// Where a mapped folder is, even if the server's account can't get to it, and whether that's exact.
+fn place_of(folder: Str) -> (Text?, Bool) {
   var scanner = Scanner(account: none)
   lead = scanner.locate(folder)
-  scanner.disk.place(lead)
+  (scanner.disk.place(lead), not scanner.has_stopped_short)
 }
 
 pub data Identity { device: Int, inode: Int }
@@ -227,7 +224,11 @@ type Traced = done(Lead) | needs(Id)
 fn Scanner.trace(edit self, from: Id, path: Str, links_before: Int) -> Traced {
   var at = if path.starts_with("/") { @top() } else { from }, links = links_before
   for name in path.split('/') {
-    if @disk.nodes[at].kind is :unknown(_) { break }
+    if @disk.nodes[at].kind is :unknown(_) {
+      @has_stopped_short = true
+      break
+    }
+
     if @disk.nodes[at].kind is not :folder { return :done(:nowhere) }
     if name == "" { continue }
     if not @disk.nodes[at].rights.may_enter { return :done(:barred(at)) }

@@ -7,8 +7,9 @@ import ./rules { Mapping, Rule, Settings }
 import ./snapshot { Id, Lead, Position, Snapshot, name_bytes }
 
 // A mapping, and where its folder is. `path` is that folder as the server would spell it, and
-// `place` is as `Snapshot.place` gives it.
-pub data Mount { mapping: Mapping, path: Text, place: Text?, lead: Lead }
+// `place` is as `Snapshot.place` gives it. That's exact unless the path goes on past something that
+// couldn't be seen.
+pub data Mount { mapping: Mapping, path: Text, place: Text?, is_exact: Bool, lead: Lead }
 
 // The mounts are keyed by prefix, in the order of the rules file.
 pub data Site { disk: Snapshot, mounts: Map<Names, Mount> }
