@@ -511,3 +511,36 @@ test "a shut folder that's handed over is told only to the department that has i
     expect own.exit_code == 3 and own.stderr == ""
   })
 }
+
+test "a comment with no space after its # is refused, and not read as patterns" with scenarios {
+  files: [(Str, [u8])] = [
+    ("rules", "deny *.inc #include files\nmap /art art art\n"),
+    ("art/index.html", "x\n"),
+    ("art/files/index.html", "x\n"),
+    ("art/files/db.sql.bak", "x\n"),
+  ]
+  scenarios.run(main, autostart: false, files: files, () => {
+    advice = "put a space after the # to begin a comment, or quote the word"
+    expect run_command("report rules --out reports") == refused("rules:1: #include: {advice}")
+    expect scenarios.read_file("reports/art.txt") is none
+    expect_totals(
+      "#the campus #1\ndeny *.inc # include files #later\nmap /art art art\n",
+      [],
+      1,
+      "art: 5 addresses served, 1 finding\n",
+    )
+    scenarios.write_file("rules", "map /art art art\n  index index.html #main page\n")
+    expect run_command("list rules") == refused("rules:2: #main: {advice}")
+  })
+}
+
+test "#*# and a quoted word may begin with #" with scenarios {
+  scenarios.run(main, autostart: false, () => {
+    expect_totals(
+      "deny #*# \"#drafts\"\nmap /art art art\n",
+      ["art/index.html", "art/#index.html#", "art/#drafts/a.html"],
+      0,
+      "art: 2 addresses served, 0 findings\n",
+    )
+  })
+}
