@@ -73,3 +73,16 @@ test "a line's words are set apart by spaces, and a report quotes them so that t
   expect not words.any(word => word.has('"'))
   expect split_words(words.map(word => quoted(word)).join(" "), 1) == words
 }
+
+test "whatever follows a # at the start of a word is a comment, or else is refused" (
+  pieces: List<Piece>,
+) {
+  rule = each("deny a", "backups a", "index a", "extensions .a", "listing on", "map /a x d")
+  remark = pieces.map(piece => piece.written).join("")
+  with_remark = parse("{rule}{each(" ", "\t")}#{remark}\nmap / x d") catch e {
+    expect e.line == 1 and remark.get(0) is some(c) and c != ' '
+    return
+  }
+
+  expect with_remark == parse("{rule}\nmap / x d")
+}
