@@ -129,7 +129,8 @@ Lines above the first `map` apply to every mapping. Lines that are indented unde
 that one, where `deny` and `backups` add to the patterns above, and the others replace. `user` is only
 given at the top. A pattern may use `*` and `?`, and a backslash makes the next character literal. Put
 a word with spaces in double quotes, which go around the whole word. A comment is a line that begins
-with `#`, or follows a `#` that stands alone.
+with `#`, or follows a `#` that stands alone. Any other word that begins with `#` is refused unless it's
+quoted, except for the pattern `#*#`.
 
 Run the survey as an account that can read all the web folders. With `user`, it has to read the
 folders above them too, to see their access control lists. What it can't read is reported.

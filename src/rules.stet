@@ -177,6 +177,11 @@ fn split_words(content: Str, line: Int) -> List<Text> {
     } else {
       end = rest.bytes.find_where(c => c.is_space()) else rest.size
       if rest[..end] == "#" { break }
+      if looks_like_comment(rest[..end]) {
+        advice = "put a space after the # to begin a comment, or quote the word"
+        fail Mistake { line, message: "{rest[..end]}: {advice}" }
+      }
+
       if rest[..end].has('"') { fail stray_quote(line) }
       words.push(rest[..end])
       rest = rest[end..].trim_start()
@@ -186,8 +191,11 @@ fn split_words(content: Str, line: Int) -> List<Text> {
   words
 }
 
+fn looks_like_comment(word: Str) -> Bool { word.starts_with("#") and word != "#*#" }
+
 fn stray_quote(line: Int) -> Mistake { Mistake { line, message: "quotes go around a whole word" } }
 
 fn quoted(word: Str) -> Text {
-  if word is "" | "#" or word.bytes.any(c => c.is_space()) { "\"{word}\"" } else { word }
+  needs_quotes = word == "" or looks_like_comment(word) or word.bytes.any(c => c.is_space())
+  if needs_quotes { "\"{word}\"" } else { word }
 }
