@@ -544,3 +544,25 @@ test "#*# and a quoted word may begin with #" with scenarios {
     )
   })
 }
+
+test "a trial with a mistyped record is refused, and doesn't give the all-clear" with scenarios {
+  scenarios.run(main, autostart: false, () => {
+    expect_totals(
+      "map /art art art\n",
+      ["art/index.html"],
+      0,
+      "art: 2 addresses served, 0 findings (0 new, 0 gone), 0 addresses lost\n",
+      "--record reports/last",
+    )
+    scenarios.write_file("plan", "map /arts art art\n")
+    expect run_command("report plan --out trial --record reports/lsat --trial")
+      == refused("reports/lsat: no record to compare with")
+    expect run_command("report plan --department art --record nowhere/last --trial")
+      == refused("nowhere/last: no record to compare with")
+    expect scenarios.read_file("trial/art.txt") is none
+    expect run_command("report plan --out trial --record reports/last --trial") == CommandResult {
+      exit_code: 1,
+      stdout: "art: 2 addresses served, 0 findings (0 new, 0 gone), 2 addresses lost\n",
+    }
+  })
+}
