@@ -182,6 +182,9 @@ fn report_changes(
       and check_apart(reports: told) returned _
   }
 
+  // A trial's reports come from a record that was really read.
+  claim before deliver(_, _) { not options.trial or record.decode returned some(_) }
+
   // The turn begins when there's nothing left to refuse, and before anyone is told anything.
   claim before Turn.begin(_, _) { prepare returned _ }
   claim before deliver(_, _) {
