@@ -85,6 +85,7 @@
   One whose list the limit cut has a "Couldn't be surveyed" finding, so none of its findings is gone.
 - A survey that couldn't see everything exits with 3, and still saves its record.
 - A link, a folder, a pipe or a device is "not a record". A trial refuses whatever a real run would.
+  If the record is missing as well as in a place that's refused, the message is about the place.
 - The record may be in the `--out` folder, but saving it fails if a link there leads it out. No other
   folder is created for it.
 - A run waits for its turn only once it has nothing to refuse, and waiting runs go in no set order. If

@@ -43,7 +43,7 @@ first time, the file is missing, and every finding is new.
     tmp/main report example/campus.rules --out tmp/reports --record tmp/last
 
 A trial shows what new rules would change, and leaves the record alone. It still writes reports, so
-give it another `--out`, or none.
+give it another `--out`, or none. It's refused if there's no record to compare with.
 
     tmp/main report new.rules --out tmp/trial --record tmp/last --trial
 
@@ -158,6 +158,7 @@ Proved of the list and the findings:
   there when `--record` adds the changes is only tested.
 
 Proved of the changes, for one run at a time:
+- A trial gives reports only if it has read a whole record.
 - A record reads back just as it was written. That today's addresses get into the saved record, with
   their departments and paths, is only tested.
 - An address is counted as lost only if it was recorded, and is now known to lead to no page, even after

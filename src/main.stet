@@ -138,7 +138,10 @@ fn survey_and_report(
   survey = Survey(load(file, text))
   found = findings.find(survey)
   outcome = if options.record_file is some(record_file) {
-    report_changes(survey, found, record_file, options, file, edit turn)
+    report_changes(survey, found, record_file, options, file, edit turn) catch io.Error(failure) {
+      if not options.trial or io.exists(record_file.path()) { fail failure }
+      fail Refusal { message: "{record_file.text()}: no record to compare with" }
+    }
   } else {
     reports = report.by_department(survey, found)
     deliver(prepare(survey, reports, options, file), options.out)
@@ -194,7 +197,7 @@ fn report_changes(
   plain = report.by_department(survey, found)
   check_record_place(survey, record_file, rules_file)
   check_apart(record_file, plain, options.out)
-  earlier = read_record(record_file)
+  earlier = read_record(record_file, may_be_missing: not options.trial)
   comparison = changes.compare(earlier, survey, found)
   next = record_to_save(earlier, take comparison.next, options.department)
   reports = report.with_changes(plain, take comparison.changes)
@@ -229,7 +232,7 @@ fn prepare(
 ) -> [Report] {
   proved require report.are_distinct(reports)
   claim if succeeds { is_choice(result, reports, options.department) }
-  claim before make_out_folder(_, checked, _, _) { checked == reports }
+  claim before make_out_folder(_, checked, _, _) { checked == reports and options.out is not none }
 
   wanted = choose(reports, options.department)
   if options.out is some(folder) { make_out_folder(survey, reports, folder, rules_file) }
@@ -238,7 +241,7 @@ fn prepare(
 
 fn deliver(wanted: [Report], out: cli.File?) -> Outcome {
   claim if succeeds { io.save never failed and io.with_stdout returned _ }
-  claim before save_reports(saved, _) { saved == wanted }
+  claim before save_reports(saved, _) { saved == wanted and out is not none }
 
   if out is some(folder) {
     save_reports(wanted, folder)
@@ -350,8 +353,12 @@ fn is_same_place(first: Setting, second: Setting) -> Bool {
 
 fn not_a_record(file: cli.File) -> Refusal { Refusal { message: "{file.text()} is not a record" } }
 
-fn read_record(file: cli.File) -> Record {
-  contents = io.read(file.path()) catch io.Error { reason: :missing, .. } { return Record {} }
+fn read_record(file: cli.File, may_be_missing: Bool) -> Record {
+  contents = io.read(file.path()) catch e {
+    if may_be_missing and e.reason is :missing { return Record {} }
+    fail e
+  }
+
   record.decode(contents) else fail not_a_record(file)
 }
 

@@ -264,7 +264,10 @@ test "each survey tells what changed since the last that wasn't a trial" with sc
 test "a trial needs a record, and doesn't create it" with scenarios {
   scenarios.run(main, autostart: false, files: campus, () => {
     expect run_command("report rules --trial") == refused("--trial needs --record (see --help)")
-    expect run_command("report rules --record last --trial").exit_code == 1
+    file = each("last", "out/last", "gone/last", "gone/../last", "rules/last")
+    expect run_command("report rules --record {file} --trial {each("", "--out out")}")
+      == refused("{file}: no record to compare with")
+    expect scenarios.read_file("out/law.txt") is none
     expect scenarios.read_file_bytes("last") is none
   })
 }

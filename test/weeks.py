@@ -69,8 +69,9 @@ def check_week(server, top, known, recorded, totals):
     lost = [address for address in indirect if not (address[-1] and is_page(server.resolve((*address, ""))))]
 
     command = "report", rules, "--record", top + "/last"
-    code, output = run(*command, "--trial")
-    assert run(*command) == (code, output) and code == (1 if new or lost else 0)
+    trial = os.path.exists(top + "/last") and run(*command, "--trial")
+    code, output = run(*command)
+    assert trial in (False, (code, output)) and code == (1 if new or lost else 0)
     told = read_findings(output)
     told_lost, told_gone = told.pop("Addresses", []), told.pop("Findings", [])
     assert (sorted((key(section, f), f.details) for section, found in told.items() for f in found)
