@@ -569,3 +569,15 @@ test "a trial with a mistyped record is refused, and doesn't give the all-clear"
     }
   })
 }
+
+test "the record may be at o/./last before o exists" with scenarios {
+  scenarios.run(main, autostart: false, () => {
+    scenarios.write_file("rules", "map /art art art\n")
+    scenarios.write_file("art/index.html", "x\n")
+    expect run_command("report rules --out o --record o/./last") == CommandResult {
+      stdout: "art: 2 addresses served, 0 findings (0 new, 0 gone), 0 addresses lost\n",
+    }
+
+    expect scenarios.read_file_bytes("o/last") is not none
+  })
+}
