@@ -581,3 +581,23 @@ test "the record may be at o/./last before o exists" with scenarios {
     expect scenarios.read_file_bytes("o/last") is not none
   })
 }
+
+test "dots and extra slashes in --out and --record change nothing" with scenarios {
+  scenarios.run(main, autostart: false, files: two_departments, () => {
+    (out, folder, name, exit_code) = each(
+      ("o", "o", "last", 0),
+      ("o", "o", "art.txt", 2),
+      ("art/o", "o", "last", 2),
+      ("o", "art/o", "last", 2),
+      ("gone/o", "o", "last", 3),
+    )
+    record_file = "{each("", "./")}{folder}{each("/", "//", "/./", "/././/")}{name}"
+    run = run_command(
+      "report rules --out {out}{each("", "/", "/.", "/.//./")} --record {record_file}"
+    )
+    expect run.exit_code == exit_code
+    for path in ["{out}/law.txt", "{folder}/{name}"] {
+      expect (scenarios.read_file_bytes(path) is not none) == (exit_code == 0)
+    }
+  })
+}
