@@ -298,17 +298,32 @@ fn save_reports(wanted: [Report], out: cli.File) {
 
 fn would_publish(survey: Survey, reports: [Report], out: cli.File) -> Bool {
   // This fails if the folder above is missing too.
-  if not io.exists(out.path()) { _ = io.real_path("{out.setting().parent_folder()}") }
+  if not io.exists(out.path()) {
+    _ = io.real_path("{without_last_dot(out.setting()).parent_folder()}")
+  }
+
   folder = real_place(out.setting())
   places = WebPlaces(survey)
   reports.any(each => places.covers(path_in(folder, each.file_name())))
 }
 
 // The real path that a folder has, or would have once it was created.
-fn real_place(folder: Setting) -> Text {
+fn real_place(written: Setting) -> Text {
+  folder = without_last_dot(written)
   name = last_name(folder.trim_chars("/"))
   if name is "" | "." | ".." or io.exists("{folder}") { return io.real_path("{folder}") }
   path_in(real_place(folder.parent_folder()), name)
+}
+
+// Unlike `o/.`, `o` has a name and a parent before it exists.
+fn without_last_dot(folder: Setting) -> Setting {
+  if last_name(folder.trim_chars("/")) != "." { return folder }
+  var plain: Setting = if folder.starts_with("/") { "/" } else { "." }
+  for name in folder.split_settings("/") {
+    if name != "" and name != "." { plain = plain.join_path(name) }
+  }
+
+  plain
 }
 
 fn last_name(path: Str) -> Str {

@@ -31,6 +31,7 @@ CASES = [
     (FAILED, "new/../www", "", []),
     (SAVED, "www2", "", []),
     (SAVED, ".", "", []),
+    (SAVED, "new/.", "", []),
     (SAVED, "www/../new", "", []),
     (SAVED, "alias", "", ["out/", "alias -> out"]),
     (SAVED, "out", "", ["out/l -> ../www", "out/other", "www/l -> ../out/other", "www/m -> ../out/gone"]),
@@ -53,6 +54,8 @@ RECORD_CASES = [
     (REFUSED, "here/rules", ["here -> ."]),
     (REFUSED, "out/d.txt", ["out/d.txt"]),
     (REFUSED, "www/../out/d.txt", []),
+    (REFUSED, "out/./d.txt", []),
+    (REFUSED, "out/./last", ["www/l -> ../out/last"]),
     (REFUSED, "alias/d.txt", ["out/", "alias -> out"]),
     (REFUSED, "last", ["last -> www/page"]),
     (REFUSED, "last", ["last -> www/new"]),
@@ -67,6 +70,7 @@ RECORD_CASES = [
     (SAVED, "last", []),
     (SAVED, "d.txt", []),
     (SAVED, "out/last", []),
+    (SAVED, "out/./last", []),
     (SAVED, "alias/last", ["kept/", "alias -> kept"]),
     (SAVED, os.fsdecode(b"a \n\xff"), []),
 ]
