@@ -111,3 +111,15 @@ test "either mapping beside a finding keeps it from going, and no other does" {
   expect last.advance(both)
     == ["gone: e unsurveyed /proc", "gone: d hidden /w/x/a/f", "gone: e hiding /a/"]
 }
+
+test "a backup that a new loop takes off the list is still found, and is neither new nor gone" {
+  art: [Str] = ["map /art art art"]
+  plant(["art/index.html", "shared/index.html", "shared/v1/index.html"])
+  var last = recorded(art, ["art/shared -> ../shared", "shared/site.old -> v1"])
+  plant(["shared/v1/home -> ../../art"])
+  expect last.advance(art) == ["new: art link_loop /w/art/shared"]
+  expect findings.find(Survey(site_of(art, [])))
+      .filter(finding => finding.topic is :backup)
+      .map(finding => "{finding.subject} {finding.details.join(", ")}")
+    == ["/w/shared/site.old at /art/shared/site.old/"]
+}
