@@ -108,6 +108,7 @@ def check_list(server, expected, output):
 
 
 def check_exposures(server, expected, listed, findings):
+    """Returns how many backups are open at no listed address."""
     same([f[:2] for f in findings["Folders"]],
          [(a.department, a.path) for a in expected.served.values() if a.way == "listing"])
 
@@ -115,11 +116,21 @@ def check_exposures(server, expected, listed, findings):
     backups = [f[:2] for f in findings["Backups"]]
     same({thing(a) for a in expected.served.values() if not a.backup or (a.department, a.backup) in backups},
          map(thing, expected.served.values()))
-    # Which of them it is depends on the way round a loop that the list took.
-    inside = [(a.department, a.backup) for a in listed.values() if a.backup]
+    # Every backup that's open at any address is reported. A link that's a loop by itself only counts if the list
+    # had to pass it.
+    inside = {(a.department, a.backup) for a in listed.values() if a.backup}
+    own_loops = [link for link in server.loop_of if link.startswith(realpath(link) + "/")]
+    unlisted = set()
+    for m in server.mappings:
+        excused = [link for link in own_loops if (m.department, link) not in inside]
+        unlisted |= {(m.department, backup) for backup in server.open_backups(m, excused)} - inside
+        for f in findings["Backups"]:
+            if f.department == m.department and f.subject != realpath(m.folder):
+                assert server.backup_at(m, read_address(f.details[0].split()[1]), excused) == f.subject, f
     serving = {a.department for a in expected.served.values()}
     mapped = [(m.department, realpath(m.folder)) for m in server.mappings if m.department in serving]
-    same(backups, inside + [(department, folder) for department, folder in mapped if is_backup(folder)])
+    same(backups, [*inside, *unlisted, *((department, folder) for department, folder in mapped if is_backup(folder))])
+    return len(unlisted)
 
 
 def check_hidden(server, expected, findings):
@@ -202,7 +213,7 @@ def check(rng, top, totals):
     code, output = run("report", top + "/rules")
     findings = read_findings(output)
     assert code == (1 if findings else 0)
-    check_exposures(server, expected, listed, findings)
+    totals["backups in loops"] += check_exposures(server, expected, listed, findings)
     hidden = check_hidden(server, expected, findings)
     check_links(server, expected, findings)
     check_rules(server, hidden, findings, top + "/rules")
@@ -234,5 +245,5 @@ if __name__ == "__main__":
             raise
     print(dict(totals))
     for kind in ["Backups", "Pages", "Folders", "Link", "Broken", "spares", "hidden in loops", "rings", "shut folders",
-                 "mapped backups"]:
+                 "mapped backups", "backups in loops"]:
         assert totals[kind] > 20, f"the sites have too few of: {kind}"

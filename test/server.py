@@ -33,7 +33,7 @@ def is_backup(path):
     return path.lower().endswith(("~", ".bak"))
 
 
-def backup_on(m, names):
+def backup_on(m, names, excused=()):
     """The first backup that these names pass or get inside, but for the mapping's folder and those that hold it."""
     folder, passed = realpath(m.folder), []
     for name in names:
@@ -41,7 +41,7 @@ def backup_on(m, names):
         folder = realpath(entry)
         around = [folder[:end] for end, c in enumerate(folder) if c == "/"]
         passed += [entry, *(f for f in around if not f"{realpath(m.folder)}/".startswith(f + "/")), folder]
-    return next((path for path in passed if is_backup(path) and path != realpath(m.folder)), None)
+    return next((path for path in passed if is_backup(path) and path not in (realpath(m.folder), *excused)), None)
 
 
 class Server:
@@ -163,6 +163,28 @@ class Server:
         for name in NAMES:
             if not is_denied(m, name):
                 yield from self.folder_addresses(m, (*rest, name), passed)
+
+    def backup_at(self, m, address, excused):
+        """The backup that the mapping leaves open at the address, if any."""
+        found = self.resolve(address)
+        if found and self.matching(address)[0] == m:
+            opened = [] if found.way == "listing" else [os.path.basename(found.entry)]
+            return backup_on(m, [*address[len(m.prefix):-1], *opened], excused)
+
+    def open_backups(self, m, excused):
+        """Asks at every address, however often it goes round a loop. Once two are as long as any prefix, they
+        lead on to the same backups if they're in the same folder and have passed the same one."""
+        found, seen, waiting = set(), set(), [()]
+        for rest in waiting:
+            path, names = "/".join([m.folder, *rest]), m.prefix + rest
+            if not self.is_folder(path) or any(other != m for other in self.matching(names)[:1]):
+                continue
+            state = realpath(path), backup_on(m, rest, excused), len(names) >= max(map(len, PREFIXES)) or names
+            if state not in seen:
+                seen.add(state)
+                found.update(self.backup_at(m, (*names, last), excused) for last in LAST_NAMES)
+                waiting += [(*rest, name) for name in NAMES if not is_denied(m, name)]
+        return found - {None}
 
     def is_ordinary(self, m, names):
         """Whether a folder's address enters no folder twice, and follows at most one link of each loop."""

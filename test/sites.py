@@ -49,6 +49,8 @@ def make_files(rng, top):
     in_backups = [path for path in paths if "c.BAK/" in path]
     if in_backups:  # Nor does chance often make a link into a backup.
         link_if_free(rng.choice(in_backups), f"{rng.choice(folders)}/{rng.choice(NAMES)}")
+    for _ in range(rng.choice([0, 0, 1, 2])):  # Nor one with a backup's name that leads to a folder.
+        link_if_free(rng.choice(folders), f"{rng.choice(folders)}/{rng.choice(NAMES[-2:])}")
     for path in paths:  # The owner keeps every right, so the survey itself sees everything.
         if not os.path.islink(path):
             os.chmod(path, rng.choice([0o755] * 12 + [0o700, 0o750, 0o705, 0o714, 0o741]))
