@@ -9,8 +9,8 @@
 1. Every listed address leads to exactly the file shown beside it.
 2. The longest matching prefix wins, and a prefix matches only whole names: /art never takes /arts.
 3. Nothing that the public can fetch is missing from the list, and no open backup or raw listing is
-   missing from the reports. However links fan out, each mapping lists every page and listing that it
-   serves at least once, no finding is lost, and a list that the limit cut says so.
+   missing from the reports, whatever the loops. However links fan out, each mapping lists every page
+   and listing that it serves at least once, no finding is lost, and a list that the limit cut says so.
 4. A page is called hidden only if another mapping really takes its address. One that loses them all is
    reported, unless its folder was handed over.
 5. A link loop is reported once, and never makes the list endless. No link is named in two loops.
@@ -41,7 +41,10 @@
 - A mapped folder whose own real name matches one of its mapping's backup patterns is an open backup,
   at all of the mapping's addresses, if it has any. Backups inside it keep their own findings, and the
   folders above it don't count.
-- `site.old -> .` is a loop, and not a backup, since it shows only live pages.
+- `site.old -> .` is a loop, and not a backup, since it shows only live pages. A link like that, which is a
+  loop by itself, counts as a backup only if a listed address passes it.
+- A backup is open if any address that passes it is served, even by going on round a loop to a live page.
+  If none of those is listed, its finding gives just one, which isn't added to the list or the totals.
 - Each department that serves a backup or a listing is told of it.
 - A loop's link that leads to the folder that really holds it, or to one above that, is a loop by
   itself. With those links set aside, folders that can all reach each other are one loop, whose finding

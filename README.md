@@ -103,7 +103,8 @@ Every page and listing that a mapping serves is listed at least once, but not al
 
 **In a loop,** an address is left out if it enters a folder twice, or follows more than one of the
 links among folders that can all reach each other, even though it works. A page or a listing that has
-no other address in its mapping gets one of those.
+no other address in its mapping gets one of those. A backup that's open only at such addresses is still
+reported, with one of them.
 
 **Where links fan out,** there's a limit on the ways into a folder, which are its addresses. Ways that
 pass at most one link after the prefix are all kept. Of the others, each mapping keeps 1,000 into any
@@ -149,8 +150,8 @@ Proved of the list and the findings:
 - Every page or listing that a mapping serves is in the list, at one or more of that mapping's
   addresses, whatever the links. That the list has its other addresses too is only tested.
 - Each of those listings has a finding, and so does each backup that's recognized at a listed address.
-  The finding names the mapping's department and `map` line. Recognizing backups is only tested. One
-  that shows only at an address that a loop leaves out can be missed, as REVIEWS.md describes.
+  The finding names the mapping's department and `map` line. Recognizing backups is only tested, and
+  so is finding those that are open only at addresses which a loop leaves out.
 - The survey counts a page as hidden only at an address where its own mapping would serve it, a longer
   prefix matches, and the answer isn't that page. Finding every hidden page, and turning them into
   findings, are only tested.
@@ -186,8 +187,8 @@ Only tested, besides those:
 - That every report that's due is printed or saved, its text, its file's name, and the exit codes.
 - That the picture and `resolve` match the real disk. test/model.py compares the list and the reports
   with a plain model on 1,000 random sites, which have links, odd names, wildcards and a `user`. The
-  model works out the addresses, listings, hidden pages and loops by itself, and the kernel follows
-  its links. test/kernel.py tries Linux's limits.
+  model works out the addresses, listings, backups, hidden pages and loops by itself, and the kernel
+  follows its links. test/kernel.py tries Linux's limits.
 - That each loop is reported once, that no link is named in two, and that a loop's list ends.
 - That the limit keeps the right ways, says so when it cuts the list, and loses no finding. Drawn sites
   are surveyed with a small limit and with none, and test/fan_out.py tries real links. The drawn test

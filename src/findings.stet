@@ -7,6 +7,7 @@ import ./rules { Mapping, Rule }
 import ./site { Site }
 import ./snapshot { Id }
 import ./survey { Offer, Survey }
+import ./unlisted
 import ./wording
 
 // A report has its sections in this order.
@@ -196,7 +197,14 @@ fn inner_backups(survey: Survey) -> List<Finding> {
     findings.push(exposure.finding(site, prefix, :backup, node, [rule]))
   }
 
-  findings
+  findings + unlisted_backups(site, Set.of(found.keys()))
+}
+
+fn unlisted_backups(site: Site, take listed: Set<(Names, Id)>) -> List<Finding> {
+  unlisted.open_backups(site, listed).map(backup => {
+    (subject, detail) = (wording.path(site, backup.node), "at {backup.address.text()}")
+    Finding(site.mounts[backup.prefix].mapping, :backup, subject, [detail], [backup.rule])
+  })
 }
 
 fn listings(survey: Survey) -> List<Finding> {

@@ -80,6 +80,36 @@ test "a link back to a mapped backup doesn't cover up a backup inside it" {
     == ["d backup /w/s.old | at /f and 1 other address", "d backup /w/s.old/a/g~ | at /s/a/g~"]
 }
 
+fn backups_found(rule_lines: [Str], entries: [Str]) -> List<Text> {
+  found(["listing off", "map / x d"] + rule_lines, entries)
+    .filter(finding => finding.starts_with("d backup"))
+    .map(finding => copy finding.trim_prefix("d backup ").cut_text(" | line").0)
+}
+
+test "a mapped backup is one finding, though a loop comes back to it by name" {
+  expect backups_found(
+    ["map /a y e"],
+    ["x -> p/s.old", "p/s.old/f", "p/s.old/a/g~", "p/s.old/up -> ..", "y/"],
+  ) == ["/w/p/s.old | at /f and 1 other address", "/w/p/s.old/a/g~ | at /up/s.old/a/g~"]
+}
+
+test "a backup is found though each listed address of it passes another" {
+  helpers.plant(["x/a -> ../1", "1/b -> ../2", "2/c -> ../x", "2/f~", "x/z.old -> ../2"])
+  expect backups_found([], []) == ["/w/x/z.old | at /z.old/f~", "/w/2/f~ | at /a/b/f~"]
+}
+
+test "a backup in a loop is open only if something is served beyond it" {
+  helpers.plant(["x/f", "x/a -> ../1", "1/z.old -> ../2", "2/home -> ../x"])
+  expect backups_found([], []) == ["/w/1/z.old | at /a/z.old/home/f"]
+  expect backups_found(each([" deny home"], [" deny *.old"], ["map /a/z.old x e"]), [])
+    == List<Text>()
+}
+
+test "a link that's a loop by itself is no backup, and covers up none" {
+  helpers.plant(["x/site.old -> .", "x/a/l.bak -> ../s", "x/s/f", "y/"])
+  expect backups_found(["map /a y e"], []) == ["/w/x/a/l.bak | at /site.old/a/l.bak/f"]
+}
+
 test "each department that exposes a backup is told" {
   expect found(["listing off", "map /a x d", "map /b x e"], ["x/f~"]) == [
     "d backup /w/x/f~ | at /a/f~ | line 2: map /a x d | built in: backups *~",

@@ -134,13 +134,13 @@ fn Agenda.next(edit self) -> Trail? {
 }
 
 // The positions at which routes have arrived in each folder.
-type Reached { by_folder: Map<Id, List<Position>> = Map() }
+pub data Reached { by_folder: Map<Id, List<Position>> = Map() }
 
-fn Reached.has_as_good_as(self, position: Position) -> Bool {
+pub fn Reached.has_as_good_as(self, position: Position) -> Bool {
   @by_folder.get(position.node) is some(known) and known.any(at => at.is_as_good_as(position))
 }
 
-fn Reached.add(edit self, position: Position) {
+pub fn Reached.add(edit self, position: Position) {
   if not @has_as_good_as(position) { @by_folder.get_or_insert(position.node, []).push(position) }
 }
 
@@ -226,7 +226,7 @@ pub fn find(site: Site, limit: Size = max_ways) -> Walk {
   Walk { routes, crowded }
 }
 
-fn above_prefixes(site: Site) -> Set<Names> {
+pub fn above_prefixes(site: Site) -> Set<Names> {
   claim every prefix, _ in site.mounts {
     every size in 0..prefix.size { result.has(prefix[..size]) }
   }

@@ -302,7 +302,7 @@ fn offer_at(site: Site, settings: Settings, route: Route, last: Text?) -> Offer 
 }
 
 // The last names of the addresses that might reach a file of this name.
-fn last_names(settings: Settings, file_name: Str) -> List<Text> {
+pub fn last_names(settings: Settings, file_name: Str) -> List<Text> {
   claim result.has(file_name)
   claim every extension in settings.extensions {
     if file_name.strip_suffix(extension) is some(stem) and stem is not "" | "." | ".." {

@@ -78,6 +78,16 @@ for a in range(38):
         os.symlink(f"../{(a + 1) % 38}", f"ladder/{a}/" + "a" * size + "b")
 assert len(addresses("map / ladder/0 d")) == 1 + 100 + 36
 
+# Each of many backups in one loop is reported, though the only page is far from all of them.
+for a in range(150):
+    os.makedirs(f"dense/{a}")
+    for b in set(range(150)) - {a}:
+        os.symlink(f"../{b}", f"dense/{a}/{b}" + (".old" if a else ""))
+assert " 1 finding\n" in survey("report", "listing off\nmap / dense/0 d")[1]
+os.makedirs("dense/149/far/away")
+touch("dense/149/far/away/f")
+assert f"open to the public ({149 * 149})\n" in survey("report", "listing off\nmap / dense/0 d")[1]
+
 # A ring of any length is one finding.
 os.mkdir("ring")
 for n in range(20_000):
