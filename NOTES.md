@@ -1,9 +1,7 @@
 # Notes
 
 ## Open questions
-- Who should be told of an address that passes from one department to another, and then breaks, when
-  only one of the two has had a report in between? We tell the new department, and the old one too if
-  it's the one that has had no report.
+None.
 
 ## Rules that must always hold
 1. Every listed address leads to exactly the file shown beside it.
@@ -73,8 +71,9 @@
   change the other's list or findings: a link of that one's leads there, even at the handed-over address,
   or it would try the folder's name as an index page or with an extension.
 - `--out` is refused if a report would be in a mapped folder, or at or below what a link there leads to,
-  even one that doesn't exist yet or couldn't be surveyed. A link that `deny` refuses doesn't count.
-  A second mount of a surveyed folder counts as that folder.
+  even one that doesn't exist yet or couldn't be listed. A link that `deny` refuses doesn't count, and one
+  that the survey couldn't follow to its end counts only as far as it got. A second mount of a surveyed
+  folder counts as that folder. The same goes for the record.
 - `--out` is created if its parent exists. Each report is replaced whole, never through a link, and that
   of a department which has left the rules stays, unless `--record` gives it a last one. `--out` is
   refused if a report would replace the rules.
@@ -98,6 +97,8 @@
   its reports, and then exits with 3.
 - `--department` brings only that department's part of the record up to date, so the others are still
   told of their changes. An address of its own that another now lists is recorded under that one.
+- An address that changes departments and then breaks is told to the new one, and to the old one too if
+  that has had no report in between.
 - `--department` checks the places of all the reports, even those that it doesn't save.
 - With `--department`, standard error has one line for each other department that has a "Couldn't be
   surveyed" finding. It gives no paths, which are in that department's own report.

@@ -35,6 +35,11 @@ The exit code is 0 if all is well, 1 if `report` found something or `resolve`'s 
 limit below cut the list. A million files with two million addresses take 10 to 20 seconds and 1.4 GB.
 Forty folders in a row, each with two links to the next, take 3 seconds and 130 MB.
 
+Reports name open backups, so `--out` is refused in a web folder, or where a link in one leads. But the
+survey can't know where a link leads if it couldn't follow it to its end, as through /proc or a folder
+that it may not enter. Reports and the record can't be kept from such a place. The run exits with 3, and
+names what it couldn't survey, so check that link by hand.
+
 ## What changed since the last survey
 
 A weekly run compares today's survey with the record in a file, and then saves today's there. The
