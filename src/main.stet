@@ -59,6 +59,10 @@ claim never uses files except [
   turns.discard_draft,
 ]
 
+claim before save_reports(_, _) { last would_publish returned false }
+claim before Turn.begin(_, _) { check_record_place returned _ }
+claim before Turn.wait(_, _) { check_record_place returned _ }
+
 fn read_rules(file: cli.File) -> Text {
   io.read_text(file.path()) catch e { fail Refusal { message: e.unquoted() } }
 }
@@ -133,7 +137,11 @@ fn survey_and_report(
   edit turn: Turn,
 ) -> Outcome {
   claim if fails Overtaken(_) { options.record_file is not none and not options.trial }
-  claim before save_reports(_, _) { last would_publish returned false }
+  claim before save_reports(saved, _) {
+    every each in saved {
+      options.department is none or options.department == each.department
+    }
+  }
 
   survey = Survey(load(file, text))
   found = findings.find(survey)
