@@ -51,7 +51,7 @@ type Refusal { message: Text }
 // Nothing is written but reports and the record, once their place has been found not to be public.
 claim never uses files except [
   files.read,
-  make_out_folder,
+  io.make_folders,
   save_reports,
   Turn.begin,
   Turn.wait,
@@ -59,6 +59,7 @@ claim never uses files except [
   turns.discard_draft,
 ]
 
+claim before io.make_folders(_, _) { last would_publish returned false }
 claim before save_reports(_, _) { last would_publish returned false }
 claim before Turn.begin(_, _) { check_record_place returned _ }
 claim before Turn.wait(_, _) { check_record_place returned _ }
@@ -108,7 +109,7 @@ fn print_rows(rows: [Text]) {
 }
 
 fn write_reports(file: cli.File, options: ReportOptions) -> Outcome {
-  claim if options.out is none { make_out_folder never called and save_reports never called }
+  claim if options.out is none { io.make_folders never called and save_reports never called }
   claim if options.record_file is none or options.trial {
     Turn.begin never called and Turn.wait never called and save_record never called
   }
@@ -124,7 +125,7 @@ fn write_reports(file: cli.File, options: ReportOptions) -> Outcome {
       }
 
       // A pipe can't be read again.
-      if io.stat(file.path())?.kind is some(:file) { text = read_rules(file) }
+      if io.stat(file.path())?.kind is none | some(:file) { text = read_rules(file) }
       continue
     }
   }
@@ -174,6 +175,7 @@ fn report_changes(
   edit turn: Turn,
 ) -> Outcome {
   claim if options.trial { save_record never called }
+  claim if fails Overtaken(_) { not options.trial }
 
   // The record is replaced last, after the reports that have this comparison's changes.
   claim before save_record(saved, next, _) {
@@ -211,7 +213,7 @@ fn report_changes(
   reports = report.with_changes(plain, take comparison.changes)
   check_apart(record_file, reports, options.out)  // Only the record knows who has left the rules.
   wanted = prepare(survey, reports, options, rules_file)
-  if not options.trial { turn.begin(record_file.path()) }
+  if not options.trial { begin_turn(record_file, options.out, edit turn) }
   outcome = deliver(wanted, options.out)
   if not options.trial { save_record(record_file, next, edit turn) }
   outcome
@@ -240,10 +242,11 @@ fn prepare(
 ) -> [Report] {
   proved require report.are_distinct(reports)
   claim if succeeds { is_choice(result, reports, options.department) }
-  claim before make_out_folder(_, checked, _, _) { checked == reports and options.out is not none }
+  claim before check_out_place(_, checked, _, _) { checked == reports }
+  claim if succeeds and options.out is not none { last would_publish returned false }
 
   wanted = choose(reports, options.department)
-  if options.out is some(folder) { make_out_folder(survey, reports, folder, rules_file) }
+  if options.out is some(folder) { check_out_place(survey, reports, folder, rules_file) }
   wanted
 }
 
@@ -279,10 +282,7 @@ fn choose(reports: [Report], department: Text?) -> [Report] {
   reports[at..at + 1]
 }
 
-fn make_out_folder(survey: Survey, reports: [Report], out: cli.File, rules_file: cli.File) {
-  claim never uses files except [files.read, io.make_folders]
-  claim before io.make_folders(_, _) { last would_publish returned false }
-
+fn check_out_place(survey: Survey, reports: [Report], out: cli.File, rules_file: cli.File) {
   if would_publish(survey, reports, out) {
     fail Refusal { message: "{out.text()} is in a web folder, so reports can't go there" }
   }
@@ -291,16 +291,15 @@ fn make_out_folder(survey: Survey, reports: [Report], out: cli.File, rules_file:
   if reports.any(each => io.is_same_file("{folder}/{each.file_name()}", rules_file.path())) {
     fail Refusal { message: "a report would replace {rules_file.text()}" }
   }
-
-  io.make_folders(folder)
 }
 
 fn save_reports(wanted: [Report], out: cli.File) {
-  claim never uses files except [io.save]
+  claim never uses files except [io.make_folders, io.save]
   claim before io.save(_, contents, _) {
     any each in wanted { contents == each.text().bytes }
   }
 
+  io.make_folders(out.path())
   for each in wanted { io.save("{out.path()}/{each.file_name()}", each.text()) }
 }
 
@@ -383,6 +382,17 @@ fn read_record(file: cli.File, may_be_missing: Bool) -> Record {
   }
 
   record.decode(contents) else fail not_a_record(file)
+}
+
+// The turn is taken in the record's folder, which may be the reports' and not exist yet.
+fn begin_turn(file: cli.File, out: cli.File?, edit turn: Turn) {
+  claim if succeeds { turn.has_begun() }
+
+  if out is some(folder) and is_same_place(file.setting().parent_folder(), folder.setting()) {
+    io.make_folders(folder.path())
+  }
+
+  turn.begin(file.path())
 }
 
 fn save_record(file: cli.File, next: Record, edit turn: Turn) {

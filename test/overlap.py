@@ -76,6 +76,15 @@ for has_record in [False, True]:
     assert finish(waiting)["law"] == "(1 new, 0 gone), 0 addresses lost"
     assert sorted(os.listdir()) == ["art", "here", "last", "law", "other", "reports", "rules"]
 
+# A run that's refused once its turn comes has written nothing.
+slow = stalled(start())
+refused = stalled(start("--out", "unmade"))
+os.rename("rules", "moved")
+finish(slow), refused.communicate(timeout=60)
+assert refused.returncode == 2
+os.rename("moved", "rules")
+assert sorted(os.listdir()) == ["art", "here", "last", "law", "other", "reports", "rules"]
+
 # A run that waited can't read its rules again if they came through a pipe.
 slow = stalled(start())
 os.rename("rules", "plain")
