@@ -39,8 +39,8 @@ None.
 - A mapped folder whose own real name matches one of its mapping's backup patterns is an open backup,
   at all of the mapping's addresses, if it has any. Backups inside it keep their own findings, and the
   folders above it don't count.
-- `site.old -> .` is a loop, and not a backup, since it shows only live pages. A link like that, which is a
-  loop by itself, counts as a backup only if a listed address passes it.
+- `site.old -> .` is a loop, and not a backup, since it shows only live pages. A link like that, which is
+  a loop by itself, counts as a backup only if a listed address passes it.
 - A backup is open if any address that passes it is served, even by going on round a loop to a live page.
   If none of those is listed, its finding gives just one, which isn't added to the list or the totals.
 - Each department that serves a backup or a listing is told of it.

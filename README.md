@@ -204,8 +204,9 @@ Only tested, besides those:
   weeks, and compares each report with a plain model of the record.
 - That `--department` gives the whole run's report word for word, refuses what that refuses, and leaves
   the other reports' files alone. test/departments.py compares the reports on 200 changing sites.
-- That runs take turns, so that no change is missed or told twice. A run is paused before each of its file
-  operations while another goes ahead, and test/overlap.py holds up, kills and crowds real ones.
+- That runs take turns, so that no change is missed or told twice. A run is paused before each of its
+  file operations while another goes ahead, and test/overlap.py holds up, kills and crowds real ones.
+  No test has runs of two users, or on two machines.
 - That a record which is cut short or damaged is refused, and that a failing disk leaves a whole one.
 - Keeping reports and the record off the rules file and each other, and out of the web folders, which
   test/out.py tries with real links. No test makes a second mount of a folder, so a link stands in for one.

@@ -205,7 +205,7 @@ def check_resolve(server, address, rules):
 
 
 def check(rng, top, totals):
-    server = Server(*make_site(rng, top))
+    server = Server(*make_site(rng, top, backup_links=rng.choice([0, 0, 1, 2])))
     expected = Expected(server)
     code, output = run("list", top + "/rules")
     assert code == 0

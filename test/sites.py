@@ -16,7 +16,7 @@ def link_if_free(target, path):
         os.symlink(target, path)
 
 
-def make_files(rng, top):
+def make_files(rng, top, backup_links):
     """Returns the folders that it made."""
     folders = [top + "/x", top + "/y", top + "/z"]
     for folder in folders:
@@ -49,7 +49,7 @@ def make_files(rng, top):
     in_backups = [path for path in paths if "c.BAK/" in path]
     if in_backups:  # Nor does chance often make a link into a backup.
         link_if_free(rng.choice(in_backups), f"{rng.choice(folders)}/{rng.choice(NAMES)}")
-    for _ in range(rng.choice([0, 0, 1, 2])):  # Nor one with a backup's name that leads to a folder.
+    for _ in range(backup_links):  # Nor one with a backup's name that leads to a folder.
         link_if_free(rng.choice(folders), f"{rng.choice(folders)}/{rng.choice(NAMES[-2:])}")
     for path in paths:  # The owner keeps every right, so the survey itself sees everything.
         if not os.path.islink(path):
@@ -74,9 +74,9 @@ def nameable(folder, link):
     return link
 
 
-def make_site(rng, top):
+def make_site(rng, top, backup_links=0):
     """Writes the files and top/rules, and returns the mappings and the server's account, if it has one."""
-    folders = make_files(rng, top)
+    folders = make_files(rng, top, backup_links)
     stranger, group = os.getuid() + 1, os.stat(top).st_gid
     account = rng.choice([None, None, Account(stranger, [group + 1]), Account(stranger, [group + 1, group])])
     denied_to_all = tuple(rng.sample(PATTERNS, rng.choice([0, 0, 1])))
