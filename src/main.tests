@@ -601,3 +601,58 @@ test "dots and extra slashes in --out and --record change nothing" with scenario
     }
   })
 }
+
+test "each command gives its answer on one small site" with scenarios {
+  files: [(Str, [u8])] = [
+    (
+      "rules",
+      "deny .git\nextensions .html\nmap /art art art\nmap /art/history history history\n"
+        + "map /law law law\nmap /music music music\n",
+    ),
+    ("art/index.html", "x\n"),
+    ("art/.git/config", "x\n"),
+    ("art/history/essay.html", "x\n"),
+    ("history/index.html", "x\n"),
+    ("law/index.html", "x\n"),
+  ]
+  scenarios.run(main, autostart: false, files: files, () => {
+    history_rule = "line 4: map /art/history history history"
+    expect run_command("resolve rules /arts/index.html") == CommandResult {
+      exit_code: 1,
+      stdout: "/arts/index.html is not found\n  no prefix matches\n",
+    }
+
+    expect run_command("resolve rules /art/history") == CommandResult {
+      stdout: "/art/history redirects to the same address with a slash\n  {history_rule}\n",
+    }
+
+    expect run_command("resolve rules /art/history/../%2Egit/config?x=1") == CommandResult {
+      exit_code: 1,
+      stdout: "/art/.git/config is refused\n  line 3: map /art art art\n  line 1: deny .git\n",
+    }
+
+    expect run_command("report rules --department history") == CommandResult {
+      exit_code: 1,
+      stdout: "== history: 3 addresses served, 1 finding\n{history_rule}\n\n"
+        + "Mappings that hide another department's pages (1)\n  /art/history/\n"
+        + "    hides 1 page of art\n    rule, {history_rule}\n    rule, line 3: map /art art art\n",
+    }
+
+    expect run_command("report rules --out art/reports")
+      == refused("art/reports is in a web folder, so reports can't go there")
+    expect run_command("report rules --out o --record o/law.txt --department art")
+      == refused("the record would replace the report o/law.txt")
+    expect run_command("report rules --department law --record nowhere/last") == CommandResult {
+      exit_code: 3,
+      stdout: "== law: 3 addresses served, 0 findings (0 new, 0 gone), 0 addresses lost\n"
+        + "line 5: map /law law law\n",
+      stderr: "survey: nowhere/last: no such file or folder\n",
+    }
+
+    expect run_command("report rules --out reports") == CommandResult {
+      exit_code: 1,
+      stdout: "art: 3 addresses served, 1 finding\nhistory: 3 addresses served, 1 finding\n"
+        + "law: 3 addresses served, 0 findings\nmusic: 0 addresses served, 1 finding\n",
+    }
+  })
+}
