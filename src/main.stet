@@ -1,20 +1,18 @@
 // The command line. README.md describes the commands and their exit codes.
 import cli
-import file_details
 import io
-import system { Setting }
 import ./address
 import ./changes
 import ./findings { Finding }
+import ./outcome { Outcome, Refusal }
+import ./places { check_apart, check_out_place, check_record_place }
 import ./record { Record }
 import ./report { Report }
 import ./rules
 import ./scan
 import ./site { Site }
-import ./snapshot { path_in }
 import ./survey { Survey }
 import ./turns { Overtaken, Turn }
-import ./web_places { WebPlaces }
 import ./wording
 
 // Lists the addresses that a web server's rules expose.
@@ -38,16 +36,6 @@ ReportOptions is cli.Cli {
 
 Options is cli.Cli { command as "COMMAND" }
 
-table Outcome     | exit_code: u8 {
-  fine            | 0
-  needs_attention | 1
-  refused         | 2
-  incomplete      | 3
-}
-
-// The command can't be carried out as it was given.
-type Refusal { message: Text }
-
 // Nothing is written but reports and the record, once their place has been found not to be public.
 claim never uses files except [
   files.read,
@@ -59,8 +47,8 @@ claim never uses files except [
   turns.discard_draft,
 ]
 
-claim before io.make_folders(_, _) { last would_publish returned false }
-claim before save_reports(_, _) { last would_publish returned false }
+claim before io.make_folders(_, _) { last places.would_publish returned false }
+claim before save_reports(_, _) { last places.would_publish returned false }
 claim before Turn.begin(_, _) { check_record_place returned _ }
 claim before Turn.wait(_, _) { check_record_place returned _ }
 
@@ -179,7 +167,7 @@ fn report_changes(
 
   // The record is replaced last, after the reports that have this comparison's changes.
   claim before save_record(saved, next, _) {
-    check_record_place(file: saved) returned _
+    check_record_place(record_file: saved) returned _
       and any changes.compare(earlier, _, _) returned compared {
         is_next_record(next, earlier, options.department, compared.next)
           and any report.with_changes(_, changed) returned told {
@@ -243,7 +231,7 @@ fn prepare(
   proved require report.are_distinct(reports)
   claim if succeeds { is_choice(result, reports, options.department) }
   claim before check_out_place(_, checked, _, _) { checked == reports }
-  claim if succeeds and options.out is not none { last would_publish returned false }
+  claim if succeeds and options.out is not none { last places.would_publish returned false }
 
   wanted = choose(reports, options.department)
   if options.out is some(folder) { check_out_place(survey, reports, folder, rules_file) }
@@ -282,17 +270,6 @@ fn choose(reports: [Report], department: Text?) -> [Report] {
   reports[at..at + 1]
 }
 
-fn check_out_place(survey: Survey, reports: [Report], out: cli.File, rules_file: cli.File) {
-  if would_publish(survey, reports, out) {
-    fail Refusal { message: "{out.text()} is in a web folder, so reports can't go there" }
-  }
-
-  folder = out.path()
-  if reports.any(each => io.is_same_file("{folder}/{each.file_name()}", rules_file.path())) {
-    fail Refusal { message: "a report would replace {rules_file.text()}" }
-  }
-}
-
 fn save_reports(wanted: [Report], out: cli.File) {
   claim never uses files except [io.make_folders, io.save]
   claim before io.save(_, contents, _) {
@@ -303,94 +280,20 @@ fn save_reports(wanted: [Report], out: cli.File) {
   for each in wanted { io.save("{out.path()}/{each.file_name()}", each.text()) }
 }
 
-fn would_publish(survey: Survey, reports: [Report], out: cli.File) -> Bool {
-  // This fails if the folder above is missing too.
-  if not io.exists(out.path()) {
-    _ = io.real_path("{without_last_dot(out.setting()).parent_folder()}")
-  }
-
-  folder = real_place(out.setting())
-  places = WebPlaces(survey)
-  reports.any(each => places.covers(path_in(folder, each.file_name())))
-}
-
-// The real path that a folder has, or would have once it was created.
-fn real_place(written: Setting) -> Text {
-  folder = without_last_dot(written)
-  name = last_name(folder.trim_chars("/"))
-  if name is "" | "." | ".." or io.exists("{folder}") { return io.real_path("{folder}") }
-  path_in(real_place(folder.parent_folder()), name)
-}
-
-// Unlike `o/.`, `o` has a name and a parent before it exists.
-fn without_last_dot(folder: Setting) -> Setting {
-  if last_name(folder.trim_chars("/")) != "." { return folder }
-  var plain: Setting = if folder.starts_with("/") { "/" } else { "." }
-  for name in folder.split_settings("/") {
-    if name != "" and name != "." { plain = plain.join_path(name) }
-  }
-
-  plain
-}
-
-fn last_name(path: Str) -> Str {
-  (first, last) = path.cut_last('/')
-  last else first
-}
-
-fn check_record_place(survey: Survey, file: cli.File, rules_file: cli.File) {
-  name = last_name(file.text())
-  if name is "" | "." | ".." { fail not_a_record(file) }
-  if WebPlaces(survey).covers(path_in(real_place(file.setting().parent_folder()), name)) {
-    fail Refusal { message: "{file.text()} is in a web folder, so the record can't go there" }
-  }
-
-  kind = file_details.metadata(file.path(), follow: false)?.kind else return
-  if kind is :link {
-    fail Refusal { message: "{file.text()} is a link, and not a record" }
-  }
-
-  if kind is not :file { fail not_a_record(file) }
-  if io.is_same_file(file.path(), rules_file.path()) {
-    fail Refusal { message: "the record would replace {rules_file.text()}" }
-  }
-}
-
-// Refuses a record that would be a report, or the reports' folder. None of them need exist yet.
-fn check_apart(file: cli.File, reports: [Report], out: cli.File?) {
-  folder = out else return
-  if is_same_place(file.setting(), folder.setting()) {
-    fail Refusal { message: "{file.text()} is the reports' folder, so the record can't go there" }
-  }
-
-  if is_same_place(file.setting().parent_folder(), folder.setting())
-      and reports.any(each => each.file_name() == last_name(file.text())) {
-    fail Refusal { message: "the record would replace the report {file.text()}" }
-  }
-}
-
-fn is_same_place(first: Setting, second: Setting) -> Bool {
-  io.is_same_file("{first}", "{second}") or real_place(first) == real_place(second)
-}
-
-fn not_a_record(file: cli.File) -> Refusal { Refusal { message: "{file.text()} is not a record" } }
-
 fn read_record(file: cli.File, may_be_missing: Bool) -> Record {
   contents = io.read(file.path()) catch e {
     if may_be_missing and e.reason is :missing { return Record {} }
     fail e
   }
 
-  record.decode(contents) else fail not_a_record(file)
+  record.decode(contents) else fail places.not_a_record(file)
 }
 
 // The turn is taken in the record's folder, which may be the reports' and not exist yet.
 fn begin_turn(file: cli.File, out: cli.File?, edit turn: Turn) {
   claim if succeeds { turn.has_begun() }
 
-  if out is some(folder) and is_same_place(file.setting().parent_folder(), folder.setting()) {
-    io.make_folders(folder.path())
-  }
+  if out is some(folder) and places.is_directly_in(file, folder) { io.make_folders(folder.path()) }
 
   turn.begin(file.path())
 }
