@@ -4,13 +4,12 @@ import io
 import ./address
 import ./changes
 import ./findings { Finding }
+import ./inputs { load_site, read_rules }
 import ./outcome { Outcome, Refusal }
+import ./output { deliver, joined, print_rows }
 import ./places { check_apart, check_out_place, check_record_place }
 import ./record { Record }
 import ./report { Report }
-import ./rules
-import ./scan
-import ./site { Site }
 import ./survey { Survey }
 import ./turns { Overtaken, Turn }
 import ./wording
@@ -40,7 +39,7 @@ Options is cli.Cli { command as "COMMAND" }
 claim never uses files except [
   files.read,
   io.make_folders,
-  save_reports,
+  output.save_reports,
   Turn.begin,
   Turn.wait,
   save_record,
@@ -48,27 +47,11 @@ claim never uses files except [
 ]
 
 claim before io.make_folders(_, _) { last places.would_publish returned false }
-claim before save_reports(_, _) { last places.would_publish returned false }
+claim before output.save_reports(_, _) { last places.would_publish returned false }
 claim before Turn.begin(_, _) { check_record_place returned _ }
 claim before Turn.wait(_, _) { check_record_place returned _ }
 
-fn read_rules(file: cli.File) -> Text {
-  io.read_text(file.path()) catch e { fail Refusal { message: e.unquoted() } }
-}
-
-fn load(file: cli.File, text: Str) -> Site {
-  base = io.real_path("{file.setting().parent_folder()}") catch e {
-    fail Refusal { message: e.unquoted() }
-  }
-
-  parsed = rules.parse(text) catch e {
-    fail Refusal { message: "{file.text()}:{e.line}: {e.message}" }
-  }
-
-  scan.load_site(parsed, base)
-}
-
-fn list(file: cli.File) -> Outcome {
+fn list(rules_file: cli.File) -> Outcome {
   claim never uses files except [files.read]
 
   // It prints the survey's rows, and nothing else.
@@ -76,7 +59,7 @@ fn list(file: cli.File) -> Outcome {
     any wording.rows(_) returned rows { io.printed() == joined(rows) }
   }
 
-  survey = Survey(load(file, read_rules(file)))
+  survey = Survey(load_site(rules_file, read_rules(rules_file)))
   print_rows(wording.rows(survey))
   unseen = findings.unsurveyed(survey)
   for finding in unseen {
@@ -86,26 +69,19 @@ fn list(file: cli.File) -> Outcome {
   if unseen.is_empty() { :fine } else { :incomplete }
 }
 
-spec fn joined(rows: [Text]) -> [u8] { rows.flat_map(row => row.bytes) }
+fn write_reports(rules_file: cli.File, options: ReportOptions) -> Outcome {
+  claim if options.out is none {
+    io.make_folders never called and output.save_reports never called
+  }
 
-fn print_rows(rows: [Text]) {
-  claim if succeeds { io.printed() == joined(rows) }
-
-  io.with_stdout(add => {
-    for row in rows { add(row) }
-  })
-}
-
-fn write_reports(file: cli.File, options: ReportOptions) -> Outcome {
-  claim if options.out is none { io.make_folders never called and save_reports never called }
   claim if options.record_file is none or options.trial {
     Turn.begin never called and Turn.wait never called and save_record never called
   }
 
   var turn = Turn(options.record_file.map(each => each.path()))
-  var text = read_rules(file)
+  var text = read_rules(rules_file)
   loop {
-    return survey_and_report(file, text, options, edit turn) catch Overtaken {
+    return survey_and_report(rules_file, text, options, edit turn) catch Overtaken {
       record_file = options.record_file else panic("only a run with a record takes turns")
       if not turn.has_begun() {
         io.print_error("survey: waiting for another run to finish with {record_file.text()}")
@@ -113,35 +89,42 @@ fn write_reports(file: cli.File, options: ReportOptions) -> Outcome {
       }
 
       // A pipe can't be read again.
-      if io.stat(file.path())?.kind is none | some(:file) { text = read_rules(file) }
+      if io.stat(rules_file.path())?.kind is none | some(:file) { text = read_rules(rules_file) }
       continue
     }
   }
 }
 
 fn survey_and_report(
-  file: cli.File,
+  rules_file: cli.File,
   text: Str,
   options: ReportOptions,
   edit turn: Turn,
 ) -> Outcome {
   claim if fails Overtaken(_) { options.record_file is not none and not options.trial }
-  claim before save_reports(saved, _) {
+  claim before output.save_reports(saved, _) {
     every each in saved {
       options.department is none or options.department == each.department
     }
   }
 
-  survey = Survey(load(file, text))
+  survey = Survey(load_site(rules_file, text))
   found = findings.find(survey)
   outcome = if options.record_file is some(record_file) {
-    report_changes(survey, found, record_file, options, file, edit turn) catch io.Error(failure) {
+    report_changes(
+      survey,
+      found,
+      record_file,
+      options,
+      rules_file,
+      edit turn,
+    ) catch io.Error(failure) {
       if not options.trial or io.exists(record_file.path()) { fail failure }
       fail Refusal { message: "{record_file.text()}: no record to compare with" }
     }
   } else {
     reports = report.by_department(survey, found)
-    deliver(prepare(survey, reports, options, file), options.out)
+    deliver(prepare(survey, reports, options, rules_file), options.out)
   }
 
   unseen = found.filter(finding => finding.topic is :unsurveyed)
@@ -238,20 +221,6 @@ fn prepare(
   wanted
 }
 
-fn deliver(wanted: [Report], out: cli.File?) -> Outcome {
-  claim if succeeds { io.save never failed and io.with_stdout returned _ }
-  claim before save_reports(saved, _) { saved == wanted and out is not none }
-
-  if out is some(folder) {
-    save_reports(wanted, folder)
-    print_rows(wanted.map(each => "{each.summary()}\n"))
-  } else {
-    io.with_stdout(add => add(wanted.map(each => each.text()).join("\n")))
-  }
-
-  if wanted.any(each => each.needs_attention()) { :needs_attention } else { :fine }
-}
-
 spec fn is_choice(chosen: [Report], reports: [Report], department: Text?) -> Bool {
   every each: Report {
     chosen.has(each)
@@ -270,46 +239,38 @@ fn choose(reports: [Report], department: Text?) -> [Report] {
   reports[at..at + 1]
 }
 
-fn save_reports(wanted: [Report], out: cli.File) {
-  claim never uses files except [io.make_folders, io.save]
-  claim before io.save(_, contents, _) {
-    any each in wanted { contents == each.text().bytes }
-  }
-
-  io.make_folders(out.path())
-  for each in wanted { io.save("{out.path()}/{each.file_name()}", each.text()) }
-}
-
-fn read_record(file: cli.File, may_be_missing: Bool) -> Record {
-  contents = io.read(file.path()) catch e {
+fn read_record(record_file: cli.File, may_be_missing: Bool) -> Record {
+  contents = io.read(record_file.path()) catch e {
     if may_be_missing and e.reason is :missing { return Record {} }
     fail e
   }
 
-  record.decode(contents) else fail places.not_a_record(file)
+  record.decode(contents) else fail places.not_a_record(record_file)
 }
 
 // The turn is taken in the record's folder, which may be the reports' and not exist yet.
-fn begin_turn(file: cli.File, out: cli.File?, edit turn: Turn) {
+fn begin_turn(record_file: cli.File, out: cli.File?, edit turn: Turn) {
   claim if succeeds { turn.has_begun() }
 
-  if out is some(folder) and places.is_directly_in(file, folder) { io.make_folders(folder.path()) }
+  if out is some(folder) and places.is_directly_in(record_file, folder) {
+    io.make_folders(folder.path())
+  }
 
-  turn.begin(file.path())
+  turn.begin(record_file.path())
 }
 
-fn save_record(file: cli.File, next: Record, edit turn: Turn) {
+fn save_record(record_file: cli.File, next: Record, edit turn: Turn) {
   proved require turn.has_begun()
   claim never uses files except [Turn.save]
 
-  turn.save(file.path(), next.encode())
+  turn.save(record_file.path(), next.encode())
 }
 
-fn resolve(file: cli.File, text: Str) -> Outcome {
+fn resolve(rules_file: cli.File, text: Str) -> Outcome {
   claim never uses files except [files.read]
 
   wanted = address.parse(text) else fail Refusal { message: "{text} isn't a path such as /a/b" }
-  site = load(file, read_rules(file))
+  site = load_site(rules_file, read_rules(rules_file))
   answer = site.resolve(wanted)
   print_rows(["{wording.explanation(site, wanted, answer)}\n"])
   match answer {
@@ -327,9 +288,9 @@ fn run() -> Outcome {
   }
 
   match options.command {
-    :list(file) => list(file)
-    :report(file, report_options) => write_reports(file, report_options)
-    :resolve(file, text) => resolve(file, text)
+    :list(rules_file) => list(rules_file)
+    :report(rules_file, report_options) => write_reports(rules_file, report_options)
+    :resolve(rules_file, text) => resolve(rules_file, text)
   }
 }
 
