@@ -5,5 +5,5 @@ limits src/main.stet
   // The rules name the folders, and a link in one may lead anywhere.
   may read anything
   may edit $--out, $--record
-  only src/main, src/output, src/turns may use files except files.read
-  only src/main, src/inputs, src/output, src/places, src/scan, src/turns may use files.read
+  only src/output, src/recording, src/turns may use files except files.read
+  only src/inputs, src/output, src/places, src/recording, src/reporting, src/scan, src/turns may use files.read
