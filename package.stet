@@ -6,4 +6,4 @@ limits src/main.stet
   may read anything
   may edit $--out, $--record
   only src/output, src/recording, src/turns may use files except files.read
-  only src/inputs, src/output, src/places, src/recording, src/reporting, src/scan, src/turns may use files.read
+  only src/inputs, src/output, src/places, src/recording, src/scan, src/turns may use files.read

@@ -272,6 +272,15 @@ test "a trial needs a record, and doesn't create it" with scenarios {
   })
 }
 
+test "a trial with no record is told first of a place that's refused" with scenarios {
+  scenarios.run(main, autostart: false, files: campus, () => {
+    expect run_command("report rules --record law/last --trial")
+      == refused("law/last is in a web folder, so the record can't go there")
+    expect run_command("report rules --record last --trial --out {each("law", "gone/../out")}")
+      == refused("last: no record to compare with")
+  })
+}
+
 test "a record that would be public or replace something else is refused" with scenarios {
   scenarios.run(main, autostart: false, files: campus, () => {
     scenarios.write_file("notes.txt", "Ask about the physics pages.\n")

@@ -8,7 +8,9 @@ import ./outcome { Outcome, Refusal }
 import ./output { deliver }
 import ./places { check_apart, check_out_place, check_record_place }
 import ./record
-import ./recording { begin_turn, is_next_record, read_record, record_to_save, save_record }
+import ./recording {
+  begin_turn, check_and_read_record, is_next_record, record_to_save, save_record,
+}
 import ./report { Report }
 import ./survey { Survey }
 import ./turns { Overtaken, Turn }
@@ -43,8 +45,7 @@ pub fn write_reports(rules_file: cli.File, options: ReportOptions) -> Outcome {
         turn.wait(record_file.path())
       }
 
-      // A pipe can't be read again.
-      if io.stat(rules_file.path())?.kind is none | some(:file) { text = read_rules(rules_file) }
+      if inputs.can_read_again(rules_file) { text = read_rules(rules_file) }
       continue
     }
   }
@@ -66,17 +67,7 @@ fn survey_and_report(
   survey = Survey(load_site(rules_file, text))
   found = findings.find(survey)
   outcome = if options.record_file is some(record_file) {
-    report_changes(
-      survey,
-      found,
-      record_file,
-      options,
-      rules_file,
-      edit turn,
-    ) catch io.Error(failure) {
-      if not options.trial or io.exists(record_file.path()) { fail failure }
-      fail Refusal { message: "{record_file.text()}: no record to compare with" }
-    }
+    report_changes(survey, found, record_file, options, rules_file, edit turn)
   } else {
     reports = report.by_department(survey, found)
     deliver(prepare(survey, reports, options, rules_file), options.out)
@@ -117,7 +108,7 @@ fn report_changes(
 
   claim before prepare(_, told, _, _) {
     check_record_place returned _
-      and read_record returned _
+      and recording.read_record returned _
       and check_apart(reports: told) returned _
   }
 
@@ -131,9 +122,8 @@ fn report_changes(
   }
 
   plain = report.by_department(survey, found)
-  check_record_place(survey, record_file, rules_file)
-  check_apart(record_file, plain, options.out)
-  earlier = read_record(record_file, may_be_missing: not options.trial)
+  earlier =
+    check_and_read_record(survey, plain, record_file, options.out, rules_file, options.trial)
   comparison = changes.compare(earlier, survey, found)
   next = record_to_save(earlier, take comparison.next, options.department)
   reports = report.with_changes(plain, take comparison.changes)
