@@ -80,7 +80,7 @@ fn run() -> Outcome {
 
   match options.command {
     :list(rules_file) => list(rules_file)
-    :report(rules_file, report_options) => reporting.write_reports(rules_file, report_options)
+    :report(rules_file, report_options) => reporting.report_with_retry(rules_file, report_options)
     :resolve(rules_file, text) => resolve(rules_file, text)
   }
 }

@@ -14,7 +14,7 @@ pub fn print_rows(rows: [Text]) {
   })
 }
 
-pub fn deliver(wanted: [Report], out: cli.File?) -> Outcome {
+pub fn print_or_save(wanted: [Report], out: cli.File?) -> Outcome {
   claim if succeeds { io.save never failed and io.with_stdout returned _ }
   claim before save_reports(saved, _) { saved == wanted and out is not none }
 

@@ -1,11 +1,22 @@
-// The `report` command.
+// The `report` command. One attempt at it takes these steps, and only a run with `--record` takes
+// those with a star. Nothing is written until step 5, so a refusal leaves everything as it was.
+//
+//   1.  Survey the site, and share out the findings among the departments.
+//   2*  Check the record's place, read it, and add the changes to the reports.
+//   3.  Choose the reports that were asked for.
+//   4.  Check the place of `--out`.
+//   5*  Begin the run's turn at the record. If another run has overtaken it, wait and start again.
+//   6.  Print or save the reports.
+//   7*  Save the record.
+//
+// A trial leaves out steps 5 and 7.
 import cli
 import io
 import ./changes
 import ./findings { Finding }
 import ./inputs { load_site, read_rules }
 import ./outcome { Outcome, Refusal }
-import ./output { deliver }
+import ./output { print_or_save }
 import ./places { check_apart, check_out_place, check_record_place }
 import ./record
 import ./recording {
@@ -26,7 +37,8 @@ pub ReportOptions is cli.Cli {
   department as "--department NAME", out as "--out FOLDER", record_file as "--record FILE"
 }
 
-pub fn write_reports(rules_file: cli.File, options: ReportOptions) -> Outcome {
+// Only a run that another has overtaken needs a second attempt, and it has the turn by then.
+pub fn report_with_retry(rules_file: cli.File, options: ReportOptions) -> Outcome {
   claim if options.out is none {
     io.make_folders never called and output.save_reports never called
   }
@@ -36,24 +48,24 @@ pub fn write_reports(rules_file: cli.File, options: ReportOptions) -> Outcome {
   }
 
   var turn = Turn(options.record_file.map(each => each.path()))
-  var text = read_rules(rules_file)
+  var rules_text = read_rules(rules_file)
   loop {
-    return survey_and_report(rules_file, text, options, edit turn) catch Overtaken {
+    return attempt_once(rules_file, rules_text, options, edit turn) catch Overtaken {
       record_file = options.record_file else panic("only a run with a record takes turns")
       if not turn.has_begun() {
         io.print_error("survey: waiting for another run to finish with {record_file.text()}")
         turn.wait(record_file.path())
       }
 
-      if inputs.can_read_again(rules_file) { text = read_rules(rules_file) }
+      if inputs.can_read_again(rules_file) { rules_text = read_rules(rules_file) }
       continue
     }
   }
 }
 
-fn survey_and_report(
+fn attempt_once(
   rules_file: cli.File,
-  text: Str,
+  rules_text: Str,
   options: ReportOptions,
   edit turn: Turn,
 ) -> Outcome {
@@ -64,26 +76,30 @@ fn survey_and_report(
     }
   }
 
-  survey = Survey(load_site(rules_file, text))
+  survey = Survey(load_site(rules_file, rules_text))
   found = findings.find(survey)
   outcome = if options.record_file is some(record_file) {
-    report_changes(survey, found, record_file, options, rules_file, edit turn)
+    report_against_record(survey, found, record_file, options, rules_file, edit turn)
   } else {
     reports = report.by_department(survey, found)
-    deliver(prepare(survey, reports, options, rules_file), options.out)
+    print_or_save(choose_and_check_out(survey, reports, options, rules_file), options.out)
   }
 
   unseen = found.filter(finding => finding.topic is :unsurveyed)
-  for department in Set.of(unseen.map(finding => finding.department)) {
-    if options.department is some(asking) and department != asking {
-      io.print_error("survey: couldn't survey all the folders of {department}")
-    }
-  }
-
+  if options.department is some(asking) { warn_of_other_departments(unseen, asking) }
   if unseen.is_empty() { outcome } else { :incomplete }
 }
 
-fn report_changes(
+// One department's report can't show why the run is incomplete, if the folders are another's.
+fn warn_of_other_departments(unseen: [Finding], asking: Text) {
+  for department in Set.of(unseen.map(finding => finding.department)) {
+    if department != asking {
+      io.print_error("survey: couldn't survey all the folders of {department}")
+    }
+  }
+}
+
+fn report_against_record(
   survey: Survey,
   found: [Finding],
   record_file: cli.File,
@@ -100,25 +116,26 @@ fn report_changes(
       and any changes.compare(earlier, _, _) returned compared {
         is_next_record(next, earlier, options.department, compared.next)
           and any report.with_changes(_, changed) returned told {
-            changed == compared.changes
-              and any deliver(given, _) returned _ { is_choice(given, told, options.department) }
+            changed == compared.changes and any print_or_save(given, _) returned _ {
+              is_choice(given, told, options.department)
+            }
           }
       }
   }
 
-  claim before prepare(_, told, _, _) {
+  claim before choose_and_check_out(_, told, _, _) {
     check_record_place returned _
       and recording.read_record returned _
       and check_apart(reports: told) returned _
   }
 
   // A trial's reports come from a record that was really read.
-  claim before deliver(_, _) { not options.trial or record.decode returned some(_) }
+  claim before print_or_save(_, _) { not options.trial or record.decode returned some(_) }
 
   // The turn begins when there's nothing left to refuse, and before anyone is told anything.
-  claim before Turn.begin(_, _) { prepare returned _ }
-  claim before deliver(_, _) {
-    prepare returned _ and (options.trial or Turn.begin returned _)
+  claim before Turn.begin(_, _) { choose_and_check_out returned _ }
+  claim before print_or_save(_, _) {
+    choose_and_check_out returned _ and (options.trial or Turn.begin returned _)
   }
 
   plain = report.by_department(survey, found)
@@ -128,15 +145,15 @@ fn report_changes(
   next = record_to_save(earlier, take comparison.next, options.department)
   reports = report.with_changes(plain, take comparison.changes)
   check_apart(record_file, reports, options.out)  // Only the record knows who has left the rules.
-  wanted = prepare(survey, reports, options, rules_file)
+  wanted = choose_and_check_out(survey, reports, options, rules_file)
   if not options.trial { begin_turn(record_file, options.out, edit turn) }
-  outcome = deliver(wanted, options.out)
+  outcome = print_or_save(wanted, options.out)
   if not options.trial { save_record(record_file, next, edit turn) }
   outcome
 }
 
 // Returns the reports that were asked for, but refuses whatever it would if they all were.
-fn prepare(
+fn choose_and_check_out(
   survey: Survey,
   reports: [Report],
   options: ReportOptions,
