@@ -2,7 +2,7 @@
 import ./address { Names }
 import ./backups
 import ./loops
-import ./routes { Route, max_ways }
+import ./routes { Route, max_routes }
 import ./rules { Mapping, Rule }
 import ./site { Site }
 import ./snapshot { Id }
@@ -320,7 +320,7 @@ pub fn unsurveyed(survey: Survey) -> List<Finding> {
     Finding(site.mounts[prefix].mapping, :unsurveyed, wording.path(site, node), [reason])
   })
 
-  detail = "has more than {max_ways} ways in, so some addresses aren't listed"
+  detail = "has more than {max_routes} ways in, so some addresses aren't listed"
   unknown + survey.crowded.map(((prefix, folder)) => {
     Finding(site.mounts[prefix].mapping, :unsurveyed, wording.path(site, folder), [detail])
   })

@@ -1,6 +1,6 @@
-// Which backups and hidden pages are found beyond a folder depends on the way that led to it. Of
-// two ways with the same outlook, the one with more room under Linux's limits finds all that either
-// would.
+// Which backups and hidden pages are found beyond a folder depends on the route that led to it. Of
+// two routes with the same outlook, the one with more room under Linux's limits finds all that
+// either would.
 import ./address { Names }
 import ./loops { Loops }
 import ./site { Mount, Site }

@@ -1,4 +1,4 @@
-// Finds the ways into each folder below a mapping.
+// Finds the routes into each folder below a mapping, which README.md and the reports call ways.
 //
 // A link loop gives a folder endlessly many addresses, and even those that repeat no folder grow
 // factorially when folders all link to each other. So an ordinary route enters no folder twice, and
@@ -21,7 +21,7 @@ import ./site { Mount, Site, better_goes_on, folder_at, is_longest_match, one_na
 import ./snapshot { Id, Position }
 
 // How many routes that pass more than one link a mapping keeps into each folder.
-pub const max_ways = 1000
+pub const max_routes = 1000
 
 pub data Route {
   names: Names,  // the folder's address, which begins with the mapping's prefix
@@ -171,7 +171,7 @@ pub spec fn is_clear(site: Site, names: [Text]) -> Bool {
   every prefix, _ in site.mounts { prefix.size <= names.size or prefix[..names.size] != names }
 }
 
-// The route has this very address, or is a clear way to the same folder with no less room left.
+// The route has this very address, or is a clear one to the same folder with no less room left.
 pub spec fn Route.stands_for(self, site: Site, names: [Text], at: Position) -> Bool {
   not @is_hidden
     and ((@names == names and @position == at)
@@ -209,7 +209,7 @@ pub spec fn reaches_all(routes: [Route], site: Site, prefix: [Text], mount: Moun
 }
 
 // Returns every mapping's routes. A mapping's shorter routes come first, and its spares come last.
-pub fn find(site: Site, limit: Size = max_ways) -> Walk {
+pub fn find(site: Site, limit: Size = max_routes) -> Walk {
   claim every route in result.routes { route.is_in(site) }
 
   // The walk reaches every folder that a mapping answers from, by a route of that mapping.

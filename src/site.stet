@@ -14,10 +14,11 @@ pub data Mount { mapping: Mapping, path: Text, place: Text?, is_exact: Bool, lea
 // The mounts are keyed by prefix, in the order of the rules file.
 pub data Site { disk: Snapshot, mounts: Map<Names, Mount> }
 
-pub type Way = name | index | extension
+// How an address reaches its page.
+pub type ServedBy = name | index | extension
 
 // `name` is the entry that the server opens, which may be a link to `node`.
-pub data Page { node: Id, name: Text, way: Way }
+pub data Page { node: Id, name: Text, served_by: ServedBy }
 
 pub type Answer =
   | page(Page)
@@ -210,12 +211,18 @@ pub fn Site.answer_in(self, settings: Settings, folder: Position, last: read Tex
 }
 
 // Returns none if the name isn't that of a file which may be served, so that the server tries on.
-fn Site.try_page(self, settings: Settings, folder: Position, name: Str, way: Way) -> Answer? {
+fn Site.try_page(
+  self,
+  settings: Settings,
+  folder: Position,
+  name: Str,
+  served_by: ServedBy,
+) -> Answer? {
   if settings.denial(name) is not none { return none }
   at = try @disk.step(folder, name)
   match @disk.nodes[at.node].kind {
     :file if not @disk.nodes[at.node].rights.may_read => :barred(at.node)
-    :file => :page(Page { node: at.node, name, way })
+    :file => :page(Page { node: at.node, name, served_by })
     :unknown(_) => :unknown(at.node)
     :folder | :link(_) | :special => none
   }

@@ -107,7 +107,7 @@ pub spec fn Offer.is_taken(self, site: Site) -> Bool {
   any size in @prefix_size + 1..=@address.names.size { site.mounts.has(@address.names[..size]) }
 }
 
-pub fn Survey.new(take site: Site, limit: Size = routes.max_ways) -> Survey {
+pub fn Survey.new(take site: Site, limit: Size = routes.max_routes) -> Survey {
   walk = routes.find(site, limit)
   Walk { routes: all_routes, crowded } = take walk
   var lists = Lists {}

@@ -1,7 +1,7 @@
 // Finds the backups that are open only at addresses which a loop takes off the list.
 //
-// One search follows the ways that pass no backup, round loops too. For each backup that it meets,
-// another looks for just one address that's served beyond it.
+// One search follows the addresses that pass no backup, round loops too. For each backup that it
+// meets, another looks for just one address that's served beyond it.
 import ./address { Address, Names, longest_prefix }
 import ./backups
 import ./routes { Reached }
@@ -20,17 +20,17 @@ pub fn open_backups(site: Site, take known: Set<(Names, Id)>) -> List<OpenBackup
     position = site.root(mount) else continue
     if site.disk.nodes[position.node].kind is not :folder { continue }
     var search = Search {}, lookout = Lookout {}
-    search.waiting.push(Way { names: prefix, position }, has_more_room)
-    while search.next(above_a_prefix) is some(way) {
-      for name, _ in site.disk.nodes[way.position.node].entries {
-        (node, rule) = backup_at(site, mount, way, name, known) else {
-          search.enter(site, mount, way, name)
+    search.waiting.push(Visit { names: prefix, position }, has_more_room)
+    while search.next(above_a_prefix) is some(visit) {
+      for name, _ in site.disk.nodes[visit.position.node].entries {
+        (node, rule) = backup_at(site, mount, visit, name, known) else {
+          search.enter(site, mount, visit, name)
           continue
         }
 
         if known.has((prefix, node)) { continue }
-        address = page_address(site, mount, way, name)
-          else lookout.address_beyond(site, mount, way, name, above_a_prefix)
+        address = page_address(site, mount, visit, name)
+          else lookout.address_beyond(site, mount, visit, name, above_a_prefix)
           else continue
         known.add((prefix, node))
         found.push(OpenBackup { prefix, node, rule, address })
@@ -46,38 +46,38 @@ pub fn open_backups(site: Site, take known: Set<(Names, Id)>) -> List<OpenBackup
 fn backup_at(
   site: Site,
   mount: Mount,
-  way: Way,
+  visit: Visit,
   name: Text,
   known: Set<(Names, Id)>,
 ) -> (Id, Rule)? {
-  target = (try site.disk.step(way.position, name)).node
-  (node, rule) = try backups.along(site, mount, way.position.node, [name])
+  target = (try site.disk.step(visit.position, name)).node
+  (node, rule) = try backups.along(site, mount, visit.position.node, [name])
   is_own_loop = site.disk.nodes[node].kind is :link(_) and site.disk.is_within(node, target)
   if not is_own_loop or known.has((mount.mapping.prefix, node)) { return (node, rule) }
   backups.around(site.disk, mount.mapping.settings.backups, target, (try site.root(mount)).node)
 }
 
 // A folder's address, at which the mapping answers.
-type Way { names: Names, position: Position }
+type Visit { names: Names, position: Position }
 
-fn has_more_room(a: Way, b: Way) -> Bool {
+fn has_more_room(a: Visit, b: Visit) -> Bool {
   (a.position.links, a.position.path_bytes) < (b.position.links, b.position.path_bytes)
 }
 
-// As with a spare route, a way is passed over if a clear one has reached its folder with as much
+// As with a spare route, a visit is passed over if a clear one has reached its folder with as much
 // room.
-type Search { waiting: Heap<Way> = Heap(), clear: Reached = Reached {} }
+type Search { waiting: Heap<Visit> = Heap(), clear: Reached = Reached {} }
 
-fn Search.next(edit self, above_a_prefix: Set<Names>) -> Way? {
+fn Search.next(edit self, above_a_prefix: Set<Names>) -> Visit? {
   loop {
-    way = try @waiting.pop(has_more_room)
-    if @clear.has_as_good_as(way.position) { continue }
-    if not above_a_prefix.has(way.names) { @clear.add(way.position) }
-    return way
+    visit = try @waiting.pop(has_more_room)
+    if @clear.has_as_good_as(visit.position) { continue }
+    if not above_a_prefix.has(visit.names) { @clear.add(visit.position) }
+    return visit
   }
 }
 
-fn Search.enter(edit self, site: Site, mount: Mount, from: Way, name: Text) {
+fn Search.enter(edit self, site: Site, mount: Mount, from: Visit, name: Text) {
   position = site.disk.step(from.position, name) else return
   if site.disk.nodes[position.node].kind is not :folder or @clear.has_as_good_as(position) {
     return
@@ -85,12 +85,12 @@ fn Search.enter(edit self, site: Site, mount: Mount, from: Way, name: Text) {
 
   names = from.names + [name]
   if mount.mapping.settings.denial(name) is none and not site.mounts.has(names) {
-    @waiting.push(Way { names, position }, has_more_room)
+    @waiting.push(Visit { names, position }, has_more_room)
   }
 }
 
 // Many backups may lead into one loop, so it remembers what it has learned. `search` has been
-// through folders that serve nothing, and `rests` has what worked after a way into each folder.
+// through folders that serve nothing, and `rests` has what worked after a visit to each folder.
 type Lookout { search: Search = Search {}, rests: Map<Id, Address> = Map() }
 
 // An address that's served in or beyond the folder of this name.
@@ -98,7 +98,7 @@ fn Lookout.address_beyond(
   edit self,
   site: Site,
   mount: Mount,
-  from: Way,
+  from: Visit,
   name: Text,
   above_a_prefix: Set<Names>,
 ) -> Address? {
@@ -110,45 +110,45 @@ fn Lookout.address_beyond(
   }
 
   @search.enter(site, mount, from, name)
-  while @search.next(above_a_prefix) is some(way) {
-    if address_in(site, mount, way) is some(served) {
+  while @search.next(above_a_prefix) is some(visit) {
+    if address_in(site, mount, visit) is some(served) {
       @rests[folder] = Address { ..served, names: copy served.names[from.names.size + 1..] }
       @search = Search {}
       return served
     }
 
-    for inner, _ in site.disk.nodes[way.position.node].entries {
-      @search.enter(site, mount, way, inner)
+    for inner, _ in site.disk.nodes[visit.position.node].entries {
+      @search.enter(site, mount, visit, inner)
     }
   }
 
   none
 }
 
-// An address of a page or the listing in the way's own folder.
-fn address_in(site: Site, mount: Mount, way: Way) -> Address? {
-  if shown_by(site.answer_in(mount.mapping.settings, way.position, none)) is not none {
-    return Address { names: way.names, ends_in_slash: true }
+// An address of a page or the listing in the visit's own folder.
+fn address_in(site: Site, mount: Mount, visit: Visit) -> Address? {
+  if shown_by(site.answer_in(mount.mapping.settings, visit.position, none)) is not none {
+    return Address { names: visit.names, ends_in_slash: true }
   }
 
-  for name, _ in site.disk.nodes[way.position.node].entries {
-    if page_address(site, mount, way, name) is some(served) { return served }
+  for name, _ in site.disk.nodes[visit.position.node].entries {
+    if page_address(site, mount, visit, name) is some(served) { return served }
   }
 
   none
 }
 
-// An address at which the server opens this entry of the way's folder as a page.
-fn page_address(site: Site, mount: Mount, way: Way, name: Text) -> Address? {
+// An address at which the server opens this entry of the visit's folder as a page.
+fn page_address(site: Site, mount: Mount, visit: Visit, name: Text) -> Address? {
   settings = mount.mapping.settings
   for last in last_names(settings, name) {
-    if not opens(site.answer_in(settings, way.position, last), name) { continue }
-    names = way.names + [last]
+    if not opens(site.answer_in(settings, visit.position, last), name) { continue }
+    names = visit.names + [last]
     if not site.mounts.has(names) { return Address { names, ends_in_slash: false } }
   }
 
-  if not opens(site.answer_in(settings, way.position, none), name) { return none }
-  Address { names: way.names, ends_in_slash: true }
+  if not opens(site.answer_in(settings, visit.position, none), name) { return none }
+  Address { names: visit.names, ends_in_slash: true }
 }
 
 fn opens(answer: Answer, name: Text) -> Bool { answer is :page(page) and page.name == name }

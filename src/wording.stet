@@ -56,7 +56,7 @@ pub fn remedy(other_address: Text?) -> Text {
 pub fn reasons(mapping: Mapping, answer: Answer) -> List<Rule> {
   settings = mapping.settings
   others: List<Rule> = match answer {
-    :page(page) => match page.way {
+    :page(page) => match page.served_by {
       :name => []
       :index => [settings.index_rule]
       :extension => [settings.extensions_rule]
@@ -117,9 +117,9 @@ fn row(site: Site, offer: Offer) -> Text {
   require offer.address.is_proper()
   claim begins_with_address(result, offer.address) and ends_with_path(result, site, offer.answer)
 
-  way = if offer.answer is :page(page) { page.way.name } else { "listing" }
+  how = if offer.answer is :page(page) { page.served_by.name } else { "listing" }
   department = offer.mapping(site).department
-  "{offer.address.text()}\t{way}\t{department}\t{path(site, offer.node())}\n"
+  "{offer.address.text()}\t{how}\t{department}\t{path(site, offer.node())}\n"
 }
 
 expect printable("a\tb\n\\é\u{1b}" + system.decode_file_name([0xff])) == `a\x09b\x0a\x5cé\x1b\xff`
