@@ -367,7 +367,7 @@ test "a page is found to be hidden though the other mapping serves it on each wa
 // differ between surveys. Who hides pages follows from the hidden pages.
 fn expect_findings_kept(from: Survey, other: Survey) {
   spares = from.routes
-    .filter(route => route.is_spare and not route.is_scout)
+    .filter(route => route.kind is :spare)
     .map(route => address.Address { names: route.names, ends_in_slash: true }.text())
   kept = find(other).map(finding => (finding.topic, finding.subject, finding.rules))
   for finding in find(from) {

@@ -1,3 +1,5 @@
+// Decides which scouts are alike, so that the limit loses no finding. routes.stet explains scouts.
+//
 // Which backups and hidden pages are found beyond a folder depends on the route that led to it. Of
 // two routes with the same outlook, the one with more room under Linux's limits finds all that
 // either would.

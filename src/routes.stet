@@ -1,16 +1,33 @@
 // Finds the routes into each folder below a mapping, which README.md and the reports call ways.
 //
-// A link loop gives a folder endlessly many addresses, and even those that repeat no folder grow
-// factorially when folders all link to each other. So an ordinary route enters no folder twice, and
-// follows at most one link of each loop. A route that breaks either rule is a spare, and is only
-// followed into a folder that lacks a clear route with as much room left under Linux's limits, so
-// that nothing public is overlooked. A route is clear if no other mapping takes anything below it.
-// A hidden spare only serves to find hidden pages, so any route with as much room will do for it.
+// There are too many to list them all, so two rules cut them down:
+// - The rule for loops. A link loop gives a folder endlessly many addresses, and even those that
+//   repeat no folder grow factorially when folders all link to each other. So an ordinary route
+//   enters no folder twice, and follows at most one link of each loop.
+// - The limit. Links that fan out multiply the ordinary routes too, so only `max_routes` of those
+//   that pass several links are kept.
 //
-// Links that fan out multiply the ordinary routes too, so there's a limit on those that pass
-// several links. If it turns any away, the mapping is walked again with every route as a spare.
-// Those that would have been ordinary are scouts. A scout is followed unless one with the same
-// outlook had as much room, so that no finding is overlooked either.
+// Three devices keep those cuts from hiding anything:
+//
+//   Device      Makes up for  Keeps from being missed      Adds to the list
+//   a spare     loops         pages and listings           an entry that has no address yet
+//   a scout     the limit     those, and their findings    the same, or one with a new finding
+//   the search  loops         backups                      nothing
+//
+// A spare breaks the rule for loops. It's only followed into a folder that lacks a clear route with
+// as much room left under Linux's limits. A route is clear if no other mapping takes anything below
+// it. A hidden spare only serves to find hidden pages, so any route with as much room will do for
+// it.
+//
+// If the limit turns any route away, the mapping is walked again, and the routes that would be
+// ordinary are scouts. A scout is passed over only where a spare would be, and then only if another
+// with the same outlook had as much room. outlook.stet says what an outlook is.
+//
+// `Lists.add` in survey.stet decides what each kind of route adds to the list.
+//
+// A spare stops at a folder that has been reached, even if it has just passed a backup's name. So
+// the search in unlisted.stet looks for those backups, once the list is made. Nothing does that for
+// hidden pages, so a loop can still keep a page that has another address from being called hidden.
 part proofs/routes
 
 import ./address { Names }
@@ -23,12 +40,13 @@ import ./snapshot { Id, Position }
 // How many routes that pass more than one link a mapping keeps into each folder.
 pub const max_routes = 1000
 
+pub type RouteKind = ordinary | scout | spare
+
 pub data Route {
   names: Names,  // the folder's address, which begins with the mapping's prefix
   prefix_size: Size,
   position: Position,
-  is_spare: Bool = false,
-  is_scout: Bool = false,   // a spare of the second walk that breaks neither rule about loops
+  kind: RouteKind,
   is_hidden: Bool = false,  // a longer prefix takes this route's addresses
 }
 
@@ -48,7 +66,7 @@ type Trail {
 
 // Returns none unless the trail is a scout's.
 fn Trail.outlook(self, site: Site, own_loops: Loops, above_a_prefix: Set<Names>) -> Outlook? {
-  if not @route.is_scout { return none }
+  if @route.kind is not :scout { return none }
   standing: Standing = if above_a_prefix.has(@route.names) {
     :above_prefix(@route.names)
   } else if @route.is_hidden {
@@ -60,14 +78,18 @@ fn Trail.outlook(self, site: Site, own_loops: Loops, above_a_prefix: Set<Names>)
   Outlook { standing, progress: outlook.loop_progress(site.disk, own_loops, @folders, @loops_used) }
 }
 
+// A mapping's first walk is limited. If that turns a route away, a scouting walk follows.
+type Pass = limited(Size) | scouting
+
 // What one mapping has used of the limit in each folder. Ordinary routes arrive shortest first.
-type Quota { limit: Size?, used: Map<Id, Int> = Map(), crowded: Set<Id> = Set() }
+type Quota { pass: Pass, used: Map<Id, Int> = Map(), crowded: Set<Id> = Set() }
 
 fn Quota.admits(edit self, trail: Trail) -> Bool {
-  if trail.route.is_spare { return @crowded.is_empty() }  // Else the second walk will find them.
+  :limited(limit) = @pass else return true
+  if trail.route.kind is :spare { return @crowded.is_empty() }  // Else scouting will find them.
   if trail.links_passed <= 1 { return true }
   edit used = @used.get_or_insert(trail.route.position.node, 0)
-  if used == @limit {
+  if used == limit {
     @crowded.add(trail.route.position.node)
     return false
   }
@@ -77,17 +99,17 @@ fn Quota.admits(edit self, trail: Trail) -> Bool {
 }
 
 // The trails that are yet to be followed.
-type Agenda { waiting: Deque<Trail> = Deque(), spares: Heap<Trail> = Heap() }
+type Agenda { ordinary: Deque<Trail> = Deque(), others: Heap<Trail> = Heap() }
 
-// Spares are taken in this order, so that none is followed only to be outdone by a later one.
-// Scouts come first, with the fewest names first, and one backup's at a time so that few are
+// Scouts and spares are taken in this order, so that none is followed only to be outdone by a later
+// one. Scouts come first, with the fewest names first, and one backup's at a time so that few are
 // waiting.
 fn goes_first(a: Trail, b: Trail) -> Bool { a.rank() < b.rank() }
 
 fn Trail.rank(self) -> (Bool, Int, Int, Int, Int) {
   backup = if @backup is some(id) { Int(id) } else { -1 }
-  name_count = if @route.is_scout { @route.names.size } else { 0 }
-  (not @route.is_scout, backup, name_count, @route.position.links, @route.position.path_bytes)
+  name_count = if @route.kind is :scout { @route.names.size } else { 0 }
+  (@route.kind is :spare, backup, name_count, @route.position.links, @route.position.path_bytes)
 }
 
 fn Agenda.add(edit self, take trail: Trail) {
@@ -95,7 +117,11 @@ fn Agenda.add(edit self, take trail: Trail) {
     @has(route) == ((old self).has(route) or route == old trail.route)
   }
 
-  if trail.route.is_spare { @spares.push(trail, goes_first) } else { @waiting.push_back(trail) }
+  if trail.route.kind is :ordinary {
+    @ordinary.push_back(trail)
+  } else {
+    @others.push(trail, goes_first)
+  }
 }
 
 fn Agenda.add_within(edit self, edit quota: Quota, take trails: List<Trail>) {
@@ -113,8 +139,8 @@ fn Agenda.add_within(edit self, edit quota: Quota, take trails: List<Trail>) {
   }
 
   claim if quota.crowded.is_empty() { (old quota).crowded.is_empty() }
-  claim quota.limit == (old quota).limit
-  claim if quota.limit is none and (old quota).crowded.is_empty() { quota.crowded.is_empty() }
+  claim quota.pass == (old quota).pass
+  claim if quota.pass is :scouting and (old quota).crowded.is_empty() { quota.crowded.is_empty() }
 
   for trail in take trails {
     if quota.admits(trail) { @add(trail) }
@@ -130,7 +156,7 @@ fn Agenda.next(edit self) -> Trail? {
     every route: Route { not @has(route) }
   }
 
-  @waiting.pop_front() else @spares.pop(goes_first)
+  @ordinary.pop_front() else @others.pop(goes_first)
 }
 
 // The positions at which routes have arrived in each folder.
@@ -153,7 +179,7 @@ type Rivals {
 
 fn Route.is_needless(self, rivals: Rivals, its_outlook: Outlook?) -> Bool {
   reached = if @is_hidden { rivals.all } else { rivals.clear }
-  if not @is_spare or not reached.has_as_good_as(@position) { return false }
+  if @kind is :ordinary or not reached.has_as_good_as(@position) { return false }
   own = its_outlook else return true
   rivals.scouts.get(own) is some(alike) and alike.has_as_good_as(@position)
 }
@@ -208,7 +234,7 @@ pub spec fn reaches_all(routes: [Route], site: Site, prefix: [Text], mount: Moun
   }
 }
 
-// Returns every mapping's routes. A mapping's shorter routes come first, and its spares come last.
+// Returns every mapping's routes. A mapping's ordinary routes come first, shortest first.
 pub fn find(site: Site, limit: Size = max_routes) -> Walk {
   claim every route in result.routes { route.is_in(site) }
 
@@ -252,30 +278,29 @@ fn routes_of(
   claim every route in result.routes { route.is_real(site, prefix, mount) }
   claim reaches_all(result.routes, site, prefix, mount)
 
-  first = walk(site, prefix, mount, above_a_prefix, limit)
+  first = walk(site, prefix, mount, above_a_prefix, :limited(limit))
   if first.crowded.is_empty() { return first }
-  second = walk(site, prefix, mount, above_a_prefix, limit: none)
+  second = walk(site, prefix, mount, above_a_prefix, :scouting)
   Walk {
-    routes: first.routes.filter(route => not route.is_spare) + second.routes,
+    routes: first.routes.filter(route => route.kind is :ordinary) + second.routes,
     crowded: first.crowded,
   }
 }
 
-// The second walk has no limit, and begins with a scout.
-fn walk(site: Site, prefix: Names, mount: Mount, above_a_prefix: Set<Names>, limit: Size?) -> Walk {
+fn walk(site: Site, prefix: Names, mount: Mount, above_a_prefix: Set<Names>, pass: Pass) -> Walk {
   proved require site.mounts.has(prefix)
   proved require every names: Names { above_a_prefix.has(names) or is_clear(site, names) }
 
   claim every route in result.routes { route.is_real(site, prefix, mount) }
   claim if result.crowded.is_empty() { reaches_all(result.routes, site, prefix, mount) }
-  claim if limit is none { result.crowded.is_empty() }
+  claim if pass is :scouting { result.crowded.is_empty() }
 
   position = site.root(mount) else return Walk {}
   if site.disk.nodes[position.node].kind is not :folder { return Walk {} }
   own_loops = loops.served_from(site.disk, position.node, mount.mapping.settings)
-  is_scout = limit is none
-  first = Route { names: prefix, prefix_size: prefix.size, position, is_spare: is_scout, is_scout }
-  var quota = Quota { limit }
+  kind: RouteKind = if pass is :scouting { :scout } else { :ordinary }
+  first = Route { names: prefix, prefix_size: prefix.size, position, kind }
+  var quota = Quota { pass }
   var routes = List<Route>(), agenda = Agenda {}, rivals = Rivals {}
   spec start = first
   spec var met: List<Route> = [first]
@@ -293,7 +318,7 @@ fn walk(site: Site, prefix: Names, mount: Mount, above_a_prefix: Set<Names>, lim
       }
     }
 
-    invariant if limit is none { quota.limit is none and quota.crowded.is_empty() }
+    invariant if pass is :scouting { quota.pass is :scouting and quota.crowded.is_empty() }
     invariant every _, known in rivals.clear.by_folder {
       every at in known { is_cleared(routes, site, at) }
     }
@@ -378,11 +403,11 @@ fn Trail.enter(self, site: Site, mount: Mount, name: Text, on_loop: Size?) -> Tr
   is_second_link = on_loop is some(number) and @loops_used.has(number)
   if on_loop is some(number) { loops_used.push_unique(number) }
   goes_round = is_second_link or @folders.has(position.node)
-  (is_spare, is_scout) = (@route.is_spare or goes_round, @route.is_scout and not goes_round)
-  route = Route { names, prefix_size: @route.prefix_size, position, is_spare, is_scout, is_hidden }
+  kind: RouteKind = if goes_round { :spare } else { @route.kind }
+  route = Route { names, prefix_size: @route.prefix_size, position, kind, is_hidden }
   links_passed = @links_passed + if position.links > @route.position.links { 1 } else { 0 }
   var backup: Id? = none
-  if is_scout and not is_hidden {
+  if kind is :scout and not is_hidden {
     backup = @backup else backups.along(site, mount, @route.position.node, [name])?.0
   }
 

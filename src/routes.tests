@@ -8,8 +8,8 @@ fn routes_in(rule_lines: [Str], entries: [Str]) -> Text {
   find(site).routes
     .map(route => {
       hidden = if route.is_hidden { " (hidden)" } else { "" }
-      spare = if route.is_spare { " (spare)" } else { "" }
-      "/{route.names.join("/")}{hidden}{spare}"
+      kind: Text = if route.kind is :ordinary { "" } else { " ({route.kind.name})" }
+      "/{route.names.join("/")}{hidden}{kind}"
     })
     .join(", ")
 }
@@ -62,7 +62,7 @@ test "a spare is never followed where another has as much room" (
     helpers.plant(["{from}/{"a".repeat(size)}b{to} -> ../{to}"])
   }
 
-  spares = find(site_of(["map / 0 d"], [])).routes.filter(route => route.is_spare)
+  spares = find(site_of(["map / 0 d"], [])).routes.filter(route => route.kind is not :ordinary)
   for spare in spares {
     expect spares.count(other => other.position.is_as_good_as(spare.position)) == 1
   }

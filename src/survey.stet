@@ -3,7 +3,7 @@ part proofs/survey
 
 import ./address { Address, Names }
 import ./backups
-import ./routes { Route, Walk, is_clear, reaches_all, served_folder }
+import ./routes { Route, RouteKind, Walk, is_clear, reaches_all, served_folder }
 import ./rules { Mapping, Rule, Settings }
 import ./site { Answer, Page, Site, is_longest_match }
 import ./snapshot { Id, Position }
@@ -112,17 +112,19 @@ pub fn Survey.new(take site: Site, limit: Size = routes.max_routes) -> Survey {
   Walk { routes: all_routes, crowded } = take walk
   var lists = Lists {}
 
-  // Spare routes come last, since they only supply what their mapping's other routes have missed.
+  // Scouts and spares come last, since they only supply what the ordinary routes have missed.
   for i, route in all_routes {
-    invariant every done in all_routes[..i] { done.is_spare or is_listed(lists.served, site, done) }
+    invariant every done in all_routes[..i] {
+      done.kind is not :ordinary or is_listed(lists.served, site, done)
+    }
 
-    if not route.is_spare { lists.add_route(site, route) }
+    if route.kind is :ordinary { lists.add_route(site, route) }
   }
 
   for route in all_routes {
     invariant lists.is_right(site)
 
-    if route.is_spare { lists.add_route(site, route) }
+    if route.kind is not :ordinary { lists.add_route(site, route) }
   }
 
   prove every wanted: Address { is_accounted_for(lists.served, site, wanted) } by {
@@ -183,29 +185,32 @@ fn Lists.add_route(edit self, site: Site, route: Route) {
   for i, (entry, offer) in take found {
     invariant every pair in all[..i] { is_kept(@served, site, pair.1) }
 
-    @add(site, entry, offer, route)
+    @add(site, entry, offer, route.kind)
   }
 }
 
-fn Lists.add(edit self, site: Site, entry: Id, take offer: Offer, route: Route) {
+// An ordinary route adds every offer. A spare adds one only if its entry has no address yet. A
+// scout also adds one that leads to a new finding, but no hidden page that doesn't. routes.stet
+// says why.
+fn Lists.add(edit self, site: Site, entry: Id, take offer: Offer, kind: RouteKind) {
   proved require @is_right(site) and offer.is_real(site) and offer.is_of(site, entry)
   claim @is_right(site) and keeps(old @served, @served)
   claim is_kept(@served, site, old offer)
 
   prefix = offer.address.names[..offer.prefix_size]
-  is_repeat = route.is_spare and @entries.get(prefix) is some(listed) and listed.has(entry)
-  if is_repeat and not route.is_scout { return }
+  is_repeat = kind is not :ordinary and @entries.get(prefix) is some(listed) and listed.has(entry)
+  if is_repeat and kind is :spare { return }
   actual = site.resolve(offer.address)
   if address.longest_prefix(site.mounts, offer.address.names) == offer.prefix_size {
     // So the next line never panics.
     prove actual == offer.answer
     if actual != offer.answer { panic("an address doesn't lead back to its own file") }
-    is_new = route.is_scout and @note_subject(site, offer)
+    is_new = kind is :scout and @note_subject(site, offer)
     if is_repeat and not is_new { return }
     @entries.get_or_insert(prefix, Set()).add(entry)
     @served.push(offer)
   } else if offer.answer is :page(_) and shown_by(actual) != shown_by(offer.answer) {
-    if not route.is_scout or @note_subject(site, offer) { @hidden.push(offer) }
+    if kind is not :scout or @note_subject(site, offer) { @hidden.push(offer) }
   }
 }
 

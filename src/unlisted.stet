@@ -1,4 +1,5 @@
-// Finds the backups that are open only at addresses which a loop takes off the list.
+// Finds the backups that are open only at addresses which a loop takes off the list. The top of
+// routes.stet says how this search relates to spares and scouts.
 //
 // One search follows the addresses that pass no backup, round loops too. For each backup that it
 // meets, another looks for just one address that's served beyond it.

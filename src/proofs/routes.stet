@@ -2,8 +2,8 @@
 part of routes
 
 spec fn Agenda.has(self, route: Route) -> Bool {
-  (any trail in @waiting { trail.route == route })
-    or any trail in @spares.items() { trail.route == route }
+  (any trail in @ordinary { trail.route == route })
+    or any trail in @others.items() { trail.route == route }
 }
 
 spec fn covers(routes: [Route], site: Site, names: [Text], at: Position) -> Bool {
