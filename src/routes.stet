@@ -389,9 +389,7 @@ fn Trail.enter(self, site: Site, mount: Mount, name: Text, on_loop: Size?) -> Tr
       and next.route.position == at
   }
 
-  position = try site.disk.step(@route.position, name)
-  if site.disk.nodes[position.node].kind is not :folder { return none }
-  if mount.mapping.settings.denial(name) is not none { return none }
+  position = try site.step_into(mount.mapping.settings, @route.position, name)
   names = @route.names + [name]
   var is_hidden = @route.is_hidden, loops_used = @loops_used
   if site.mounts.get(names) is some(other) {

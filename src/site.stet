@@ -29,6 +29,9 @@ pub type Answer =
   | not_found
   | unknown(Id)  // the answer depends on something that the scan couldn't see
 
+// Whether the server opens the entry of this name as a page.
+pub fn Answer.opens(self, name: Text) -> Bool { self is :page(page) and page.name == name }
+
 pub fn Site.mount_for(self, names: [Text]) -> read Mount? {
   size = try longest_prefix(@mounts, names)
   @mounts[names[..size]]
@@ -63,6 +66,12 @@ pub fn Site.root(self, mount: Mount) -> Position? {
   :reaches(node, links) = mount.lead else return none
   if @disk.nodes[node].kind is :file | :special { return none }
   Position { node, links, path_bytes: name_bytes(mount.path) }
+}
+
+// Where a walk gets to by one more name. Returns none unless that's a folder which isn't denied.
+pub fn Site.step_into(self, settings: Settings, from: Position, name: Str) -> Position? {
+  at = try @disk.step(from, name)
+  if @disk.nodes[at.node].kind is :folder and settings.denial(name) is none { at } else { none }
 }
 
 // This is none unless the name is that of a folder which the server would go on into.
@@ -167,6 +176,7 @@ pub fn Site.answer_in(self, settings: Settings, folder: Position, last: read Tex
 
   // A denied name is never opened, even as an index page or through an extension.
   claim if result is :page(page) { settings.denial(page.name) is none }
+  claim if last is some(name) and result is :page(_) | :listing(_) { settings.denial(name) is none }
 
   // A page is a file that may be fetched, and every such file is served by its own name.
   claim if result is :page(page) { @open_file(settings, folder, page.name) == page.node }

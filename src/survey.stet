@@ -225,14 +225,14 @@ fn offers(site: Site, route: Route) -> List<(Id, Offer)> {
   entries = site.disk.nodes[route.position.node].entries
   var found = List<(Id, Offer)>()
 
-  front = offer_at(site, settings, route, none)
+  front = offer_at(site, settings, route, none, site.answer_in(settings, route.position, none))
   if front.answer is :listing(folder) { found.push((folder, front)) }
   if front.answer is :page(page) { found.push((entries[page.name], front)) }
 
   for name, entry in entries {
     invariant are_real(found, site) and is_offered(found, site, route, none)
     invariant every asked: Text {
-      if opened_for(site, settings, route, asked) is some(file) and not _rest.has(file) {
+      if opened_for(site, settings, route.position, asked) is some(file) and not _rest.has(file) {
         is_offered(found, site, route, asked)
       }
     }
@@ -261,53 +261,98 @@ fn offer_entry(
   }
 
   claim every last: Text {
-    if opened_for(site, settings, route, last) == name { is_offered(found, site, route, last) }
-  }
-
-  lasts = last_names(settings, name)
-  prove every asked: Text {
-    if opened_for(site, settings, route, asked) == name { lasts.has(asked) }
-  } by {
-    if asked != name and known_answer(site, settings, route.position, asked) is some(:page(page)) {
-      no_name_is_missed(site, settings, route.position, asked, page)
+    if opened_for(site, settings, route.position, last) == name {
+      is_offered(found, site, route, last)
     }
   }
 
-  for i, last in lasts {
+  opened = openings(site, settings, route.position, name)
+  spec lasts = opened.map(pair => pair.0)
+  prove every asked: Text {
+    if opened_for(site, settings, route.position, asked) == name { lasts.has(asked) }
+  }
+
+  for i, (last, answer) in take opened {
     invariant are_real(found, site)
     invariant every asked: Text? {
       if is_offered(old found, site, route, asked) { is_offered(found, site, route, asked) }
     }
 
-    invariant every asked in lasts[..i] {
-      if opened_for(site, settings, route, asked) == name { is_offered(found, site, route, asked) }
-    }
+    invariant every asked in lasts[..i] { is_offered(found, site, route, asked) }
 
-    offer = offer_at(site, settings, route, last)
-    if offer.answer is :page(page) and page.name == name { found.push((entry, offer)) }
+    found.push((entry, offer_at(site, settings, route, last, answer)))
   }
 }
 
-fn offer_at(site: Site, settings: Settings, route: Route, last: Text?) -> Offer {
+fn offer_at(
+  site: Site,
+  settings: Settings,
+  route: Route,
+  take last: Text?,
+  take answer: Answer,
+) -> Offer {
   proved require route.is_in(site) and settings == route.mount(site).mapping.settings
+  proved require known_answer(site, settings, route.position, last) == answer
+  claim result.answer == old answer
   claim if shown_by(result.answer) is not none { result.is_real(site) }
-  claim result.address.names == names_with(route, last) and result.prefix_size == route.prefix_size
-  claim if owed(site, route, last) is some(node) { shown_by(result.answer) == node }
-  claim if last is some(asked) and opened_for(site, settings, route, asked) is some(name) {
-    result.answer is :page(page) and page.name == name
+  claim result.address.names == names_with(route, old last)
+    and result.prefix_size == route.prefix_size
+  claim if owed(site, route, old last) is some(node) { shown_by(result.answer) == node }
+
+  prove if last is some(name) and shown_by(answer) is not none { settings.denial(name) is none }
+  ends_in_slash = last is none
+  var names = route.names
+  if take last is some(name) { names.push(name) }
+  prove names[route.prefix_size..][..route.names.size - route.prefix_size]
+    == route.names[route.prefix_size..]
+  prove names[route.prefix_size..].get(route.names.size - route.prefix_size) == old last
+  Offer { address: Address { names, ends_in_slash }, prefix_size: route.prefix_size, answer }
+}
+
+// Each last name for which the server opens this entry of the folder as a page, with that answer.
+pub fn openings(
+  site: Site,
+  settings: Settings,
+  folder: Position,
+  name: Text,
+) -> List<(Text, Answer)> {
+  claim every pair in result {
+    known_answer(site, settings, folder, pair.0) == pair.1 and pair.1.opens(name)
   }
 
-  var names = route.names
-  if last is some(name) { names.push(name) }
-  Offer {
-    address: Address { names, ends_in_slash: last is none },
-    prefix_size: route.prefix_size,
-    answer: site.answer_in(settings, route.position, last),
+  claim every asked: Text {
+    if opened_for(site, settings, folder, asked) == name {
+      any pair in result { pair.0 == asked }
+    }
   }
+
+  lasts = last_names(settings, name)
+  prove every asked: Text {
+    if opened_for(site, settings, folder, asked) == name { lasts.has(asked) }
+  } by {
+    if asked != name and known_answer(site, settings, folder, asked) is some(:page(page)) {
+      no_name_is_missed(site, settings, folder, asked, page)
+    }
+  }
+
+  spec all = lasts
+  var opened = List<(Text, Answer)>()
+  for i, last in take lasts {
+    invariant every asked in all[..i] {
+      if opened_for(site, settings, folder, asked) == name {
+        any pair in opened { pair.0 == asked }
+      }
+    }
+
+    answer = site.answer_in(settings, folder, last)
+    if answer.opens(name) { opened.push((last, answer)) }
+  }
+
+  opened
 }
 
 // The last names of the addresses that might reach a file of this name.
-pub fn last_names(settings: Settings, file_name: Str) -> List<Text> {
+fn last_names(settings: Settings, file_name: Str) -> List<Text> {
   claim result.has(file_name)
   claim every extension in settings.extensions {
     if file_name.strip_suffix(extension) is some(stem) and stem is not "" | "." | ".." {

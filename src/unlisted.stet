@@ -7,9 +7,9 @@ import ./address { Address, Names, longest_prefix }
 import ./backups
 import ./routes { Reached }
 import ./rules { Rule }
-import ./site { Answer, Mount, Site }
+import ./site { Mount, Site }
 import ./snapshot { Id, Position }
-import ./survey { last_names, shown_by }
+import ./survey { openings, shown_by }
 
 pub data OpenBackup { prefix: Names, node: Id, rule: Rule, address: Address }
 
@@ -79,15 +79,10 @@ fn Search.next(edit self, above_a_prefix: Set<Names>) -> Visit? {
 }
 
 fn Search.enter(edit self, site: Site, mount: Mount, from: Visit, name: Text) {
-  position = site.disk.step(from.position, name) else return
-  if site.disk.nodes[position.node].kind is not :folder or @clear.has_as_good_as(position) {
-    return
-  }
-
+  position = site.step_into(mount.mapping.settings, from.position, name) else return
+  if @clear.has_as_good_as(position) { return }
   names = from.names + [name]
-  if mount.mapping.settings.denial(name) is none and not site.mounts.has(names) {
-    @waiting.push(Visit { names, position }, has_more_room)
-  }
+  if not site.mounts.has(names) { @waiting.push(Visit { names, position }, has_more_room) }
 }
 
 // Many backups may lead into one loop, so it remembers what it has learned. `search` has been
@@ -142,14 +137,11 @@ fn address_in(site: Site, mount: Mount, visit: Visit) -> Address? {
 // An address at which the server opens this entry of the visit's folder as a page.
 fn page_address(site: Site, mount: Mount, visit: Visit, name: Text) -> Address? {
   settings = mount.mapping.settings
-  for last in last_names(settings, name) {
-    if not opens(site.answer_in(settings, visit.position, last), name) { continue }
+  for (last, _) in openings(site, settings, visit.position, name) {
     names = visit.names + [last]
     if not site.mounts.has(names) { return Address { names, ends_in_slash: false } }
   }
 
-  if not opens(site.answer_in(settings, visit.position, none), name) { return none }
+  if not site.answer_in(settings, visit.position, none).opens(name) { return none }
   Address { names: visit.names, ends_in_slash: true }
 }
-
-fn opens(answer: Answer, name: Text) -> Bool { answer is :page(page) and page.name == name }

@@ -53,6 +53,7 @@ fn known_answer(site: Site, settings: Settings, folder: Position, last: read Tex
 
 // What the route's folder shows for the last name of an address, or for none.
 spec fn owed(site: Site, route: Route, last: Text?) -> Id? {
+  opaque
   if route.prefix_size > route.names.size { return none }
   mount = site.mounts.get(route.names[..route.prefix_size]) else return none
   settings = mount.mapping.settings
@@ -68,14 +69,11 @@ spec fn owed(site: Site, route: Route, last: Text?) -> Id? {
 }
 
 // The name of the entry that the server opens for the last name of an address.
-spec fn opened_for(site: Site, settings: Settings, route: Route, last: Text) -> Text? {
-  if site.open_file(settings, route.position, last) is not none { return last }
+spec fn opened_for(site: Site, settings: Settings, folder: Position, last: Text) -> Text? {
+  opaque
+  if site.open_file(settings, folder, last) is not none { return last }
   if last is "" | "." | ".." { return none }
-  if known_answer(site, settings, route.position, last) is some(:page(page)) {
-    page.name
-  } else {
-    none
-  }
+  if known_answer(site, settings, folder, last) is some(:page(page)) { page.name } else { none }
 }
 
 spec fn names_with(route: Route, last: Text?) -> [Text] {
