@@ -1,6 +1,7 @@
 // What a department should know about its part of the survey.
 import ./address { Names }
 import ./backups
+import ./handover { is_wholly_handed_over }
 import ./loops
 import ./routes { Route, max_routes }
 import ./rules { Mapping, Rule }
@@ -281,19 +282,6 @@ fn hiding_mappings(survey: Survey) -> List<Finding> {
   })
 }
 
-// Whether all that's in this entry of the route's folder is another mapping's concern. A link is
-// never handed over, since it may be broken or in a loop, and nor is a name that the server would
-// try as a page for another address.
-fn is_handed_over(site: Site, route: Route, name: Text, entry: Id) -> Bool {
-  other = site.mounts.get(route.names + [name]) else return false
-  settings = route.mount(site).mapping.settings
-  site.root(other)?.node == entry
-    and other.is_exact
-    and other.place == site.disk.path(entry)
-    and not settings.index_names.has(name)
-    and not settings.extensions.any(extension => name.ends_with(extension))
-}
-
 // Every mapping that leads to something unknown, or had a route turned away, is told, since each
 // one's list is incomplete.
 pub fn unsurveyed(survey: Survey) -> List<Finding> {
@@ -309,7 +297,7 @@ pub fn unsurveyed(survey: Survey) -> List<Finding> {
       at = site.disk.step(route.position, name) else continue
       if site.disk.nodes[at.node].kind is :unknown(_)
           and mapping.settings.denial(name) is none
-          and not is_handed_over(site, route, name, entry) {
+          and not is_wholly_handed_over(site, mapping.settings, route.names, name, entry) {
         reached.add((mapping.prefix, at.node))
       }
     }

@@ -32,6 +32,7 @@ part proofs/routes
 
 import ./address { Names }
 import ./backups
+import ./handover { is_handed_over }
 import ./loops { Loops }
 import ./outlook { Outlook, Standing }
 import ./site { Mount, Site, better_goes_on, folder_at, is_longest_match, one_name_more }
@@ -393,8 +394,7 @@ fn Trail.enter(self, site: Site, mount: Mount, name: Text, on_loop: Size?) -> Tr
   names = @route.names + [name]
   var is_hidden = @route.is_hidden, loops_used = @loops_used
   if site.mounts.get(names) is some(other) {
-    // A mapping of this very folder takes it over, and hides nothing.
-    if site.root(other)?.node == position.node { return none }
+    if is_handed_over(site, position.node, other) { return none }
     is_hidden = true
   }
 
