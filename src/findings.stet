@@ -1,6 +1,7 @@
 // What a department should know about its part of the survey.
 import ./address { Names }
 import ./backups
+import ./exposures { Exposure, prefix_of }
 import ./handover { is_wholly_handed_over }
 import ./loops
 import ./routes { Route, max_routes }
@@ -49,21 +50,19 @@ pub fn find(survey: Survey) -> List<Finding> {
     tells_of_mapped_backup(result, survey.site, prefix_of(offer))
   }
 
-  (mapped, inner, raw_listings) = (mapped_backups(survey), inner_backups(survey), listings(survey))
-  spec exposed = (mapped, inner, raw_listings)
+  (of_backups, of_listings) = (open_backups(survey), raw_listings(survey))
+  spec exposed = (of_backups, of_listings)
   found = unsurveyed(survey)
-    + mapped
-    + inner
+    + of_backups
     + hidden_pages(survey)
     + hiding_mappings(survey)
-    + raw_listings
+    + of_listings
     + bad_links(survey)
     + missing_folders(survey.site)
 
   // The join loses none of them.
   prove every finding in exposed.0 { found.has(finding) }
   prove every finding in exposed.1 { found.has(finding) }
-  prove every finding in exposed.2 { found.has(finding) }
   found
 }
 
@@ -79,10 +78,6 @@ pub spec fn tells_of_mapped_backup(found: [Finding], site: Site, prefix: [Text])
   if site.mounts.get(prefix) is some(mount) and backups.mapped(site, mount) is some((node, _)) {
     tells(found, site, prefix, :backup, node)
   }
-}
-
-spec fn prefix_of(offer: Offer) -> [Text] {
-  offer.address.names[..min(offer.prefix_size, offer.address.names.size)]
 }
 
 spec fn tells(found: [Finding], site: Site, prefix: [Text], topic: Topic, node: Id) -> Bool {
@@ -121,120 +116,31 @@ fn Finding.beside(take self, other: Mapping) -> Finding {
   self
 }
 
-// The offers of one mapping that expose the same thing.
-type Exposure { first: Offer, count: Int = 0 }
+fn exposure_findings(site: Site, topic: Topic, exposed: [Exposure]) -> List<Finding> {
+  claim every exposure in exposed { tells(result, site, exposure.prefix, topic, exposure.node) }
 
-fn Exposure.text(self) -> Text {
-  more = (@count - 1).with_noun("other address", "other addresses")
-  if @count == 1 { "at {@first.address.text()}" } else { "at {@first.address.text()} and {more}" }
+  exposed.map(exposure => {
+    subject = wording.path(site, exposure.node)
+    Finding(site.mounts[exposure.prefix].mapping, topic, subject, [exposure.text()], exposure.why)
+  })
 }
 
-fn Exposure.finding(
-  self,
-  site: Site,
-  prefix: Names,
-  topic: Topic,
-  node: Id,
-  why: [Rule],
-) -> Finding {
-  claim result.is_about(site, prefix, topic, node)
-
-  Finding(site.mounts[prefix].mapping, topic, wording.path(site, node), [@text()], why)
-}
-
-// All of a mapping's addresses expose its own folder.
-fn mapped_backups(survey: Survey) -> List<Finding> {
+// A backup is a mapping's own folder, or is open at a listed address, or only at unlisted ones.
+fn open_backups(survey: Survey) -> List<Finding> {
+  claim every offer in survey.served { tells_of_backup(result, survey.site, offer) }
   claim every offer in survey.served {
     tells_of_mapped_backup(result, survey.site, prefix_of(offer))
   }
 
-  site = survey.site
-  var serving = Map<Names, Exposure>()
-  for i, offer in survey.served {
-    invariant every done in survey.served[..i] {
-      any prefix, _ in serving { prefix == prefix_of(done) }
-    }
-
-    prefix = offer.address.names[..offer.prefix_size]
-    serving.get_or_insert_by(prefix, () => Exposure { first: offer }).count += 1
-  }
-
-  var findings = List<Finding>()
-  for prefix, exposure in serving {
-    invariant every key, _ in serving {
-      _rest.has(key) or tells_of_mapped_backup(findings, site, key)
-    }
-
-    (node, rule) = backups.mapped(site, site.mounts[prefix]) else continue
-    findings.push(exposure.finding(site, prefix, :backup, node, [rule]))
-  }
-
-  findings
+  (mapped, inner) = (exposures.mapped_backups(survey), exposures.inner_backups(survey))
+  in_loops = unlisted.open_backups(survey.site, listed: inner)
+  exposure_findings(survey.site, :backup, mapped + inner + in_loops)
 }
 
-fn inner_backups(survey: Survey) -> List<Finding> {
-  claim every offer in survey.served { tells_of_backup(result, survey.site, offer) }
-
-  site = survey.site
-  var found = Map<(Names, Id), (Exposure, Rule)>()
-  for i, offer in survey.served {
-    invariant every done in survey.served[..i] {
-      if done.backup(site) is some((backup, _)) {
-        any key, _ in found { key.0 == prefix_of(done) and key.1 == backup }
-      }
-    }
-
-    (node, rule) = offer.backup(site) else continue
-    key = (offer.prefix(), node)
-    found.get_or_insert_by(key, () => (Exposure { first: offer }, rule)).0.count += 1
-  }
-
-  var findings = List<Finding>()
-  for (prefix, node), (exposure, rule) in found {
-    invariant every key, _ in found {
-      _rest.has(key) or tells(findings, site, key.0, :backup, key.1)
-    }
-
-    findings.push(exposure.finding(site, prefix, :backup, node, [rule]))
-  }
-
-  findings + unlisted_backups(site, Set.of(found.keys()))
-}
-
-fn unlisted_backups(site: Site, take listed: Set<(Names, Id)>) -> List<Finding> {
-  unlisted.open_backups(site, listed).map(backup => {
-    (subject, detail) = (wording.path(site, backup.node), "at {backup.address.text()}")
-    Finding(site.mounts[backup.prefix].mapping, :backup, subject, [detail], [backup.rule])
-  })
-}
-
-fn listings(survey: Survey) -> List<Finding> {
+fn raw_listings(survey: Survey) -> List<Finding> {
   claim every offer in survey.served { tells_of_listing(result, survey.site, offer) }
 
-  site = survey.site
-  var found = Map<(Names, Id), Exposure>()
-  for i, offer in survey.served {
-    invariant every done in survey.served[..i] {
-      if done.answer is :listing(shown) {
-        any key, _ in found { key.0 == prefix_of(done) and key.1 == shown }
-      }
-    }
-
-    :listing(folder) = offer.answer else continue
-    found.get_or_insert((offer.prefix(), folder), Exposure { first: offer }).count += 1
-  }
-
-  var findings = List<Finding>()
-  for (prefix, folder), exposure in found {
-    invariant every key, _ in found {
-      _rest.has(key) or tells(findings, site, key.0, :listing, key.1)
-    }
-
-    why = wording.reasons(site.mounts[prefix].mapping, exposure.first.answer)[1..]
-    findings.push(exposure.finding(site, prefix, :listing, folder, why))
-  }
-
-  findings
+  exposure_findings(survey.site, :listing, exposures.listings(survey))
 }
 
 fn hider(site: Site, offer: Offer) -> read Mapping {

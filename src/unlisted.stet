@@ -5,18 +5,19 @@
 // meets, another looks for just one address that's served beyond it.
 import ./address { Address, Names, longest_prefix }
 import ./backups
+import ./exposures { Exposure }
 import ./routes { Reached }
 import ./rules { Rule }
 import ./site { Mount, Site }
 import ./snapshot { Id, Position }
 import ./survey { openings, shown_by }
 
-pub data OpenBackup { prefix: Names, node: Id, rule: Rule, address: Address }
-
-// `known` has the backups that are open at a listed address, each with its mapping's prefix.
-pub fn open_backups(site: Site, take known: Set<(Names, Id)>) -> List<OpenBackup> {
+// Returns the open backups that aren't among those which were found at listed addresses.
+pub fn open_backups(site: Site, listed: [Exposure]) -> List<Exposure> {
+  var known = Set<(Names, Id)>()
+  for backup in listed { known.add((backup.prefix, backup.node)) }
   above_a_prefix = routes.above_prefixes(site)
-  var found = List<OpenBackup>()
+  var found = List<Exposure>()
   for prefix, mount in site.mounts {
     position = site.root(mount) else continue
     if site.disk.nodes[position.node].kind is not :folder { continue }
@@ -34,7 +35,7 @@ pub fn open_backups(site: Site, take known: Set<(Names, Id)>) -> List<OpenBackup
           else lookout.address_beyond(site, mount, visit, name, above_a_prefix)
           else continue
         known.add((prefix, node))
-        found.push(OpenBackup { prefix, node, rule, address })
+        found.push(Exposure { prefix, node, why: [rule], first: address })
       }
     }
   }

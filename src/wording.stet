@@ -1,7 +1,7 @@
 // How files, answers and rules are written for people.
 import system
 import ./address { Address }
-import ./rules { Mapping, Rule }
+import ./rules { Mapping, Rule, Settings }
 import ./site { Answer, Site }
 import ./snapshot { Id, Lead }
 import ./survey { Offer, Survey, shown_by }
@@ -54,8 +54,12 @@ pub fn remedy(other_address: Text?) -> Text {
 
 // The rules that made a mapping give this answer.
 pub fn reasons(mapping: Mapping, answer: Answer) -> List<Rule> {
-  settings = mapping.settings
-  others: List<Rule> = match answer {
+  [mapping.rule] + settings_behind(mapping.settings, answer)
+}
+
+// Those of them that aren't the `map` line.
+pub fn settings_behind(settings: Settings, answer: Answer) -> List<Rule> {
+  match answer {
     :page(page) => match page.served_by {
       :name => []
       :index => [settings.index_rule]
@@ -65,8 +69,6 @@ pub fn reasons(mapping: Mapping, answer: Answer) -> List<Rule> {
     :denied(rule) => [rule]
     :redirect | :barred(_) | :not_found | :unknown(_) => []
   }
-
-  [mapping.rule] + others
 }
 
 pub fn explanation(site: Site, wanted: Address, answer: Answer) -> Text {
