@@ -390,7 +390,8 @@ fn Trail.enter(self, site: Site, mount: Mount, name: Text, on_loop: Size?) -> Tr
       and next.route.position == at
   }
 
-  position = try site.step_into(mount.mapping.settings, @route.position, name)
+  position = try site.disk.step_into(@route.position, name)
+  if mount.mapping.settings.denial(name) is not none { return none }
   names = @route.names + [name]
   var is_hidden = @route.is_hidden, loops_used = @loops_used
   if site.mounts.get(names) is some(other) {

@@ -68,12 +68,6 @@ pub fn Site.root(self, mount: Mount) -> Position? {
   Position { node, links, path_bytes: name_bytes(mount.path) }
 }
 
-// Where a walk gets to by one more name. Returns none unless that's a folder which isn't denied.
-pub fn Site.step_into(self, settings: Settings, from: Position, name: Str) -> Position? {
-  at = try @disk.step(from, name)
-  if @disk.nodes[at.node].kind is :folder and settings.denial(name) is none { at } else { none }
-}
-
 // This is none unless the name is that of a folder which the server would go on into.
 pub spec fn Site.subfolder(self, settings: Settings, folder: Position, name: Str) -> Position? {
   at = @disk.step(folder, name) else return none

@@ -58,6 +58,12 @@ pub fn Snapshot.step(self, from: Position, name: Str) -> Position? {
   Position { node, links, path_bytes }
 }
 
+// As `step`, but returns none unless the name leads to a folder.
+pub fn Snapshot.step_into(self, from: Position, name: Str) -> Position? {
+  at = try @step(from, name)
+  if @nodes[at.node].kind is :folder { at } else { none }
+}
+
 pub spec fn Snapshot.is_folder(self, id: Id) -> Bool {
   @nodes.get(Int(id)) is some(node) and node.kind is :folder
 }

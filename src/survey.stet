@@ -301,7 +301,9 @@ fn offer_at(
 
   prove if last is some(name) and shown_by(answer) is not none { settings.denial(name) is none }
   ends_in_slash = last is none
-  var names = route.names
+  var names = List<Text>()
+  names.reserve(route.names.size + 1)
+  names.extend(route.names)
   if take last is some(name) { names.push(name) }
   prove names[route.prefix_size..][..route.names.size - route.prefix_size]
     == route.names[route.prefix_size..]

@@ -80,8 +80,10 @@ fn Search.next(edit self, above_a_prefix: Set<Names>) -> Visit? {
 }
 
 fn Search.enter(edit self, site: Site, mount: Mount, from: Visit, name: Text) {
-  position = site.step_into(mount.mapping.settings, from.position, name) else return
-  if @clear.has_as_good_as(position) { return }
+  position = site.disk.step_into(from.position, name) else return
+
+  // In a dense loop nearly every name fails the first test, which is far cheaper than the second.
+  if @clear.has_as_good_as(position) or mount.mapping.settings.denial(name) is not none { return }
   names = from.names + [name]
   if not site.mounts.has(names) { @waiting.push(Visit { names, position }, has_more_room) }
 }
