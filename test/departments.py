@@ -3,17 +3,17 @@
 
 weeks.py checks the whole run. The argument is how many sites.
 """
-import collections, os, pathlib, random, re, shutil, subprocess, sys, tempfile
+import os, pathlib, re, shutil, sys
 
 sys.dont_write_bytecode = True
-from model import read_findings, run
-from sites import make_site, write_rules
-from weeks import change_files, change_mappings, read_totals
+from harness import check_sites, run, run_cleanly
+from printed import read_findings, read_totals
+from sites import change_files, change_mappings, make_site, write_mappings
 
 
 def trial(record):
     """Maps each department to the report that a whole run would give it."""
-    output = run("report", "rules", "--record", record, "--trial")[1]
+    output = run_cleanly("report", "rules", "--record", record, "--trial")[1]
     return {text[3:].split(":")[0]: text for text in re.split(r"\n(?=== )", output)}
 
 
@@ -32,9 +32,8 @@ def saved_reports():
 
 def check_refusal(name):
     before = saved_reports(), os.stat("last").st_ino
-    command = [os.environ["PROGRAM"], "report", "rules", "--department", name, "--record", "last", "--out", "out"]
-    done = subprocess.run(command, capture_output=True, text=True, timeout=60)
-    assert (done.returncode, done.stdout, done.stderr) == (2, "", f"survey: no department named {name}\n")
+    done = run("report", "rules", "--department", name, "--record", "last", "--out", "out")
+    assert done == (2, "", f"survey: no department named {name}\n")
     assert (saved_reports(), os.stat("last").st_ino) == before
 
 
@@ -43,8 +42,8 @@ def check_request(name, whole):
     [(_, new, _, lost)] = read_totals(text)
     code = 0 if new == lost == "0" else 1
     command = "report", "rules", "--department", name, "--record", "last"
-    assert run(*command, "--trial") == (code, text)
-    assert run(*command, "--out", "out") == (code, text[3:].splitlines(keepends=True)[0])
+    assert run_cleanly(*command, "--trial") == (code, text)
+    assert run_cleanly(*command, "--out", "out") == (code, text[3:].splitlines(keepends=True)[0])
     after = saved_reports()
     assert after.pop(f"{name}.txt")[1] == text
     assert after == {file: saved for file, saved in before.items() if file != f"{name}.txt"}
@@ -66,7 +65,7 @@ def check_next_week(name, totals):
 
 def check(rng, top, totals):
     mappings, account = make_site(rng, top)
-    run("report", "rules", "--record", "last", "--out", "out")
+    run_cleanly("report", "rules", "--record", "last", "--out", "out")
     names, asked = set(), None
     for week in range(6):
         names.update(m.department for m in mappings)
@@ -75,7 +74,7 @@ def check(rng, top, totals):
         # Mappings often pass to one of two departments, which may then have several.
         mappings = [m._replace(department=rng.choice([m.department] * 3 + ["d0", "d1"]))
                     for m in change_mappings(rng, mappings, week)]
-        write_rules(top, mappings, account, mappings[0].deny[:-1])
+        write_mappings(top, mappings, account, mappings[0].deny[:-1])
         if asked:
             check_next_week(asked, totals)
 
@@ -84,22 +83,9 @@ def check(rng, top, totals):
             check_refusal(name)
         asked = rng.choice(sorted(whole))
         shutil.copy("last", "untouched")
-        run("report", "rules", "--record", shutil.copy("last", "whole"))
+        run_cleanly("report", "rules", "--record", shutil.copy("last", "whole"))
         check_request(asked, whole)
         totals.update(refused=len(names - whole.keys()), departed=all(m.department != asked for m in mappings))
 
 
-os.umask(0o022)
-totals = collections.Counter()
-for seed in range(int(sys.argv[1]) if len(sys.argv) > 1 else 200):
-    try:
-        with tempfile.TemporaryDirectory(dir="/tmp") as top:  # as in model.py
-            os.chmod(top, 0o755)
-            os.chdir(top)
-            check(random.Random(seed), os.path.realpath(top), totals)
-    except AssertionError:
-        print("failed on site", seed)
-        raise
-print(dict(totals))
-for kind in ["refused", "departed", "handed_over"]:
-    assert totals[kind] > 10, f"the sites have too few of: {kind}"
+check_sites(check, 200, more_than=10, kinds=["refused", "departed", "handed_over"])

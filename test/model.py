@@ -1,12 +1,12 @@
 #!/usr/bin/env python3
 """Compares the program with a plain model of the server, on random sites. The argument is how many."""
-import collections, os, random, re, shlex, subprocess, sys, tempfile, urllib.parse
+import collections, os, re, shlex, sys
 
 sys.dont_write_bytecode = True
+from harness import check_sites, run_cleanly
+from printed import read_address, read_findings, read_path
 from server import LAST_NAMES, Ring, Server, is_backup, is_denied, realpath
 from sites import make_site, spell
-
-Finding = collections.namedtuple("Finding", "department subject details")
 
 
 class Expected:
@@ -42,37 +42,6 @@ class Expected:
                 self.not_lost.add((m.department, found.path))
             elif is_ordinary:
                 self.hidden.add((m.department, found.path, address))
-
-
-def run(*arguments):
-    done = subprocess.run([os.environ["PROGRAM"], *arguments], capture_output=True, text=True, timeout=60)
-    assert not done.stderr, done
-    return done.returncode, done.stdout
-
-
-def read_address(text):
-    address = tuple(os.fsdecode(urllib.parse.unquote_to_bytes(name)) for name in text.split("/")[1:])
-    assert text == spell(address), text
-    return address
-
-
-def read_path(text):
-    assert text.isprintable(), text
-    return os.fsdecode(re.sub(rb"\\x(..)", lambda escape: bytes([int(escape[1], 16)]), text.encode()))
-
-
-def read_findings(report):
-    """Maps the first word of each heading to its findings."""
-    findings = collections.defaultdict(list)
-    for block in re.split(r"\n(?! {4})", report):
-        if block.startswith("== "):
-            department = block[3:].split(":")[0]
-        elif block.startswith("  "):
-            subject, *details = [line.strip() for line in block.split("\n")]
-            findings[heading].append(Finding(department, read_path(subject), details))
-        elif block:
-            heading = block.split()[0]
-    return findings
 
 
 def same(found, expected):
@@ -199,7 +168,7 @@ def check_rules(server, hidden, findings, rules):
 
 
 def check_resolve(server, address, rules):
-    output, found = run("resolve", rules, spell(address))[1], server.resolve(address)
+    output, found = run_cleanly("resolve", rules, spell(address))[1], server.resolve(address)
     shown = re.match(r"\S+ (?:serves|lists) (.*)", output)
     assert (shown and read_path(shown[1])) == (found and found.path), output
 
@@ -207,10 +176,10 @@ def check_resolve(server, address, rules):
 def check(rng, top, totals):
     server = Server(*make_site(rng, top, backup_links=rng.choice([0, 0, 1, 2])))
     expected = Expected(server)
-    code, output = run("list", top + "/rules")
+    code, output = run_cleanly("list", top + "/rules")
     assert code == 0
     listed = check_list(server, expected, output)
-    code, output = run("report", top + "/rules")
+    code, output = run_cleanly("report", top + "/rules")
     findings = read_findings(output)
     assert code == (1 if findings else 0)
     totals["backups in loops"] += check_exposures(server, expected, listed, findings)
@@ -231,19 +200,6 @@ def check(rng, top, totals):
     totals["shut folders"] += sum(not server.may(os.X_OK, f) for f in server.below(m.folder for m in server.mappings))
 
 
-if __name__ == "__main__":
-    os.umask(0o022)
-    totals = collections.Counter()
-    for seed in range(int(sys.argv[1]) if len(sys.argv) > 1 else 1000):
-        try:
-            # This uses /tmp, since the server's account has to be allowed to enter every folder above.
-            with tempfile.TemporaryDirectory(dir="/tmp") as top:
-                os.chmod(top, 0o755)
-                check(random.Random(seed), os.path.realpath(top), totals)
-        except AssertionError:
-            print("failed on site", seed)
-            raise
-    print(dict(totals))
-    for kind in ["Backups", "Pages", "Folders", "Link", "Broken", "spares", "hidden in loops", "rings", "shut folders",
-                 "mapped backups", "backups in loops"]:
-        assert totals[kind] > 20, f"the sites have too few of: {kind}"
+check_sites(check, 1000, more_than=20, kinds=[
+    "Backups", "Pages", "Folders", "Link", "Broken", "spares", "hidden in loops", "rings", "shut folders",
+    "mapped backups", "backups in loops"])

@@ -1,4 +1,4 @@
-"""A plain model of the server and its disk, for model.py. It never sees what the program prints.
+"""A plain model of the server and its disk, for model.py and weeks.py. It never sees what the program prints.
 
 It only works forward, and lets the kernel say what a path leads to. An address is a tuple of names,
 whose last is "" if it ends in a slash. The sites are too small to reach Linux's limits.

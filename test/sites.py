@@ -1,5 +1,5 @@
-"""Makes random sites on the real disk, for model.py."""
-import collections, os, urllib.parse
+"""Makes random sites on the real disk, and changes them from week to week."""
+import collections, os, shutil, urllib.parse
 
 # Between them, the names have each kind of byte that an address or a path has to escape.
 A, B = "a %41", os.fsdecode(b"b?#\xff")
@@ -87,11 +87,11 @@ def make_site(rng, top, backup_links=0):
                 rng.choice(["on", "off"]), denied_to_all + (rng.choice(PATTERNS),))
         for i, prefix in enumerate(rng.sample(PREFIXES, rng.randint(1, 4)))
     ]
-    write_rules(top, mappings, account, denied_to_all)
+    write_mappings(top, mappings, account, denied_to_all)
     return mappings, account
 
 
-def write_rules(top, mappings, account, denied_to_all):
+def write_mappings(top, mappings, account, denied_to_all):
     with open(top + "/rules", "w", encoding="utf-8") as rules:
         if account:
             print("user", account.user, *account.groups, file=rules)
@@ -100,3 +100,39 @@ def write_rules(top, mappings, account, denied_to_all):
         for m in mappings:
             print(f'map {spell(m.prefix)} "{m.folder}" {m.department}\n index {quoted(m.index)}\n'
                   f' extensions {" ".join(m.extensions)}\n listing {m.listing}\n deny "{m.deny[-1]}"', file=rules)
+
+
+def change_files(rng, top):
+    folders = sorted(folder for root in "xyz" for folder, _, _ in os.walk(f"{top}/{root}"))
+    paths = sorted(f"{folder}/{name}" for folder in folders for name in os.listdir(folder))
+    for link in filter(os.path.islink, paths):  # If a relative link moved, it could lead out of the site.
+        target = os.path.normpath(os.path.join(os.path.dirname(link), os.readlink(link)))
+        os.remove(link)
+        os.symlink(target, link)
+    old, new = rng.choice(paths or [None]), f"{rng.choice(folders)}/{rng.choice(NAMES)}"
+    step = rng.choice(["add", "link", "rename", "remove", "make a folder", "flatten"]) if old else "add"
+    if step in ["remove", "make a folder"]:
+        (shutil.rmtree if old in folders else os.remove)(old)
+        if step == "make a folder":
+            os.mkdir(old)
+            open(f"{old}/index.html", "w").close()
+    elif step == "flatten" and old in folders:  # Its addresses still work, but only round a loop.
+        for name in sorted(set(os.listdir(old)) - set(os.listdir(f"{old}/.."))):
+            os.rename(f"{old}/{name}", f"{old}/../{name}")
+        shutil.rmtree(old)
+        os.symlink(".", old)
+    elif os.path.lexists(new):
+        pass
+    elif step == "add":
+        open(new, "w").close()
+    elif step == "link":
+        os.symlink(rng.choice(folders + paths), new)
+    elif not new.startswith(old + "/"):
+        os.rename(old, new)
+
+
+def change_mappings(rng, mappings, week):
+    first, *others = rng.sample(mappings, len(mappings))
+    free = [prefix for prefix in PREFIXES if all(m.prefix != prefix for m in others)]
+    choices = [[first]] * 4 + [[], [first._replace(department=f"e{week}")], [first._replace(prefix=rng.choice(free))]]
+    return rng.choice(choices) + others or [first]
