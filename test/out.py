@@ -1,10 +1,13 @@
 #!/usr/bin/env python3
 """Tries to save reports and records where the public could fetch them, or over a page, by way of real links."""
-import os, subprocess, sys, tempfile
+import os, sys
+
+sys.dont_write_bytecode = True
+from harness import enter_new_folder, finish, plant, run, start, write_rules
 
 SAVED, REFUSED, FAILED = 1, 2, 3
 
-# An entry is a file, a `folder/` or a `link -> target`. There is always a page at www/page.
+# The entries are as `plant` takes them. There is always a page at www/page.
 CASES = [
     # exit code, --out, more rules, entries
     (REFUSED, "in", "", ["in -> www"]),
@@ -86,15 +89,6 @@ DEPARTMENT_CASES = [
 ]
 
 
-def plant(entry):
-    name, _, target = entry.partition(" -> ")
-    os.makedirs(os.path.dirname(name) or ".", exist_ok=True)
-    if target:
-        os.symlink(target, name)
-    elif not name.endswith("/"):
-        open(name, "w").close()
-
-
 def state():
     paths = [os.path.join(top, name) for top, folders, files in os.walk(os.getcwd()) for name in folders + files]
     return {(path, (stat := os.lstat(path)).st_ino, stat.st_size, stat.st_mode) for path in paths}
@@ -102,18 +96,15 @@ def state():
 
 def attempt(out, rules, entries, *options):
     """Returns the exit code, and the paths that were added, changed or removed."""
-    os.chdir(tempfile.mkdtemp(dir=home))
-    for entry in ["www/page", *entries]:
-        plant(entry)
-    with open("rules", "w") as file:
-        file.write(rules)
+    enter_new_folder()
+    plant("www/page", *entries)
+    write_rules(rules)
     before = state()
-    command = [os.environ["PROGRAM"], "report", "rules", "--out", out, *options]
-    done = subprocess.run(command, capture_output=True, timeout=60)
-    return done.returncode, {path for path, *_ in before ^ state()}
+    done = run("report", "rules", "--out", out, *options)
+    return done.code, {path for path, *_ in before ^ state()}
 
 
-home, wrong = os.getcwd(), []
+wrong = []
 for expected, out, more, entries in CASES:
     code, changed = attempt(out, "map / www d\n" + more, entries)
     folder = os.path.realpath(out)
@@ -141,13 +132,11 @@ if attempt("www", f"user {os.getuid() + 1} 54321\nmap / www d", []) != (REFUSED,
 
 # The report is more than a pipe holds, so the link is made between the check and the save.
 attempt("out", "map / www d", [f"www/{n:0200}~" for n in range(3000)])
-command = [os.environ["PROGRAM"], "report", "rules", "--record", "last"]
 before = state()
-with subprocess.Popen(command, stdout=subprocess.PIPE, stderr=subprocess.DEVNULL) as run:
-    run.stdout.read(1)
-    plant("last -> www/page")
-    before |= {each for each in state() if each[0].endswith("/last")}
-    run.stdout.read()
-if (run.returncode, state()) != (FAILED, before):
+held_up = start("report", "rules", "--record", "last")
+held_up.stdout.read(1)
+plant("last -> www/page")
+before |= {each for each in state() if each[0].endswith("/last")}
+if (finish(held_up).code, state()) != (FAILED, before):
     wrong.append("the record was saved through a link that was made during the run")
 sys.exit("\n".join(wrong) or None)
