@@ -54,6 +54,12 @@ def enter_new_folder():
     os.chdir(tempfile.mkdtemp(dir=HOME))
 
 
+def named_check(function):
+    """Runs the check where it's defined, in an empty folder of its own."""
+    enter_new_folder()
+    function()
+
+
 def open_folder():
     """A temporary folder that any account may enter. It's in /tmp, since that has to go for those above it too."""
     folder = tempfile.TemporaryDirectory(dir="/tmp")
