@@ -1,22 +1,15 @@
 import file_details
 import system { FakeDisk }
-import ./helpers { site_of }
+import ./helpers { found, full_line, headline, in_full, site_of, told }
 
 with Fs, Disk, FileInfo, FileControl = FakeDisk.new()
-
-fn found(rule_lines: [Str], entries: [Str]) -> List<Text> {
-  find(Survey(site_of(rule_lines, entries))).map(finding => {
-    lines = finding.details + finding.rules.map(rule => rule.text())
-    "{finding.department} {finding.topic.name} {finding.subject} | {lines.join(" | ")}"
-  })
-}
 
 test "each editor's backup is found" {
   name =
     each("a.html~", "#a#", ".a.html.swp", ".a.swo", "a.php.save", "~$a.docx", "A.BAK", "a.orig")
-  [finding] = found(["listing off", "map / x d"], ["x/{name}", "x/bakery", "x/a.swf"])
-    else panic("expected one finding")
-  expect finding.starts_with("d backup /w/x/{name} | ")
+  expect found(["listing off", "map / x d"], ["x/{name}", "x/bakery", "x/a.swf"])
+      .map(finding => headline(finding))
+    == ["d backup /w/x/{name}"]
 }
 
 test "a backup's case doesn't matter in any alphabet" {
@@ -26,11 +19,12 @@ test "a backup's case doesn't matter in any alphabet" {
 
 test "a backup that's denied or hidden isn't open to the public" {
   expect found(["listing off", "deny *~", "map / x d", "map /a y d"], ["x/f~", "x/a/g.bak", "y/"])
-    .all(finding => finding.starts_with("d hidden /w/x/a/g.bak"))
+      .map(finding => headline(finding))
+    == ["d hidden /w/x/a/g.bak"]
 }
 
 test "a backup is found behind a link or an extension, and a whole folder is one finding" {
-  expect found(
+  expect in_full(
     ["listing off", "extensions .copy", "backups *.COPY", "deny *~", "map / x d"],
     ["x/.git/HEAD", "x/.git/refs/a.bak", "x/f~", "x/l -> f~", "x/p.copy"],
   )
@@ -42,7 +36,7 @@ test "a backup is found behind a link or an extension, and a whole folder is one
 }
 
 test "a link into a backup folder opens that backup" {
-  expect found(
+  expect in_full(
     ["listing off", "deny .git", "map / x d"],
     ["x/.git/config", "x/.git/refs/main", "x/cfg -> .git/config", "x/r -> .git/refs"],
   )
@@ -53,37 +47,34 @@ test "a link into a backup folder opens that backup" {
 
 test "a folder that holds the mapping's own doesn't make its links backups" {
   helpers.plant(["s.old/f", "s.old/x/l -> ../f"])
-  expect found(["listing off", "map / s.old/x d"], []) == []
-  expect found(["listing off", "map / s.old d"], []) == [
+  expect in_full(["listing off", "map / s.old/x d"], []) == []
+  expect in_full(["listing off", "map / s.old d"], []) == [
     "d backup /w/s.old | at /f and 1 other address | line 2: map / s.old d | built in: backups *.old",
   ]
 }
 
 test "a mapped backup counts all of its mapping's addresses, and those inside it stay findings" {
-  expect found(["map /a now d"], ["s.old/index.html", "s.old/f~", "now -> s.old"]) == [
+  expect in_full(["map /a now d"], ["s.old/index.html", "s.old/f~", "now -> s.old"]) == [
     "d backup /w/s.old | at /a/ and 2 other addresses | line 1: map /a now d | built in: backups *.old",
     "d backup /w/s.old/f~ | at /a/f~ | line 1: map /a now d | built in: backups *~",
   ]
 }
 
 test "only a mapped folder's real name makes it a backup" {
-  expect found(["map /a s.old d"], ["s/index.html", "s.old -> s"]) == []
+  expect in_full(["map /a s.old d"], ["s/index.html", "s.old -> s"]) == []
 }
 
 test "a link back to a mapped backup doesn't cover up a backup inside it" {
-  expect found(
+  all = found(
     ["listing off", "map / s.old d", "map /a y d"],
     ["s.old/f", "s.old/a/g~", "s.old/s -> .", "y/"],
   )
-      .filter(finding => finding.starts_with("d backup"))
-      .map(finding => copy finding.cut_text(" | line").0)
-    == ["d backup /w/s.old | at /f and 1 other address", "d backup /w/s.old/a/g~ | at /s/a/g~"]
+  expect told(all, "d", :backup)
+    == ["/w/s.old | at /f and 1 other address", "/w/s.old/a/g~ | at /s/a/g~"]
 }
 
 fn backups_found(rule_lines: [Str], entries: [Str]) -> List<Text> {
-  found(["listing off", "map / x d"] + rule_lines, entries)
-    .filter(finding => finding.starts_with("d backup"))
-    .map(finding => copy finding.trim_prefix("d backup ").cut_text(" | line").0)
+  told(found(["listing off", "map / x d"] + rule_lines, entries), "d", :backup)
 }
 
 test "a mapped backup is one finding, though a loop comes back to it by name" {
@@ -111,32 +102,32 @@ test "a link that's a loop by itself is no backup, and covers up none" {
 }
 
 test "each department that exposes a backup is told" {
-  expect found(["listing off", "map /a x d", "map /b x e"], ["x/f~"]) == [
+  expect in_full(["listing off", "map /a x d", "map /b x e"], ["x/f~"]) == [
     "d backup /w/x/f~ | at /a/f~ | line 2: map /a x d | built in: backups *~",
     "e backup /w/x/f~ | at /b/f~ | line 3: map /b x e | built in: backups *~",
   ]
 }
 
 test "a hidden page is reported to its department, and the other one is told too" {
-  expect found(["listing off", "map / x d", "map /a y e"], ["x/a/f", "y/f"]) == [
+  expect in_full(["listing off", "map / x d", "map /a y e"], ["x/a/f", "y/f"]) == [
     "d hidden /w/x/a/f | /a/f serves /w/y/f | no address leads to it | line 2: map / x d | line 3: map /a y e",
     "e hiding /a/ | hides 1 page of d | line 3: map /a y e | line 2: map / x d",
   ]
 }
 
 test "a page that loses only its short address is still served at the other" {
-  expect found(["listing off", "extensions .html", "map / x d", "map /a y d"], ["x/a.html", "y/"])
+  expect in_full(["listing off", "extensions .html", "map / x d", "map /a y d"], ["x/a.html", "y/"])
     == [
       "d hidden /w/x/a.html | /a redirects to the same address with a slash | still served at /a.html | line 3: map / x d | line 4: map /a y d",
     ]
 }
 
 test "a subfolder that's mapped at its own address hides nothing" {
-  expect found(["listing off", "map / x d", "map /a x/a e"], ["x/a/f"]) == []
+  expect in_full(["listing off", "map / x d", "map /a x/a e"], ["x/a/f"]) == []
 }
 
 test "nor does it hide anything with stricter settings" {
-  expect found(
+  expect in_full(
     [
       "extensions .html",
       "map / www central",
@@ -149,19 +140,19 @@ test "nor does it hide anything with stricter settings" {
 }
 
 test "a link to its own folder is a loop, and not a backup, whatever its name" {
-  expect found(["map / x d"], ["x/index.html", "x/site.old -> ."])
+  expect in_full(["map / x d"], ["x/index.html", "x/site.old -> ."])
     == ["d link_loop /w/x/site.old | leads to /w/x | line 1: map / x d"]
 }
 
 test "a folder with no index page is reported where listings are on" {
-  expect found(["map /a x d", "map /b x e", " listing off"], ["x/index.html", "x/s/", "x/t -> s"])
+  expect in_full(["map /a x d", "map /b x e", " listing off"], ["x/index.html", "x/s/", "x/t -> s"])
     == [
       "d listing /w/x/s | at /a/s/ and 1 other address | line 1: map /a x d | built in: index index.html | built in: listing on",
     ]
 }
 
 test "a loop is reported once, to the nearest mapping, however many lead to it" {
-  expect found(
+  expect in_full(
     ["listing off", "map / x d", "map /p x/p e", "map /q q f"],
     ["x/p/a/b -> ../b", "x/p/b/a -> ../a", "x/alias -> p", "q/into -> ../x/p/a"],
   )
@@ -172,7 +163,7 @@ test "a loop is reported once, to the nearest mapping, however many lead to it" 
 
 test "each department is told of its own link back to the top" {
   if each(false, true) { helpers.plant(["www/physics/gallery -> ../art"]) }
-  expect found(
+  expect in_full(
     [
       "listing off",
       "map / www central",
@@ -189,7 +180,10 @@ test "each department is told of its own link back to the top" {
 
 test "a ring of links is one loop, and a link to nothing is broken" {
   endless = "leads only to links, without end"
-  expect found(["listing off", "map / x d", "map /2 x d"], ["x/a -> b", "x/b -> a", "x/c -> gone"])
+  expect in_full(
+    ["listing off", "map / x d", "map /2 x d"],
+    ["x/a -> b", "x/b -> a", "x/c -> gone"],
+  )
     == [
       "d link_loop /w/x/a | {endless} | with /w/x/b, which {endless} | line 2: map / x d",
       "d broken_link /w/x/c | leads to nothing | line 2: map / x d",
@@ -200,12 +194,11 @@ test "a link into another department's ring is broken, and the ring stays that d
   expect found(
     ["listing off", "map /a a art", "map /p p physics"],
     ["p/old/x -> y", "p/old/y -> x", "a/l -> ../p/old/x"],
-  ).map(finding => copy finding.cut_text(" | ").0)
-    == ["physics link_loop /w/p/old/x", "art broken_link /w/a/l"]
+  ).map(finding => headline(finding)) == ["physics link_loop /w/p/old/x", "art broken_link /w/a/l"]
 }
 
 test "a mapping needs a folder" {
-  expect found(["map /a gone d", "map /b f d"], ["f"]) == [
+  expect in_full(["map /a gone d", "map /b f d"], ["f"]) == [
     "d missing_folder /w/gone | leads to nothing | line 1: map /a gone d",
     "d missing_folder /w/f | isn't a folder | line 2: map /b f d",
   ]
@@ -214,7 +207,7 @@ test "a mapping needs a folder" {
 test "a folder that can't be read is reported to each mapping that would serve it" {
   helpers.plant(["x/shut/f"])
   file_details.chmod("/w/x/shut", 0)
-  expect found(
+  expect in_full(
     [
       "index", "map /a x d", " listing off", "map /b x/shut e", "map /c x f", " listing off",
       " deny shut",
@@ -232,8 +225,8 @@ test "a department is told of what it serves only through a loop, though another
     ["map /a a d", "map /c c e"],
     ["a/index.html", "b/index.html", "c/f~", "a/b -> ../b", "b/c -> ../c", "c/a -> ../a"],
   )
-      .filter(finding => not finding.contains("link_loop"))
-      .map(finding => copy finding.cut_text(" | line").0)
+      .filter(finding => finding.topic is not :link_loop)
+      .map(finding => "{headline(finding)} | {finding.details.join(" | ")}")
     == [
       "e backup /w/c/f~ | at /c/f~",
       "d backup /w/c/f~ | at /a/b/c/f~",
@@ -246,7 +239,9 @@ test "a hidden page is found though it's two links into a loop" {
   expect found(
     ["listing off", "map / a d", "map /b y e"],
     ["a/b -> ../b", "b/c -> ../c", "c/a -> ../a", "c/f", "y/"],
-  ).filter(finding => not finding.contains("link_loop"))
+  )
+      .filter(finding => finding.topic is not :link_loop)
+      .map(finding => full_line(finding))
     == [
       "d hidden /w/c/f | /b/c/f is not found | no address leads to it | line 2: map / a d | line 3: map /b y e",
       "e hiding /b/ | hides 1 page of d | line 3: map /b y e | line 2: map / a d",
@@ -254,7 +249,7 @@ test "a hidden page is found though it's two links into a loop" {
 }
 
 fn keys(rule_lines: [Str]) -> Set<FindingKey> {
-  Set.of(find(Survey(site_of(rule_lines, []))).map(finding => finding.key()))
+  Set.of(found(rule_lines, []).map(finding => finding.key()))
 }
 
 test "a finding's key has its mappings' prefixes, but not their lines or its details" {
@@ -280,7 +275,7 @@ test "a department is told of each unreadable folder that one of its answers dep
   for i, (from, to) in links { helpers.plant(["{from.name}/{i} -> ../{to.name}"]) }
   file_details.chmod("/w/{shut.name}", 0o300)
   survey = Survey(site_of(["map / a d", "map /0 b e"], []))
-  told = find(survey).filter(finding => finding.topic is :unsurveyed)
+  unseen = find(survey).filter(finding => finding.topic is :unsurveyed)
 
   names: List<Text> = ["a", "b", "c"] + List.filled_by(links.size, i => "{i}")
   var waiting: List<Names> = [[], ["0"]]
@@ -288,7 +283,7 @@ test "a department is told of each unreadable folder that one of its answers dep
     answer = survey.site.resolve(address.Address { names: folder, ends_in_slash: true })
     if answer is :unknown(_) {
       department = if folder.first() == "0" { "e" } else { "d" }
-      expect told.count(
+      expect unseen.count(
         finding => finding.department == department and finding.subject == "/w/{shut.name}"
       ) == 1
     } else if answer is :listing(_) and folder.size < 4 {
@@ -331,9 +326,8 @@ test "a folder keeps the 1,000 ways with the fewest names, and says so if it had
 
 // What the first mapping is told of, when it keeps one way of several links into each folder.
 fn found_past_limit(rule_lines: [Str], entries: [Str], topic: Topic) -> List<Text> {
-  find(Survey(site_of(["listing off", "map / 0 d"] + rule_lines, entries), limit: 1))
-    .filter(finding => finding.department == "d" and finding.topic == topic)
-    .map(finding => "{finding.subject} | {finding.details.join(" | ")}")
+  site = site_of(["listing off", "map / 0 d"] + rule_lines, entries)
+  told(find(Survey(site, limit: 1)), "d", topic)
 }
 
 test "a backup is found on a way that was turned away" {
@@ -453,8 +447,7 @@ test "a department is told of a shut folder just if what's in it could be in its
   })
 
   file_details.chmod(system.any_path("/w/{nested[shut]}"), 0o300)
-  told = unsurveyed(Survey(site_of([rules_text], []))).map(finding => finding.department)
-  expect told.sorted() == Set.of(concerned).keys().sorted()
+  expect told_of_shut([rules_text]) == Set.of(concerned).keys().sorted()
 }
 
 fn told_of_shut(rule_lines: [Str]) -> List<Text> {
@@ -477,7 +470,7 @@ test "a shut folder isn't handed over to a mapping of something inside it" {
 test "a link at the handed-over address is still told of, since it may be in a loop" {
   helpers.plant(["www/art -> ../art", "art/home -> ../www"])
   rule_lines: [Str] = ["listing off", "map / www d", "map /art art e"]
-  expect found(rule_lines, []).any(finding => finding.starts_with("d link_loop"))
+  expect not told(found(rule_lines, []), "d", :link_loop).is_empty()
   file_details.chmod("/w/art", 0)
   expect told_of_shut(rule_lines) == ["d", "e"]
 }
