@@ -57,46 +57,56 @@ test "a list that couldn't see everything says so" with scenarios {
   })
 }
 
+// Art has two mappings and an open backup, and hides a page of central's. Law has no findings.
 const campus: [(Str, [u8])] = [
-  ("rules", "listing off\nmap / www central\nmap /art art art\nmap /law law law"),
-  ("www/art/old.html", ""),
-  ("art/index.html", ""),
-  ("art/index.html~", ""),
-  ("law/index.html", ""),
+  ("rules", "map / www central\nmap /art art art\nmap /law law law\nmap /gallery gallery art\n"),
+  ("www/index.html", "x\n"),
+  ("www/art/old.html", "x\n"),
+  ("art/index.html", "x\n"),
+  ("art/index.html~", "x\n"),
+  ("law/index.html", "x\n"),
+  ("gallery/index.html", "x\n"),
 ]
 
+// Leaves only art and law in the campus's rules, and neither with a finding.
+fn tidy_the_campus() {
+  scenarios.write_file("rules", "map /art art art\nmap /law law law")
+  scenarios.remove_file("art/index.html~")
+}
+
 const art_report = """
-  == art: 3 addresses served, 2 findings
-  line 3: map /art art art
+  == art: 5 addresses served, 2 findings
+  line 2: map /art art art
+  line 4: map /gallery gallery art
 
   Backups and leftovers open to the public (1)
     /here/art/index.html~
       at /art/index.html~
-      rule, line 3: map /art art art
+      rule, line 2: map /art art art
       rule, built in: backups *~
 
   Mappings that hide another department's pages (1)
     /art/
       hides 1 page of central
-      rule, line 3: map /art art art
-      rule, line 2: map / www central
+      rule, line 2: map /art art art
+      rule, line 1: map / www central
 
   """
 
 const central_report = """
-  == central: 0 addresses served, 1 finding
-  line 2: map / www central
+  == central: 2 addresses served, 1 finding
+  line 1: map / www central
 
   Pages hidden by another mapping (1)
     /here/www/art/old.html
       /art/old.html is not found
       no address leads to it
-      rule, line 2: map / www central
-      rule, line 3: map /art art art
+      rule, line 1: map / www central
+      rule, line 2: map /art art art
 
   """
 
-const law_report = "== law: 2 addresses served, 0 findings\nline 4: map /law law law\n"
+const law_report = "== law: 2 addresses served, 0 findings\nline 3: map /law law law\n"
 
 test "each department gets its own report" with scenarios {
   scenarios.run(main, autostart: false, files: campus, () => {
@@ -104,7 +114,7 @@ test "each department gets its own report" with scenarios {
       == CommandResult { exit_code: 1, stdout: "{central_report}\n{art_report}\n{law_report}" }
     expect run_command("report rules --out {each("www2", "www2/")}") == CommandResult {
       exit_code: 1,
-      stdout: "central: 0 addresses served, 1 finding\nart: 3 addresses served, 2 findings\n"
+      stdout: "central: 2 addresses served, 1 finding\nart: 5 addresses served, 2 findings\n"
         + "law: 2 addresses served, 0 findings\n",
     }
 
@@ -313,7 +323,7 @@ test "a survey that couldn't see everything exits with 3, and is still recorded"
   scenarios.run(main, autostart: false, files: campus, () => {
     scenarios.main_host().edit_disk(disk => { disk.denied = ["www/art"] })
     for new in [1, 0] {
-      totals = "d: 0 addresses served, 1 finding ({new} new, 0 gone), 0 addresses lost\n"
+      totals = "d: 2 addresses served, 1 finding ({new} new, 0 gone), 0 addresses lost\n"
       expect_totals("listing off\nmap / www d", [], 3, totals, "--record last")
     }
   })
@@ -333,22 +343,9 @@ test "whatever stops a run, its changes are in the reports or are told next time
   })
 }
 
-const with_gallery: [(Str, [u8])] = [
-  ("rules", "map / www central\nmap /art art art\nmap /law law law\nmap /gallery gallery art\n"),
-  ("www/index.html", "x\n"),
-  ("www/art/old.html", "x\n"),
-  ("art/index.html", "x\n"),
-  ("art/index.html~", "x\n"),
-  ("law/index.html", "x\n"),
-  ("gallery/index.html", "x\n"),
-]
-
 test "one department's report is printed alone, and decides the exit code" with scenarios {
-  scenarios.run(main, autostart: false, files: with_gallery, () => {
-    expect run_command("report rules --department law") == CommandResult {
-      stdout: "== law: 2 addresses served, 0 findings\nline 3: map /law law law\n",
-    }
-
+  scenarios.run(main, autostart: false, files: campus, () => {
+    expect run_command("report rules --department law") == CommandResult { stdout: law_report }
     alone = ["central", "art", "law"].map(name => run_command("report rules --department {name}"))
     expect alone.map(run => run.exit_code) == [1, 1, 0]
     expect alone.map(run => run.stdout).join("\n") == run_command("report rules").stdout
@@ -356,7 +353,7 @@ test "one department's report is printed alone, and decides the exit code" with 
 }
 
 test "saving one department's report neither creates nor changes another's" with scenarios {
-  scenarios.run(main, autostart: false, files: with_gallery, () => {
+  scenarios.run(main, autostart: false, files: campus, () => {
     scenarios.write_file("reports/law.txt", "old")
     expect run_command("report rules --department art --out reports")
       == CommandResult { exit_code: 1, stdout: "art: 5 addresses served, 2 findings\n" }
@@ -368,7 +365,7 @@ test "saving one department's report neither creates nor changes another's" with
 }
 
 test "a department's name has to match exactly, and only report takes one" with scenarios {
-  scenarios.run(main, autostart: false, files: with_gallery, () => {
+  scenarios.run(main, autostart: false, files: campus, () => {
     name = each("Art", "ar", "arts", "gallery")
     expect run_command("report rules --department {name} {each("", "--out out --record last")}")
       == refused("no department named {name}")
@@ -379,7 +376,7 @@ test "a department's name has to match exactly, and only report takes one" with 
 }
 
 test "what a department was told on request isn't told again, unless in a trial" with scenarios {
-  scenarios.run(main, autostart: false, files: with_gallery, () => {
+  scenarios.run(main, autostart: false, files: campus, () => {
     central = "central: 2 addresses served, 1 finding"
     law = "law: 2 addresses served, 0 findings (0 new, 0 gone), 0 addresses lost\n"
     expect run_command("report rules --out reports --record last") == CommandResult {
@@ -419,12 +416,12 @@ test "what a department was told on request isn't told again, unless in a trial"
 test "one department's run leaves the others' changes to be told" with scenarios {
   scenarios.run(main, autostart: false, files: campus, () => {
     expect run_command("report rules --record last --department law").exit_code == 0
-    scenarios.write_file("rules", "listing off\nmap / www central\nmap /art art art")
+    scenarios.write_file("rules", "map / www central\nmap /art art art\nmap /gallery gallery art")
     expect run_command("report rules --record last --department art").exit_code == 1
     expect run_command("report rules --record last --out reports") == CommandResult {
       exit_code: 1,
-      stdout: "central: 0 addresses served, 1 finding (1 new, 0 gone), 0 addresses lost\n"
-        + "art: 3 addresses served, 2 findings (0 new, 0 gone), 0 addresses lost\n"
+      stdout: "central: 2 addresses served, 1 finding (1 new, 0 gone), 0 addresses lost\n"
+        + "art: 5 addresses served, 2 findings (0 new, 0 gone), 0 addresses lost\n"
         + "law: 0 addresses served, 0 findings (0 new, 0 gone), 2 addresses lost\n",
     }
   })
@@ -446,15 +443,10 @@ test "anyone's unsurveyed folder exits with 3, and another department is named" 
   })
 }
 
-const two_departments: [(Str, [u8])] = [
-  ("rules", "map /art art art\nmap /law law law"),
-  ("art/index.html", ""),
-  ("law/index.html", ""),
-]
-
 test "runs that share a record end as if one had run wholly after the other" with scenarios {
   set_time_limit(120s)
-  scenarios.run(main, autostart: false, files: two_departments, () => {
+  scenarios.run(main, autostart: false, files: campus, () => {
+    tidy_the_campus()
     if each(false, true) {
       expect run_command("report rules --record o/last --out o").exit_code == 0
     }
@@ -469,7 +461,8 @@ test "runs that share a record end as if one had run wholly after the other" wit
 
 test "a change is told once, wherever a run is when it's made and another starts" with scenarios {
   set_time_limit(120s)
-  scenarios.run(main, autostart: false, files: two_departments, () => {
+  scenarios.run(main, autostart: false, files: campus, () => {
+    tidy_the_campus()
     command = "report rules --record last"
     if each(false, true) { expect run_command(command).exit_code == 0 }
     operation = each(1..=80)
@@ -592,7 +585,8 @@ test "the record may be at o/./last before o exists" with scenarios {
 }
 
 test "dots and extra slashes in --out and --record change nothing" with scenarios {
-  scenarios.run(main, autostart: false, files: two_departments, () => {
+  scenarios.run(main, autostart: false, files: campus, () => {
+    tidy_the_campus()
     (out, folder, name, exit_code) = each(
       ("o", "o", "last", 0),
       ("o", "o", "art.txt", 2),
