@@ -121,8 +121,11 @@ pub fn Survey.new(take site: Site, limit: Size = routes.max_routes) -> Survey {
     if route.kind is :ordinary { lists.add_route(site, route) }
   }
 
-  for route in all_routes {
+  for i, route in all_routes {
     invariant lists.is_right(site)
+    invariant every j, done in all_routes {
+      (j >= i and done.kind is not :ordinary) or is_listed(lists.served, site, done)
+    }
 
     if route.kind is not :ordinary { lists.add_route(site, route) }
   }
