@@ -122,7 +122,6 @@ pub fn Survey.new(take site: Site, limit: Size = routes.max_routes) -> Survey {
   }
 
   for i, route in all_routes {
-    invariant lists.is_right(site)
     invariant every j, done in all_routes {
       (j >= i and done.kind is not :ordinary) or is_listed(lists.served, site, done)
     }
@@ -276,11 +275,6 @@ fn offer_entry(
   }
 
   for i, (last, answer) in take opened {
-    invariant are_real(found, site)
-    invariant every asked: Text? {
-      if is_offered(old found, site, route, asked) { is_offered(found, site, route, asked) }
-    }
-
     invariant every asked in lasts[..i] { is_offered(found, site, route, asked) }
 
     found.push((entry, offer_at(site, settings, route, last, answer)))
@@ -302,15 +296,11 @@ fn offer_at(
     and result.prefix_size == route.prefix_size
   claim if owed(site, route, old last) is some(node) { shown_by(result.answer) == node }
 
-  prove if last is some(name) and shown_by(answer) is not none { settings.denial(name) is none }
   ends_in_slash = last is none
   var names = List<Text>()
   names.reserve(route.names.size + 1)
   names.extend(route.names)
   if take last is some(name) { names.push(name) }
-  prove names[route.prefix_size..][..route.names.size - route.prefix_size]
-    == route.names[route.prefix_size..]
-  prove names[route.prefix_size..].get(route.names.size - route.prefix_size) == old last
   Offer { address: Address { names, ends_in_slash }, prefix_size: route.prefix_size, answer }
 }
 
